@@ -1,0 +1,37 @@
+# Notes
+
+## Open questions
+The brief leaves these open. Each says what the app does today.
+
+- **What is the middle of an even number of amounts?** Halfway between the two middle ones. A half dollar is kept until the scaling is done.
+- **Who gets a spare dollar when remainders tie?** The category that's listed first.
+- **What happens to a division that was already handed in when the pot changes?** It's set aside, and doesn't count until its member hands in a new one. Scaling it for them would put words in their mouth.
+- **Does changing the categories count as a new pot?** Yes: adding, removing, renaming or reordering one does. Going back to an earlier figure doesn't bring earlier divisions back.
+- **Can members see each other's divisions after the close?** No, only each category's lowest, middle and highest amount. With three divisions or fewer, those show every amount that was given, so the treasurer is warned before closing.
+- **What if nobody hands in a division?** A treasurer can't close such a budget. If its deadline closes it, every middle counts as zero, so the pot is split equally.
+
+## Rules that always hold
+Who may see and do what:
+
+- A visitor sees only the sign-in form and how the method works. Someone who has joined sees nothing of the club until a treasurer lets them in.
+- A member sees every budget, how many divisions are in, their own division, and each result.
+- A treasurer is a member who can also open, change, close and delete a budget, see who has handed in a division, and let in, invite or disable members.
+- An admin is a treasurer who can also give out roles.
+
+Divisions:
+
+- Nobody sees anything of another member's amounts before the close, not even a treasurer or an admin.
+- Only a member hands in a division, only their own, and at most one for each budget.
+- A division gives an amount to every category, and totals the pot exactly.
+- A division written for an earlier pot is refused, and one that's already in never counts toward the new pot.
+- No division is handed in, changed or withdrawn after the close or the deadline.
+
+Results:
+
+- The result is each category's middle amount, scaled to total the pot exactly.
+- Spare dollars go to the largest remainders, one each.
+- If every middle amount is zero, the pot is split equally.
+- A closed budget is never changed, reopened or deleted.
+
+## Other rules that a user would notice
+- Amounts are whole dollars. A pot is from $1 to $1,000,000,000, and has 2 to 24 categories with different names.
