@@ -6,6 +6,7 @@ pub const min_categories = 2
 pub const max_categories = 24
 
 pub type Pot = Int where 1 <= it <= max_pot, "Enter whole dollars, from 1 to 1,000,000,000."
+pub type Dollars = Int where 0 <= it <= max_pot, "Enter whole dollars, from 0 up to the pot."
 
 pub type Title = Text
   where not it.is_blank() and it.char_count() <= 80, "Enter a title of up to 80 characters."

@@ -1,0 +1,67 @@
+// From everyone's divisions to the shared plan. The server does this when a budget closes.
+import ./proposal { Dollars, Pot, max_categories }
+import ./scaling { Weight }
+
+// What the members gave one category. The middle of an even number of amounts can end in half a
+// dollar, so it's kept doubled.
+pub data Spread { lowest: Dollars, twice_middle: Weight, highest: Dollars }
+
+// Both lists have an item for each category, in order.
+pub data Tally { spreads: List<Spread>, plan: List<Int> }
+
+// A division is complete if it gives every category an amount, and those total the pot.
+pub fn is_complete(amounts: [Dollars], pot: Pot, category_count: Size) -> Bool {
+  amounts.size == category_count and amounts.sum() == pot
+}
+
+pub fn Tally.new(pot: Pot, category_count: Size, divisions: [List<Dollars>]) -> Tally {
+  require 1 <= category_count <= max_categories
+  require every division in divisions { division.size == category_count }
+  claim result.spreads.size == category_count and result.plan.size == category_count
+  claim result.plan.sum() == pot
+  claim every i, spread in result.spreads {
+    is_spread_of(spread, divisions.map(division => division[i]))
+  }
+
+  claim follows_middles(pot, result.spreads.map(spread => spread.twice_middle), result.plan)
+
+  spreads = List.filled_by(category_count, i => Spread(divisions.map(division => division[i])))
+  plan = scaling.scale(pot, spreads.map(spread => spread.twice_middle))
+  Tally { spreads, plan }
+}
+
+pub fn Spread.new(amounts: [Dollars]) -> Spread {
+  claim is_spread_of(result, amounts)
+
+  // A majority never gave more than the middle, or less. So a minority can't drag it their way.
+  claim 2 * amounts.count(amount => 2 * amount > result.twice_middle) <= amounts.size
+  claim 2 * amounts.count(amount => 2 * amount < result.twice_middle) <= amounts.size
+  claim every amount in amounts { result.lowest <= amount <= result.highest }
+
+  if amounts.is_empty() { return Spread { lowest: 0, twice_middle: 0, highest: 0 } }
+  (sorted, last) = (amounts.sorted(), amounts.size - 1)
+  twice_middle = sorted[last / 2] + sorted[last - last / 2]
+  Spread { lowest: sorted[0], twice_middle, highest: sorted[last] }
+}
+
+// ## What the claims mean
+
+pub spec fn is_spread_of(spread: Spread, amounts: [Dollars]) -> Bool {
+  (sorted, count) = (amounts.sorted(), amounts.size)
+  if count == 0 {
+    return spread.lowest == 0 and spread.twice_middle == 0 and spread.highest == 0
+  }
+
+  below = if count % 2 == 1 { sorted[count / 2] } else { sorted[count / 2 - 1] }
+  spread.lowest == sorted[0]
+    and spread.twice_middle == below + sorted[count / 2]
+    and spread.highest == sorted[count - 1]
+}
+
+pub spec fn follows_middles(pot: Int, middles: [Weight], plan: [Int]) -> Bool {
+  if every middle in middles { middle == 0 } {
+    scaling.is_equal_split(pot, plan)
+  } else {
+    scaling.is_scaled(pot, middles, plan)
+  }
+}
