@@ -1,6 +1,7 @@
 // The page. Each screen is a view with an address. To add one, write it in a file of its own and
 // import that file here.
 import calls { CallError }
+import icons { Icon }
 import site
 import ./layout { Layout }
 import ./account_screen
@@ -17,9 +18,23 @@ const config = site.Config {}
 view ErrorPage(error: CallError) at else in Layout {
   // If a session has just ended, the layout is already offering a sign-in.
   if error.kind is :signed_out and not Server.session_ended {
-    <SignInForm/>
+    <main class="flow narrow"><SignInForm/></main>
   } else {
-    <h1>{error.message}</h1>
-    <a href="/">"Go to the budgets"</a>
+    <main class="flow narrow">
+      if error.code == "waiting" {
+        <WaitingRoom/>
+      } else {
+        <h1>{error.message}</h1>
+        <a href="/">"Go to the budgets"</a>
+      }
+    </main>
   }
+}
+
+view WaitingRoom() {
+  <div class="empty">
+    <Icon name={icons.door_open}/>
+    <h1>"You're almost in"</h1>
+    <p>"Ask your club's treasurer to let you in. The budgets will then show up here."</p>
+  </div>
 }

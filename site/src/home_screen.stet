@@ -1,14 +1,13 @@
 // The first screen, which lists the club's budgets.
 import ../../src/budgets
-import ./layout { Layout }
+import ./layout { Shell }
 
-view HomeScreen() at "/" in Layout {
+view HomeScreen() at "/" in Shell {
   live all = await Server.budgets.list()
 
-  <header>
+  <main class="flow">
     <h1>"Budgets"</h1>
-    <button on.click={Server.sign_out("/")}>"Sign out"</button>
-  </header>
-  if @all.is_empty() { <p class="empty">"No budgets yet"</p> }
-  for budget in @all { <h2>{budget.proposal.title}</h2> }
+    if @all.is_empty() { <p class="empty">"No budgets yet"</p> }
+    for budget in @all { <h2>{budget.proposal.title}</h2> }
+  </main>
 }
