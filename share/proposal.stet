@@ -22,4 +22,29 @@ pub data Category { key id: Int, name: CategoryName, note: Note = "" }
 pub type Categories = List<Category>
   where min_categories <= it.size <= max_categories, "List from 2 to 24 categories."
 
-pub data Proposal { title: Title, note: Note = "", pot: Pot, categories: Categories }
+// With no `closes_at`, a budget stays open until a treasurer closes it.
+pub data Proposal {
+  title: Title,
+  note: Note = "",
+  pot: Pot,
+  categories: Categories,
+  closes_at: Moment? = none,
+}
+
+pub fn Proposal.is_overdue(self, now: Moment) -> Bool { @closes_at is some(end) and end <= now }
+
+// Whether a division that was written for one still means the same for the other. The order of the
+// categories matters, since it settles ties.
+pub fn Proposal.asks_the_same(self, other: Proposal) -> Bool {
+  claim if result {
+    @pot == other.pot and @categories.size == other.categories.size
+  }
+
+  claim if result {
+    every i, category in @categories { category.name == other.categories[i].name }
+  }
+
+  @pot == other.pot
+    and @categories.map(it => it.id) == other.categories.map(it => it.id)
+    and @categories.map(it => it.name) == other.categories.map(it => it.name)
+}

@@ -2,7 +2,8 @@
 // test the user themselves.
 import server/backend { User }
 import ./roles
-import ./state { Budget, State }
+import ./budget { Budget }
+import ./state { State }
 
 // Every budget with its id, newest first.
 pub fn budgets(db: State, user: User) -> List<(Text, Budget)> {

@@ -1,21 +1,23 @@
 // What the server saves, and the rules that it follows. Rows are held in memory, and each change is
 // synced to a log on disk before the reply is sent.
 import server/members
+import server/private_rows
 import server/saved_state
 import server/store
-import ../share/proposal { Proposal }
+import ../share/tally
+import ./budget { Budget, Division }
+import ./change_rules
 import ./roles { Role }
 
 // A form shows the message that follows each `where`.
 pub type UserName = Text
   where not it.is_blank() and it.char_count() <= 100, "Enter a name of up to 100 characters."
 
-pub data Budget { proposal: Proposal }
-
 pub type State {
   // By user id. Show these to others, and not email addresses.
   pub names: store.Table<Text, UserName> = store.Table(),
-  pub budgets: store.Table<Text, Budget> = store.Table(),  // by id
+  pub budgets: store.Table<Text, Budget> = store.Table(),              // by id
+  pub divisions: store.Table<(Text, Text), Division> = store.Table(),  // by budget and member
 }
 
 pub State is store.Tables
@@ -39,15 +41,62 @@ pub State is saved_state.Stored {
   staff_role = Role.treasurer.rank()  // The lowest rank for an export that takes `Staff`.
 
   // This runs after every change, whichever mutation, job or sign-up made it. If a rule is broken,
-  // nothing is saved. To add a rule, copy one of these, and test it in state.tests.
+  // nothing is saved. Each `proved require` has `stet prove` show that no change breaks its rule.
   fn rules(before: State, after: State, edit tx: saved_state.Tx) {
     // A new table won't compile until it's listed here. Give it a rule, or write `name: _`.
-    State { names, budgets: _ } = after
+    State { names, budgets, divisions } = after
 
     only_own_name = names.all_changes(before.names, (member_id, _, _) => member_id == tx.user_id)
     tx.guard_rule(
       "only a treasurer can set someone else's name",
       only_own_name or tx.role >= Role.treasurer.rank(),
     )
+
+    only_treasurers = tx.keeps_rule(
+      "only a treasurer opens, changes, closes or deletes a budget",
+      change_rules.only_treasurers_run_budgets(before, after, tx),
+    )
+    proved require only_treasurers
+
+    stays_closed = tx.keeps_rule(
+      "a closed budget is never changed, reopened or deleted",
+      change_rules.closed_budgets_stay(before, after),
+    )
+    proved require stays_closed
+
+    is_revised = tx.keeps_rule(
+      "a change to the pot or the categories sets earlier divisions aside",
+      change_rules.new_pots_are_revisions(before, after),
+    )
+    proved require is_revised
+
+    only_own = tx.keeps_rule(
+      "only a member hands in a division, and only their own",
+      change_rules.members_change_own_divisions(before, after, tx),
+    )
+    proved require only_own
+
+    in_time = tx.keeps_rule(
+      "no division changes after the close or the deadline",
+      change_rules.divisions_change_while_open(before, after, tx),
+    )
+    proved require in_time
+
+    is_current = tx.keeps_rule(
+      "a division written for an earlier pot is refused",
+      change_rules.new_divisions_are_current(before, after),
+    )
+    proved require is_current
+
+    // This one opens divisions, so it stays here, where no query can call it.
+    all_complete = divisions.all_changes(before.divisions, ((budget_id, member_id), _, now) => {
+      division = now else return true
+      asked = budgets.get(budget_id)?.proposal else return false
+      amounts = division.amounts.read(private_rows.read_as(member_id)) else return false
+      tally.is_complete(amounts, asked.pot, asked.categories.size)
+    })
+
+    is_complete = tx.keeps_rule("a division covers every category and totals the pot", all_complete)
+    proved require is_complete
   }
 }

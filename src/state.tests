@@ -1,17 +1,109 @@
 // These tests break each rule in `State.rules` on purpose. The mutations never do, so nothing else
-// would notice if a rule were weakened or removed. The same works for a rule that you add.
+// would notice if a rule were weakened or removed.
+import server/private_rows { Private }
+import ../share/proposal { Category, Dollars, Proposal }
+import ../share/tally { Tally }
+import ./budget { Outcome }
 
-// Returns whether the rules let `user_id` make this edit.
-fn is_allowed(user_id: Str, role: Int = 0, make_edit: fn(edit State)) -> Bool {
-  before = State {}
-  var after = copy before, tx = saved_state.fake_tx(user_id, Moment.epoch(), role)
+const noon = Moment.epoch() + 12h
+
+fn open_budget(closes_at: Moment? = none) -> Budget {
+  categories: List<Category> = [
+    Category { id: 1, name: "Trips" },
+    Category { id: 2, name: "Parties" },
+  ]
+  Budget { proposal: Proposal { title: "2027", pot: 100, categories, closes_at }, revision: 2 }
+}
+
+fn closed(open: Budget) -> Budget {
+  Budget {
+    ..open,
+    outcome: Outcome { closed_at: noon, division_count: 0, tally: Tally(100, 2, []) },
+  }
+}
+
+fn division_by(owner: Str, amounts: List<Dollars> = [60, 40], revision: Int = 2) -> Division {
+  Division { revision, pot: 100, category_ids: [1, 2], amounts: Private(owner, amounts) }
+}
+
+// Returns whether the rules let `user_id` make this edit at noon. The budgets are "open", "closed"
+// and "overdue", whose deadline is noon, and Ann has divided each.
+fn is_allowed(user_id: Str, role: Role, make_edit: fn(edit State)) -> Bool {
+  var before = State {}
+  before.budgets.insert("open", open_budget())
+  before.budgets.insert("closed", closed(open_budget()))
+  before.budgets.insert("overdue", open_budget(noon))
+  for id in before.budgets.all().keys() { before.divisions.insert((id, "ann"), division_by("ann")) }
+
+  var after = copy before, tx = saved_state.fake_tx(user_id, noon, role.rank())
   make_edit(edit after)
   saved_state.run_rules(before, after, edit tx)
-  tx.broken_rule is none  // It's an Error, whose text() is the rule's message, or else its name.
+  tx.broken_rule is none
 }
 
 test "only a treasurer can set someone else's name" {
-  expect is_allowed("ann", current => current.names.put("ann", "Ann"))
-  expect not is_allowed("bo", current => current.names.put("ann", "Ann"))
-  expect is_allowed("bo", Role.treasurer.rank(), current => current.names.put("ann", "Ann"))
+  expect is_allowed("ann", :waiting, db => db.names.put("ann", "Ann"))
+  expect not is_allowed("bo", :member, db => db.names.put("ann", "Ann"))
+  expect is_allowed("bo", :treasurer, db => db.names.put("ann", "Ann"))
+}
+
+test "only a treasurer opens, changes, closes or deletes a budget" {
+  role = each(Role.member, Role.treasurer)
+  may = role is :treasurer
+  expect may == is_allowed("bo", role, db => db.budgets.put("new", open_budget()))
+  expect may == is_allowed("bo", role, db => db.budgets.put("open", open_budget(noon + 1h)))
+  expect may == is_allowed("bo", role, db => db.budgets.put("open", closed(open_budget())))
+  expect may == is_allowed("bo", role, db => db.budgets.remove("open"))
+}
+
+test "a deadline lets the server close a budget, but not change what it asked" {
+  expect is_allowed("", :waiting, db => db.budgets.put("overdue", closed(open_budget(noon))))
+  expect not is_allowed("", :waiting, db => db.budgets.put("overdue", open_budget()))
+}
+
+test "a closed budget is never changed, reopened or deleted" {
+  expect not is_allowed("bo", :admin, db => db.budgets.put("closed", closed(open_budget(noon))))
+  expect not is_allowed("bo", :admin, db => db.budgets.put("closed", open_budget()))
+  expect not is_allowed("bo", :admin, db => db.budgets.remove("closed"))
+}
+
+test "a change to the pot or the categories needs a later revision" {
+  var changed = open_budget()
+  match each(0..4) {
+    0 => changed.proposal.pot = 101
+    1 => changed.proposal.categories[0].name = "Cruises"
+    2 => changed.proposal.categories.swap(0, 1)
+    else => changed.proposal.categories.push(Category { id: 3, name: "Boats" })
+  }
+
+  changed.revision = each(1, 2, 3)
+  expect is_allowed("bo", :treasurer, db => db.budgets.put("open", changed))
+    == (changed.revision == 3)
+}
+
+test "only a member hands in a division, and only their own" {
+  expect is_allowed("bo", :member, db => db.divisions.put(("open", "bo"), division_by("bo")))
+  expect not is_allowed("bo", :waiting, db => db.divisions.put(("open", "bo"), division_by("bo")))
+  expect not is_allowed("bo", :admin, db => db.divisions.put(("open", "cy"), division_by("cy")))
+  expect is_allowed("ann", :member, db => db.divisions.remove(("open", "ann")))
+  expect not is_allowed("bo", :admin, db => db.divisions.remove(("open", "ann")))
+}
+
+test "no division changes after the close or the deadline" {
+  id = each("closed", "overdue")
+  expect not is_allowed("bo", :member, db => db.divisions.put((id, "bo"), division_by("bo")))
+  expect not is_allowed("ann", :member, db => db.divisions.remove((id, "ann")))
+}
+
+test "a division written for an earlier pot is refused" {
+  stale = division_by("bo", revision: 1)
+  expect not is_allowed("bo", :member, db => db.divisions.put(("open", "bo"), stale))
+}
+
+test "a division covers every category and totals the pot" {
+  wrong: List<List<Dollars>> = [[60, 39], [60, 41], [100], [60, 40, 0]]
+  for amounts in wrong {
+    division = division_by("bo", amounts)
+    expect not is_allowed("bo", :member, db => db.divisions.put(("open", "bo"), division))
+  }
 }

@@ -1,0 +1,29 @@
+// A budget and a member's division of it, as they're saved.
+import server/private_rows { Private }
+import ../share/proposal { Dollars, Pot, Proposal }
+import ../share/tally { Tally }
+
+// `revision` goes up whenever the pot or the categories change. A budget is closed once it has an
+// `outcome`, which is saved so that no query has to read the divisions behind it.
+pub data Budget { proposal: Proposal, revision: Int = 1, outcome: Outcome? = none }
+  where if outcome is some(closed) { closed.tally.plan.sum() == proposal.pot } else { true }
+
+pub data Outcome { closed_at: Moment, division_count: Int, tally: Tally }
+
+// `revision`, `pot` and `category_ids` say what it was written for. Only the amounts are secret, so
+// divisions can be counted without being opened.
+pub data Division {
+  revision: Int,
+  pot: Pot,
+  category_ids: List<Int>,
+  amounts: Private<List<Dollars>>,
+}
+
+// A deadline holds from its very moment, even if the server hasn't closed the budget yet.
+pub fn Budget.is_open(self, now: Moment) -> Bool {
+  claim result == (@outcome is none and if @proposal.closes_at is some(end) { now < end })
+
+  @outcome is none and not @proposal.is_overdue(now)
+}
+
+pub fn Budget.counts(self, division: Division) -> Bool { division.revision == @revision }

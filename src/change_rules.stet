@@ -1,0 +1,47 @@
+// The tests behind `State.rules`. Each compares the State before a change with the State after it.
+import server/saved_state { Tx }
+import ./roles { Role }
+import ./state { State }
+
+// The one change that needs no treasurer is the close of a budget whose deadline has passed.
+pub fn only_treasurers_run_budgets(before: State, after: State, tx: Tx) -> Bool {
+  tx.role >= Role.treasurer.rank() or after.budgets.all_changes(before.budgets, (_, was, now) => {
+    (some(earlier), some(later)) = (was, now) else return false
+    earlier.proposal.is_overdue(tx.now)
+      and later.proposal == earlier.proposal
+      and later.revision == earlier.revision
+  })
+}
+
+pub fn closed_budgets_stay(before: State, after: State) -> Bool {
+  after.budgets.all_old_rows(before.budgets, earlier => earlier.outcome is none)
+}
+
+pub fn new_pots_are_revisions(before: State, after: State) -> Bool {
+  after.budgets.all_changes(before.budgets, (_, was, now) => {
+    (some(earlier), some(later)) = (was, now) else return true
+    later.revision > earlier.revision
+      or (later.revision == earlier.revision and later.proposal.asks_the_same(earlier.proposal))
+  })
+}
+
+// The exception is for a budget that's deleted, whose divisions go with it.
+pub fn members_change_own_divisions(before: State, after: State, tx: Tx) -> Bool {
+  after.divisions.all_changes(before.divisions, ((budget_id, member_id), _, now) => {
+    (member_id == tx.user_id and tx.role >= Role.member.rank())
+      or (now is none and not after.budgets.has(budget_id))
+  })
+}
+
+pub fn divisions_change_while_open(before: State, after: State, tx: Tx) -> Bool {
+  after.divisions.all_changes(before.divisions, ((budget_id, _), _, now) => {
+    if after.budgets.get(budget_id) is some(found) { found.is_open(tx.now) } else { now is none }
+  })
+}
+
+pub fn new_divisions_are_current(before: State, after: State) -> Bool {
+  after.divisions.all_changes(before.divisions, ((budget_id, _), _, now) => {
+    division = now else return true
+    after.budgets.get(budget_id)?.revision == division.revision
+  })
+}
