@@ -11,6 +11,8 @@ h1, h2, h3 { overflow-wrap: anywhere }
 .brand { font-family: var(--font-heading); white-space: nowrap }
 .account-link { display: flex; align-items: center; gap: 0.5rem; color: inherit; text-decoration: none }
 
+main.medium { max-width: 52rem }
+
 /* A main column with a narrow one beside it, which goes below on a small screen. */
 .with-aside { display: grid; grid-template-columns: minmax(0, 1fr); gap: 1.5rem; align-items: start }
 @media (width >= 60rem) {

@@ -1,12 +1,32 @@
 // Who may see and do what. Queries and mutations get their rows from these functions, and don't
 // test the user themselves.
-import server/backend { User }
-import ./roles
+import calls
+import server/backend { Staff, User }
 import ./budget { Budget }
+import ./roles
 import ./state { State }
 
 // Every budget with its id, newest first.
 pub fn budgets(db: State, user: User) -> List<(Text, Budget)> {
   roles.check_at_least(user.role, :member)
   db.budgets.all().reversed().to_list()
+}
+
+pub fn budget_to_see(db: State, user: User, id: Str) -> Budget {
+  roles.check_at_least(user.role, :member)
+  existing(db, id)
+}
+
+// Only a treasurer or an admin is given a `Staff`.
+pub fn budget_to_run(db: State, _treasurer: Staff, id: Str, now: Moment) -> Budget {
+  found = existing(db, id)
+  if not found.is_open(now) {
+    fail calls.invalid("This budget has closed, and its result is final.")
+  }
+
+  found
+}
+
+fn existing(db: State, id: Str) -> Budget {
+  db.budgets.get(id) else fail calls.not_found("That budget doesn't exist, or has been deleted.")
 }

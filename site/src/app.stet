@@ -5,7 +5,9 @@ import icons { Icon }
 import site
 import ./layout { Layout }
 import ./account_screen
+import ./budget_screen
 import ./home_screen
+import ./proposal_screens
 import ./people_screen
 import ./reset_screens
 import ./sign_in { SignInForm }

@@ -1,0 +1,150 @@
+// The treasurer's forms, which open a budget and change one.
+import editing { Draft }
+import icons { Icon }
+import router
+import extra/sortable { Sortable }
+import ../../share/proposal { Category, Proposal, max_categories, min_categories }
+import ../../src/treasury
+import ./layout { Field, Shell }
+
+view NewBudget() at "/budgets/new" in Shell {
+  live suggested = await Server.treasury.suggested_categories()
+  var draft = Draft<Proposal>.blank().preset((edit new) => new.categories.set(@suggested))
+
+  <title>"New budget"</title>
+  <main class="flow medium">
+    <hgroup>
+      <h1>"New budget"</h1>
+      <p>"Say how much there is and where it can go. Each member then divides it their own way."</p>
+    </hgroup>
+    <form
+      class="card"
+      edits={edit @draft}
+      key={1}
+      on.submit={
+        id = await Server.treasury.open(form)
+        router.push("/budgets/{id}")
+      }
+    >
+      <ProposalFields draft={edit @draft}/>
+      <footer>
+        <button class="primary">"Open the budget"</button>
+        <button type="button" on.click={router.push("/")}>"Cancel"</button>
+      </footer>
+    </form>
+  </main>
+}
+
+view EditBudget(id: Text) at "/budgets/{id}/edit" in Shell {
+  live saved = await Server.treasury.to_edit(id)
+  var draft = Draft.of(@saved)
+
+  <title>"Edit budget"</title>
+  <main class="flow medium">
+    <h1>"Edit budget"</h1>
+    <form
+      class="card"
+      edits={edit @draft}
+      key={id}
+      on.submit={
+        await Server.treasury.change(id, form)
+        router.push("/budgets/{id}")
+      }
+    >
+      <ProposalFields draft={edit @draft}/>
+      if @draft.value() is some(edited) and not edited.asks_the_same(@saved) {
+        <p class="alert warning" role="status">
+          "This changes the pot or its categories, so any division that's already in will be set aside until its member hands in a new one."
+        </p>
+      }
+      <footer>
+        <button class="primary">"Save changes"</button>
+        <button type="button" on.click={router.push("/budgets/{id}")}>"Cancel"</button>
+      </footer>
+    </form>
+  </main>
+}
+
+view ProposalFields(edit draft: Draft<Proposal>) {
+  <Field label="Title" placeholder="Next season" value={edit @draft.title} required/>
+  <div class="columns">
+    <Field label="Pot in dollars" inputmode="numeric" value={edit @draft.pot} required/>
+    <Field label="Deadline (optional)" type="datetime-local" value={edit @draft.closes_at}/>
+  </div>
+  <div><label>"Note to members (optional)" <textarea value={edit @draft.note}/></label></div>
+  <fieldset name="categories">
+    <legend>"Categories"</legend>
+    <CategoryFields draft={edit @draft}/>
+  </fieldset>
+}
+
+view CategoryFields(edit draft: Draft<Proposal>) {
+  live ids = @draft.categories.filter_map(category => category.id.value())
+
+  fn move_category(move: sortable.Move<Int>) {
+    moved = @draft.categories.remove(move.from.index)
+    @draft.categories.insert(move.to.index, moved)
+  }
+
+  <Sortable
+    items={@ids}
+    id={id => id}
+    name={id => @draft.categories.first_where(it => it.id.value() == id)?.name.text() else ""}
+    label="Categories"
+    by_handle_only
+    on.move={move_category(value)}
+  >
+    view row(id) {
+      if @ids.find(id) is some(i) {
+        <CategoryRow
+          category={edit @draft.categories[i]}
+          number={i + 1}
+          may_remove={@ids.size > min_categories}
+          on.remove={_ = @draft.categories.remove(i)}
+        />
+      }
+    }
+  </Sortable>
+  <div class="row">
+    <button
+      type="button"
+      disabled={@ids.size >= max_categories}
+      on.click={@draft.categories.add().id.set(Random.below(1 << 50))}
+    >
+      <Icon name={icons.plus}/>
+      "Add a category"
+    </button>
+    <small class="muted">
+      "If two tie for a spare dollar, the one that's listed first gets it."
+    </small>
+  </div>
+}
+
+view CategoryRow(edit category: Draft<Category>, number: Int, may_remove: Bool, on.remove) {
+  <div class="category-fields">
+    <div>
+      <input
+        aria-label="Name of category {number}"
+        placeholder="Name"
+        value={edit @category.name}
+        required
+      />
+    </div>
+    <div class="category-note">
+      <input
+        aria-label="Note on category {number}"
+        placeholder="What it covers (optional)"
+        value={edit @category.note}
+      />
+    </div>
+    <button
+      type="button"
+      class="ghost icon"
+      aria-label="Remove category {number}"
+      disabled={not may_remove}
+      on.click={on.remove()}
+    >
+      <Icon name={icons.x}/>
+    </button>
+  </div>
+}

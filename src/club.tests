@@ -1,0 +1,33 @@
+// The people and the budget that the scenes share.
+import calls { Edit }
+import server/scenarios { TestClient }
+import ../share/proposal { Category, Pot, Proposal }
+import ./budgets
+import ./people { invited }
+import ./treasury
+
+pub fn treasurer(name: Str = "tess") -> TestClient { invited(name, :treasurer).0 }
+pub fn member(name: Str) -> TestClient { invited(name).0 }
+
+pub fn season(pot: Pot = 1000, closes_at: Moment? = none) -> Proposal {
+  categories: List<Category> = [
+    Category { id: 11, name: "Trips" },
+    Category { id: 12, name: "Equipment" },
+    Category { id: 13, name: "Parties" },
+  ]
+  Proposal { title: "2027 season", pot, categories, closes_at }
+}
+
+// Has Tess, a treasurer, open a budget of $1,000. Returns her and its id.
+pub fn open_season(closes_at: Moment? = none) -> (TestClient, Text) {
+  tess = treasurer()
+  id = tess.send(Server.treasury.open(season(closes_at: closes_at)))
+  (tess, id)
+}
+
+pub fn revise(tess: TestClient, id: Str, make_edit: fn(edit Proposal)) {
+  seen = tess.send(Server.budgets.one(id)).proposal
+  var changed = copy seen
+  make_edit(edit changed)
+  _ = tess.send(Server.treasury.change(id, Edit.of(seen, changed)))
+}

@@ -1,0 +1,67 @@
+// What a treasurer does to a budget.
+import calls { Edit }
+import unicode
+import server/backend { Now, Staff, Tx, User }
+import ../share/proposal { Categories, Category, Proposal }
+import ./access
+import ./budget { Budget }
+import ./state { State }
+
+// A new budget starts from the last one's categories, since a club's seldom change much.
+export query suggested_categories(treasurer: Staff, db: State) -> Categories {
+  all = access.budgets(db, User.of_staff(treasurer))
+  if all.first() is some((_, newest)) { return newest.proposal.categories }
+  [
+    Category { id: 1, name: "Trips" },
+    Category { id: 2, name: "Equipment" },
+    Category { id: 3, name: "Parties" },
+  ]
+}
+
+export query to_edit(treasurer: Staff, db: State, now: Now, id: Text) -> Proposal {
+  access.budget_to_run(db, treasurer, id, now).proposal
+}
+
+// Returns the new budget's id.
+export mutation open(_: Staff, edit db: State, edit tx: Tx, proposal: Proposal) -> Text {
+  check_proposal(proposal, tx.now)
+  id = tx.new_id()
+  db.budgets.insert(id, Budget { proposal })
+  id
+}
+
+// A new pot or new categories make a new revision, which sets aside every division that's in.
+export mutation change(
+  treasurer: Staff,
+  edit db: State,
+  edit tx: Tx,
+  id: Text,
+  edited: Edit<Proposal>,
+) -> Proposal {
+  saved = access.budget_to_run(db, treasurer, id, tx.now)
+  proposal = edited.over(saved.proposal)
+  check_proposal(proposal, tx.now)
+  revision = if proposal.asks_the_same(saved.proposal) {
+    saved.revision
+  } else {
+    saved.revision + 1
+  }
+
+  db.budgets.put(id, Budget { proposal, revision })
+  proposal
+}
+
+fn check_proposal(proposal: Proposal, now: Moment) {
+  if proposal.is_overdue(now) {
+    fail calls.invalid("That time has already passed.", field: "closes_at")
+  }
+
+  for i, category in proposal.categories {
+    earlier = proposal.categories[..i]
+    if earlier.any(it => it.id == category.id or is_same_name(it.name, category.name)) {
+      fail calls.invalid("That category is already listed.", field: "categories[{i}].name")
+    }
+  }
+}
+
+fn is_same_name(one: Str, other: Str) -> Bool { unicode.name_key(one) == unicode.name_key(other) }
