@@ -2,7 +2,9 @@
 // test the user themselves.
 import calls
 import server/backend { Staff, User }
-import ./budget { Budget }
+import server/private_rows
+import ../share/proposal { Dollars }
+import ./budget { Budget, Division }
 import ./roles
 import ./state { State }
 
@@ -17,6 +19,15 @@ pub fn budget_to_see(db: State, user: User, id: Str) -> Budget {
   existing(db, id)
 }
 
+pub fn budget_to_divide(db: State, user: User, id: Str, now: Moment) -> Budget {
+  found = budget_to_see(db, user, id)
+  if not found.is_open(now) {
+    fail calls.invalid("This budget has closed, so divisions can no longer be changed.")
+  }
+
+  found
+}
+
 // Only a treasurer or an admin is given a `Staff`.
 pub fn budget_to_run(db: State, _treasurer: Staff, id: Str, now: Moment) -> Budget {
   found = existing(db, id)
@@ -29,4 +40,11 @@ pub fn budget_to_run(db: State, _treasurer: Staff, id: Str, now: Moment) -> Budg
 
 fn existing(db: State, id: Str) -> Budget {
   db.budgets.get(id) else fail calls.not_found("That budget doesn't exist, or has been deleted.")
+}
+
+// Returns none if the division is someone else's.
+pub fn own_amounts(user: User, division: Division) -> List<Dollars>? {
+  claim (result is not none) == (division.amounts.owner == user.id)
+
+  division.amounts.read(private_rows.read_as(user.id))
 }

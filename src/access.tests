@@ -1,9 +1,12 @@
 import server/access_test { Customer }
 import server/scenarios { anonymous }
 import server/two_worlds
+import ../share/proposal { Proposal }
 import ./account { joined, signed_in }
+import ./club { handing_in, member, open_season, season }
 import ./main { play }
 import ./people { invited }
+import ./treasury
 
 // This fails if a user can see or change what's another's, or use what's only for staff. It finds
 // each export by itself. What the whole club shares is listed here.
@@ -13,12 +16,14 @@ test "each route keeps users apart" with scenarios {
     :shared("/_calls/account/join"),
     :shared("/_calls/reset/*"),
     :shared("/_calls/budgets/*"),
+    // Every member divides the same budgets, so a budget's id is no one's own.
+    :shared_input("POST /_calls/divisions/hand_in", "id"),
+    :shared_input("POST /_calls/divisions/withdraw", "id"),
   ])
 }
 
 // The test above lets a `:shared` route send anything. This one plays a scene twice, changing only
-// a secret, and fails if any route then sends an outsider something different. Copy it for each
-// thing that your app hides, such as a private title or a bid.
+// a secret, and fails if any route then sends an outsider something different.
 test "only a treasurer can tell what a member's email address is" with scenarios {
   set_time_limit(5m)
   two_worlds.run(play, worlds => {
@@ -29,6 +34,20 @@ test "only a treasurer can tell what a member's email address is" with scenarios
       () => admin.post_call(Server.people.invite("Ann", "ann@example.com", :member)),
       () => admin.post_call(Server.people.invite("Ann", "amy@example.com", :member)),
     )
+  })
+}
+
+test "before the close, nobody can tell how another member divided the pot" with scenarios {
+  set_time_limit(5m)
+  two_worlds.run(play, worlds => {
+    ((tess, id), ann, bo) = (open_season(), member("ann"), member("bo"))
+    _ = worlds.secretly_either(
+      owner: ann,
+      outsiders: [copy bo, tess, signed_in("admin"), joined("mal"), anonymous()],
+      () => ann.post_call(handing_in(id, [1000, 0, 0])),
+      () => ann.post_call(handing_in(id, [1, 333, 666])),
+    )
+    bo.send(handing_in(id, [1, 333, 666]))
   })
 }
 
@@ -45,6 +64,12 @@ fn set_up_users(name: Str) -> Customer {
   expect signed_out.post("/_calls/sign_out", "").status() == 204
   ((clerk, _), (leaver, leaver_id)) =
     (invited("clerk-{name}", :treasurer), invited("left-{name}", :treasurer))
+  id = clerk.send(Server.treasury.open(Proposal {
+    ..season(closes_at: Clock.now() + 999h),
+    note: "Be bold",
+  }))
+
+  for voter in [copy user, copy leaver] { voter.send(handing_in(id, [500, 300, 200])) }
   Customer {
     people: [user],
     staff: [copy admin, copy clerk],  // They may see every user's data.

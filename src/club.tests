@@ -1,8 +1,9 @@
 // The people and the budget that the scenes share.
-import calls { Edit }
+import calls { Edit, ExportCall, Seen }
 import server/scenarios { TestClient }
-import ../share/proposal { Category, Pot, Proposal }
+import ../share/proposal { Category, Dollars, Pot, Proposal }
 import ./budgets
+import ./divisions
 import ./people { invited }
 import ./treasury
 
@@ -30,4 +31,8 @@ pub fn revise(tess: TestClient, id: Str, make_edit: fn(edit Proposal)) {
   var changed = copy seen
   make_edit(edit changed)
   _ = tess.send(Server.treasury.change(id, Edit.of(seen, changed)))
+}
+
+pub fn handing_in(id: Str, amounts: List<Dollars>, revision: Int = 1) -> ExportCall<()> {
+  Server.divisions.hand_in(id, Seen.of(revision), amounts)
 }

@@ -100,3 +100,10 @@ pub State is saved_state.Stored {
     proved require is_complete
   }
 }
+
+// The divisions that were written for the budget as it is now.
+pub fn State.counted_divisions(self, id: Str, budget: Budget) -> List<Division> {
+  claim every division in result { division.revision == budget.revision }
+
+  @divisions.all().under(id).values().filter(division => budget.counts(division))
+}

@@ -1,0 +1,57 @@
+// A member hands in their division of a budget, or takes it back. Nothing here depends on anyone
+// else's amounts, so no refusal can give those away.
+import calls { Seen }
+import server/backend { Tx, User }
+import server/private_rows { Private }
+import ../share/money { dollars }
+import ../share/proposal { Dollars, Proposal }
+import ./access
+import ./budget { Division }
+import ./state { State }
+
+// `amounts` is in the order of the categories. It replaces any division that the member had in.
+export mutation hand_in(
+  user: User,
+  edit db: State,
+  edit tx: Tx,
+  id: Text,
+  revision: Seen<Int>,
+  amounts: List<Dollars>,
+) {
+  claim if succeeds { (old db).budgets.row(id)?.revision == revision.value }
+
+  budget = access.budget_to_divide(db, user, id, tx.now)
+  asked = budget.proposal
+  revision.check_unchanged(
+    budget.revision,
+    "Your division was written for an earlier pot or other categories. Check it against the budget as it is now, and hand it in again.",
+  )
+  check_complete(amounts, asked)
+  db.divisions.put((id, user.id), Division {
+    revision: budget.revision,
+    pot: asked.pot,
+    category_ids: asked.categories.map(category => category.id),
+    amounts: Private(user.id, amounts),
+  })
+}
+
+export mutation withdraw(user: User, edit db: State, edit tx: Tx, id: Text) {
+  _ = access.budget_to_divide(db, user, id, tx.now)
+  db.divisions.remove((id, user.id))
+}
+
+fn check_complete(amounts: [Dollars], asked: Proposal) {
+  claim succeeds == (amounts.size == asked.categories.size and amounts.sum() == asked.pot)
+
+  if amounts.size != asked.categories.size {
+    fail calls.invalid(
+      "Give each of the {asked.categories.size} categories an amount, even if it's $0."
+    )
+  }
+
+  if amounts.sum() != asked.pot {
+    fail calls.invalid(
+      "Your division comes to {dollars(amounts.sum())}, but the pot is {dollars(asked.pot)}."
+    )
+  }
+}
