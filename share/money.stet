@@ -1,5 +1,28 @@
-// Amounts as people read them.
+// Amounts as people read and type them.
+import ./proposal { Dollars, Pot }
 
 pub fn dollars(amount: Int) -> Text { "${amount.with_commas()}" }
 
 expect dollars(12500) == "$12,500"
+
+// The part's share of the pot, to the nearest whole percent.
+pub fn percent(part: Int, pot: Pot) -> Text {
+  rounded = (200 * part + pot) / (2 * pot)
+  if rounded == 0 and part > 0 { "<1%" } else { "{rounded}%" }
+}
+
+expect percent(1, 3) == "33%" and percent(2, 3) == "67%"
+expect percent(1, 1000) == "<1%" and percent(0, 1000) == "0%"
+
+// Reads whole dollars, with or without a $ and commas. A blank is $0.
+pub fn read_dollars(typed: Str) -> Dollars? {
+  text = typed.trim().strip_prefix("$") else typed.trim()
+  if text.is_empty() { return 0 }
+  amount = try Dollars.of(try text.replace(",", "").to_int())
+
+  // A comma anywhere else may be meant as a decimal point.
+  if text.has(',') and text != amount.with_commas() { none } else { amount }
+}
+
+expect read_dollars(" $1,200 ") == 1200 and read_dollars("") == 0
+expect read_dollars(each("12.50", "12,50", "-5", "ten", "1000000001")) is none

@@ -1,5 +1,6 @@
 import tasks
-import server/scenarios { TestClient, anonymous, kill, start }
+import test_tabs { BrowserTab, css }
+import server/scenarios { TestClient, anonymous, becomes_true, kill, start, wait }
 import ./account { joined }
 import ./budgets
 import ./club { handing_in, member, open_season, revise }
@@ -81,8 +82,88 @@ test "a division that was accepted survives a crash or a failing disk" {
   play(() => {
     (tess, id) = open_season()
     reply = simulate(() => tess.post_call(handing_in(id, [500, 300, 200])))
-    is_accepted = not reply.is_closed() and reply.status() == 200
+    is_accepted = reply.end is :status(200)
     saved = saved_amounts(tess, id)
     expect saved == [500, 300, 200] or (not is_accepted and saved.is_empty())
+  })
+}
+
+// ## Through the page
+
+const amount_fields: List<Text> = ["Trips in dollars", "Equipment in dollars", "Parties in dollars"]
+
+fn enter(tab: BrowserTab, amounts: [Str]) {
+  for i, amount in amounts { tab.type(amount_fields[i], amount) }
+}
+
+fn entered(tab: BrowserTab) -> List<Text> { amount_fields.map(field => tab.value(field)) }
+
+test "the editor shows what's left, and only hands in a whole pot" with test_tabs {
+  play(() => {
+    (id, ann) = (open_season().1, member("ann"))
+    tab = ann.open_tab("/budgets/{id}")
+    expect tab.is_visible("$1,000 left to place") and not tab.is_visible("Edit budget")
+    enter(tab, ["900", "125"])
+    expect tab.is_visible("$25 over the pot") and tab.is_disabled("Hand in")
+    tab.type("Trips slider", "600")
+    expect tab.is_visible("$275 left to place") and tab.is_disabled("Hand in")
+    tab.click("Give Parties the rest")
+    expect tab.texts(css(".percent")) == ["60%", "13%", "28%"]
+    expect tab.attribute(css(".pot-bar .series-3"), "style") == "width: 27.5%;"
+
+    tab.click("Hand in")
+    expect tab.is_visible("Handed in") and saved_amounts(ann, id) == [600, 125, 275]
+    expect tab.texts(css(".stats dt + dd")) == ["$1,000", "1", "No deadline"]
+    enter(tab, ["875", "125", "0.50"])
+    expect tab.is_visible("Enter whole dollars, such as 250.") and tab.is_disabled("Hand in")
+    tab.click("Split equally")
+    expect entered(tab) == ["334", "333", "333"] and tab.is_visible("Changes not handed in")
+    tab.click("Withdraw my division")
+    expect saved_amounts(ann, id).is_empty()
+  })
+}
+
+test "a member whose division is set aside is told, and can scale it to the new pot"
+    with test_tabs {
+  play(() => {
+    ((tess, id), ann) = (open_season(), member("ann"))
+    ann.send(handing_in(id, [500, 300, 200]))
+    revise(tess, id, it => {
+      it.pot = 1200
+      it.categories.swap(0, 2)
+    })
+
+    tab = ann.open_tab("/budgets/{id}")
+    expect tab.has_text(css(".alert"), "You divided $1,000, and the pot is now $1,200.")
+    expect entered(tab) == ["500", "300", "200"]
+    tab.click("Scale to fit the pot")
+    tab.click("Hand in")
+    expect saved_amounts(ann, id) == [240, 360, 600] and tab.is_visible("Handed in")
+  })
+}
+
+test "a category that's renamed under a member's hands stops their first press" with test_tabs {
+  play(() => {
+    ((tess, id), ann) = (open_season(), member("ann"))
+    tab = ann.open_tab("/budgets/{id}")
+    enter(tab, ["500", "300", "200"])
+    revise(tess, id, it => { it.categories[0].name = "Cruises" })
+    expect becomes_true(30s, () => tab.is_visible("Cruises"))
+    tab.click("Hand in")
+    expect saved_amounts(ann, id).is_empty() and tab.has_text(css("body"), "has changed since")
+    tab.click("Hand in")
+    expect saved_amounts(ann, id) == [500, 300, 200]
+  })
+}
+
+test "a division is handed in once, whatever the network does" with test_tabs {
+  play(() => {
+    (id, ann) = (open_season().1, member("ann"))
+    tab = ann.open_tab("/budgets/{id}")
+    enter(tab, ["500", "300", "200"])
+    tab.set_network(each(:lost_request(1), :lost_reply(1), :repeat(5s)))
+    tab.click("Hand in")
+    wait(45s)
+    expect tab.is_visible("Handed in") and ann.send(Server.budgets.one(id)).division_count == 1
   })
 }

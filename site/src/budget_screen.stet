@@ -1,17 +1,58 @@
-// One budget.
+// One budget, which a member divides while it's open.
+import icons { Icon }
+import locale
+import widgets/relative_time { RelativeTime }
+import ../../share/money { dollars }
 import ../../src/account
-import ../../src/budgets
+import ../../src/budgets { ShownBudget }
+import ./division_editor { DivisionEditor }
 import ./layout { Shell }
 
 view BudgetScreen(id: Text) at "/budgets/{id}" in Shell {
   live budget = await Server.budgets.one(id)
   live me = await Server.account.me()
+  live asked = @budget.proposal
 
-  <title>{@budget.proposal.title}</title>
+  <title>{@asked.title}</title>
   <main class="flow">
-    <h1>{@budget.proposal.title}</h1>
-    if @me.is_treasurer {
-      <a class="button" href="/budgets/{id}/edit">"Edit budget"</a>
-    }
+    <hgroup>
+      <h1>{@asked.title}</h1>
+      if not @asked.note.is_blank() { <p class="note">{@asked.note}</p> }
+    </hgroup>
+    <OpenBudget budget={@budget} is_treasurer={@me.is_treasurer}/>
   </main>
+}
+
+view OpenBudget(budget: ShownBudget, is_treasurer: Bool) {
+  <dl class="stats">
+    <div><dt>"The pot"</dt><dd>{dollars(budget.proposal.pot)}</dd></div>
+    <div><dt>"Divisions in"</dt><dd>"{budget.division_count}"</dd></div>
+    <div>
+      <dt>"Closes"</dt>
+      if budget.proposal.closes_at is some(end) {
+        <dd><RelativeTime at={end}/></dd>
+        <dd>{locale.date_time(end)}</dd>
+      } else {
+        <dd>"No deadline"</dd>
+        <dd>"A treasurer will close it"</dd>
+      }
+    </div>
+  </dl>
+  <div class="with-aside">
+    <DivisionEditor budget={budget}/>
+    <aside class="stack">
+      if is_treasurer {
+        <a class="button" href="/budgets/{budget.id}/edit">"Edit budget"</a>
+      }
+      <section class="card stack">
+        <h2><Icon name={icons.lock}/>" Sealed until the close"</h2>
+        <p class="muted">
+          "Nobody else can see your amounts, not even a treasurer, and you can change them until the close."
+        </p>
+        <p class="muted">
+          "Then everyone sees each category's lowest, middle and highest amount, with no names."
+        </p>
+      </section>
+    </aside>
+  </div>
 }

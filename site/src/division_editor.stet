@@ -1,0 +1,184 @@
+// Where a member divides the pot.
+import calls
+import icons { Icon }
+import widgets/toasts
+import ../../share/money { dollars, percent, read_dollars }
+import ../../share/proposal { Category, Dollars, Pot }
+import ../../share/scaling { Weight }
+import ../../share/tally
+import ../../src/budgets { OwnDivision, ShownBudget }
+import ../../src/divisions
+import ./pot_bar { PotBar, Swatch, series }
+
+pub view DivisionEditor(budget: ShownBudget) {
+  // By category id, so that typing keeps its meaning if the categories change meanwhile.
+  var typed = Map<Int, Text>()
+
+  live pot = budget.proposal.pot
+  live categories = budget.proposal.categories
+  live texts = @categories.map(it => @typed.get(it.id) else saved_text(budget.mine, it.id))
+  live amounts: List<Dollars> = @texts.map(text => read_dollars(text) else 0)
+  live left = @pot - @amounts.sum()
+  live is_readable = @texts.all(text => read_dollars(text) is not none)
+  live is_complete = @is_readable and tally.is_complete(@amounts, @pot, @categories.size)
+  live is_in = budget.mine?.is_counted == true
+  live is_saved = @is_in and budget.mine?.amounts == @amounts
+  live decision = calls.deciding_on(budget.revision)
+
+  fn fill(amounts: [Int]) {
+    for i, category in @categories { @typed[category.id] = "{amounts[i]}" }
+  }
+
+  fn hand_in() {
+    sent = copy @typed
+    await Server.divisions.hand_in(budget.id, @decision.seen, @amounts)
+    if @typed == sent { @typed.clear() }
+    toasts.show("Your division is in.", kind: :success)
+  }
+
+  <form class="card" aria-label="Your division" on.submit={await hand_in()}>
+    <header class="row">
+      <h2>"Your division"</h2>
+      if @is_saved {
+        <span class="badge success"><Icon name={icons.check}/>"Handed in"</span>
+      } else if @is_in {
+        <span class="badge warning">"Changes not handed in"</span>
+      }
+    </header>
+    if budget.mine is some(mine) and not mine.is_counted {
+      <SetAside earlier_pot={mine.pot} pot={@pot}/>
+    }
+    <div class="amounts">
+      for i, category in @categories {
+        <AmountRow
+          category={category}
+          position={i}
+          text={@texts[i]}
+          pot={@pot}
+          left={@left}
+          on.enter={@typed[category.id] = value}
+        />
+      }
+    </div>
+    <div class="row">
+      <button
+        type="button"
+        class="small"
+        on.click={fill(scaling.split_equally(@pot, @categories.size))}
+      >
+        "Split equally"
+      </button>
+      <button
+        type="button"
+        class="small"
+        disabled={@left == 0 or @left == @pot or not @is_readable}
+        on.click={fill(scaling.scale(@pot, @amounts.map(amount => Weight(amount))))}
+      >
+        "Scale to fit the pot"
+      </button>
+      if @is_in {
+        <button
+          type="button"
+          class="ghost small end"
+          on.click={await Server.divisions.withdraw(budget.id)}
+        >
+          "Withdraw my division"
+        </button>
+      }
+    </div>
+    <div class="balance">
+      <PotBar
+        label="Your division"
+        categories={@categories}
+        amounts={@amounts.map(amount => Int(amount))}
+        pot={@pot}
+      />
+      <Balance left={@left} pot={@pot}/>
+      <button class="primary" disabled={not @is_complete or @is_saved}>"Hand in"</button>
+    </div>
+  </form>
+}
+
+fn saved_text(mine: OwnDivision?, category_id: Int) -> Text {
+  division = mine else return ""
+  position = division.category_ids.find(category_id) else return ""
+  "{division.amounts[position]}"
+}
+
+view SetAside(earlier_pot: Pot, pot: Pot) {
+  <p class="alert warning" role="status">
+    if earlier_pot == pot {
+      "The budget has changed since you handed in your division. "
+    } else {
+      "You divided {dollars(earlier_pot)}, and the pot is now {dollars(pot)}. "
+    }
+    "Your division won't count until you hand it in again."
+  </p>
+}
+
+view Balance(left: Int, pot: Pot) {
+  <output class.danger={left < 0} class.success={left == 0}>
+    if left > 0 {
+      "{dollars(left)} left to place"
+    } else if left < 0 {
+      "{dollars(-left)} over the pot"
+    } else {
+      "All {dollars(pot)} placed"
+    }
+  </output>
+}
+
+// `left` is what the whole division has yet to place, which is negative if it's over the pot.
+view AmountRow(category: Category, position: Int, text: Text, pot: Pot, left: Int, on.enter: Text) {
+  live amount: Int = read_dollars(text) else 0
+  live is_unreadable = read_dollars(text) is none
+
+  <div class="amount {series(position)}">
+    <div class="name">
+      <strong><Swatch position={position}/>{category.name}</strong>
+      <small class="muted">{category.note}</small>
+    </div>
+    <span class="percent muted number">{percent(@amount, pot)}</span>
+    <span class="input">
+      <span>"$"</span>
+      <input
+        aria-label="{category.name} in dollars"
+        aria-invalid={@is_unreadable}
+        inputmode="numeric"
+        autocomplete="off"
+        placeholder="0"
+        value={text}
+        on.input={on.enter(value)}
+      />
+    </span>
+    <input
+      type="range"
+      aria-label="{category.name} slider"
+      aria-valuetext={dollars(@amount)}
+      min="0"
+      max={pot}
+      step={slider_step(pot)}
+      value={@amount}
+      on.input={on.enter("{value}")}
+    />
+    <button
+      type="button"
+      class="link small"
+      aria-label="Give {category.name} the rest"
+      disabled={left == 0 or @amount + left < 0}
+      on.click={on.enter("{@amount + left}")}
+    >
+      "Give it the rest"
+    </button>
+    if @is_unreadable {
+      <small class="danger" role="alert">"Enter whole dollars, such as 250."</small>
+    }
+  </div>
+}
+
+// Dragging lands on round numbers, with at least a hundred stops where the pot allows.
+fn slider_step(pot: Pot) -> Int {
+  var step = 1
+  while step * 1000 <= pot { step *= 10 }
+  step
+}

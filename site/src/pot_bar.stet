@@ -1,0 +1,26 @@
+// The whole pot as one bar, with a colored part for each category.
+import ../../share/money { dollars }
+import ../../share/proposal { Category, Pot }
+
+const series_count = 8
+
+// Gives an element the `--series` color of the category at this position.
+pub fn series(position: Int) -> HtmlName { "series-{position % series_count + 1}" }
+
+// What's left of the pot stays empty. Amounts that come to more than the pot are squeezed to fit.
+pub view PotBar(label: Str, categories: [Category], amounts: [Int], pot: Pot) {
+  live whole = max(pot, amounts.sum())
+  live parts = List.filled_by(categories.size, i => "{categories[i].name} {dollars(amounts[i])}")
+
+  <div class="pot-bar" role="img" aria-label="{label}: {@parts.join(", ")}">
+    for i, category in categories if amounts[i] > 0 {
+      <span
+        class={series(i)}
+        style.width="{100.0 * F64(amounts[i]) / F64(@whole)}%"
+        data-tip={@parts[i]}
+      ></span>
+    }
+  </div>
+}
+
+pub view Swatch(position: Int) { <span class="swatch {series(position)}"></span> }
