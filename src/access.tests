@@ -3,10 +3,11 @@ import server/scenarios { anonymous }
 import server/two_worlds
 import ../share/proposal { Proposal }
 import ./account { joined, signed_in }
-import ./club { handing_in, member, open_season, season }
+import ./club { handing_in, member, open_season, season, standing }
 import ./main { play }
 import ./people { invited }
 import ./treasury
+import ./closing
 
 // This fails if a user can see or change what's another's, or use what's only for staff. It finds
 // each export by itself. What the whole club shares is listed here.
@@ -39,15 +40,39 @@ test "only a treasurer can tell what a member's email address is" with scenarios
 
 test "before the close, nobody can tell how another member divided the pot" with scenarios {
   set_time_limit(5m)
+  two_worlds.run(
+    play,
+    worlds => {
+      ((tess, id), ann, bo) = (open_season(), member("ann"), member("bo"))
+      _ = worlds.secretly_either(
+        owner: ann,
+        outsiders: [copy bo, tess, signed_in("admin"), joined("mal"), anonymous()],
+        () => ann.post_call(handing_in(id, [1000, 0, 0])),
+        () => ann.post_call(handing_in(id, [1, 333, 666])),
+      )
+      bo.send(handing_in(id, [1, 333, 666]))
+    },
+    except: ["POST /_calls/closing/close"],
+  )
+}
+
+test "after the close, nobody can tell whose amounts were whose" with scenarios {
+  set_time_limit(5m)
   two_worlds.run(play, worlds => {
-    ((tess, id), ann, bo) = (open_season(), member("ann"), member("bo"))
+    ((tess, id), ann, bo, cy) = (open_season(), member("ann"), member("bo"), member("cy"))
     _ = worlds.secretly_either(
       owner: ann,
-      outsiders: [copy bo, tess, signed_in("admin"), joined("mal"), anonymous()],
-      () => ann.post_call(handing_in(id, [1000, 0, 0])),
-      () => ann.post_call(handing_in(id, [1, 333, 666])),
+      outsiders: [cy, copy tess],
+      () => {
+        bo.send(handing_in(id, [1, 333, 666]))
+        ann.post_call(handing_in(id, [1000, 0, 0]))
+      },
+      () => {
+        bo.send(handing_in(id, [1000, 0, 0]))
+        ann.post_call(handing_in(id, [1, 333, 666]))
+      },
     )
-    bo.send(handing_in(id, [1, 333, 666]))
+    tess.send(Server.closing.close(standing(tess, id)))
   })
 }
 
@@ -73,7 +98,7 @@ fn set_up_users(name: Str) -> Customer {
   Customer {
     people: [user],
     staff: [copy admin, copy clerk],  // They may see every user's data.
-    staff_only: ["/_calls/people/*", "/_calls/treasury/*"],
+    staff_only: ["/_calls/people/*", "/_calls/treasury/*", "/_calls/closing/*"],
     refused: [(signed_out, "/_calls/account/me"), (clerk, only_for_admins)],
     leavers: [(leaver, admin.new_call(Server.people.set_disabled(leaver_id, true)))],
   }

@@ -1,5 +1,6 @@
 // A budget and a member's division of it, as they're saved.
 import server/private_rows { Private }
+import server/store
 import ../share/proposal { Dollars, Pot, Proposal }
 import ../share/tally { Tally }
 
@@ -9,6 +10,14 @@ pub data Budget { proposal: Proposal, revision: Int = 1, outcome: Outcome? = non
   where if outcome is some(closed) { closed.tally.plan.sum() == proposal.pot } else { true }
 
 pub data Outcome { closed_at: Moment, division_count: Int, tally: Tally }
+
+pub data BudgetIndexes { deadline: store.Due }
+
+pub BudgetIndexes is store.Indexes<Text, Budget> {
+  fn add_keys(edit self, _id: Text, budget: Budget) {
+    if budget.outcome is none { @deadline.add(budget.proposal.closes_at) }
+  }
+}
 
 // `revision`, `pot` and `category_ids` say what it was written for. Only the amounts are secret, so
 // divisions can be counted without being opened.

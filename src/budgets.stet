@@ -2,7 +2,7 @@
 import server/backend { User }
 import ../share/proposal { Dollars, Pot, Proposal }
 import ./access
-import ./budget { Budget }
+import ./budget { Budget, Outcome }
 import ./state { State }
 
 // `division_count` leaves out those that have been set aside.
@@ -12,6 +12,7 @@ pub data ShownBudget {
   revision: Int,
   division_count: Int,
   mine: OwnDivision?,
+  outcome: Outcome?,
 }
 
 // One that isn't counted was written for an earlier revision, whose pot and categories it has.
@@ -32,6 +33,7 @@ fn shown(db: State, user: User, id: Str, saved: Budget) -> ShownBudget {
     revision: saved.revision,
     division_count: db.counted_divisions(id, saved).size,
     mine: own_division(db, user, id, saved),
+    outcome: saved.outcome,
   }
 }
 

@@ -3,6 +3,7 @@ import calls { Edit, ExportCall, Seen }
 import server/scenarios { TestClient }
 import ../share/proposal { Category, Dollars, Pot, Proposal }
 import ./budgets
+import ./closing { Standing }
 import ./divisions
 import ./people { invited }
 import ./treasury
@@ -35,4 +36,9 @@ pub fn revise(tess: TestClient, id: Str, make_edit: fn(edit Proposal)) {
 
 pub fn handing_in(id: Str, amounts: List<Dollars>, revision: Int = 1) -> ExportCall<()> {
   Server.divisions.hand_in(id, Seen.of(revision), amounts)
+}
+
+pub fn standing(reader: TestClient, id: Str) -> Seen<Standing> {
+  shown = reader.send(Server.budgets.one(id))
+  Seen.of(Standing { id, revision: shown.revision, division_count: shown.division_count })
 }

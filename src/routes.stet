@@ -4,6 +4,7 @@ import server/http
 import ./account
 import ./account_mail
 import ./budgets
+import ./closing
 import ./divisions
 import ./people
 import ./reset
@@ -21,6 +22,7 @@ pub fn config() -> http.Config {
 pub fn add(edit router: backend.Router) {
   account.add_routes(edit router)
   budgets.add_routes(edit router)
+  closing.add_routes(edit router)
   divisions.add_routes(edit router)
   people.add_routes(edit router)
   reset.add_routes(edit router)
@@ -28,6 +30,7 @@ pub fn add(edit router: backend.Router) {
   backend.add_sign_out(edit router, database)
   router.background(() => account_mail.send_codes(database))
   router.background(() => account_mail.send_links(database))
+  router.background(() => closing.close_at_deadlines())
 }
 
 // Says who sent each request.

@@ -5,7 +5,7 @@ import server/private_rows
 import server/saved_state
 import server/store
 import ../share/tally
-import ./budget { Budget, Division }
+import ./budget { Budget, BudgetIndexes, Division }
 import ./change_rules
 import ./roles { Role }
 
@@ -16,7 +16,7 @@ pub type UserName = Text
 pub type State {
   // By user id. Show these to others, and not email addresses.
   pub names: store.Table<Text, UserName> = store.Table(),
-  pub budgets: store.Table<Text, Budget> = store.Table(),              // by id
+  pub budgets: store.Table<Text, Budget, store.InMemory, BudgetIndexes> = store.Table(),
   pub divisions: store.Table<(Text, Text), Division> = store.Table(),  // by budget and member
 }
 

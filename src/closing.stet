@@ -1,0 +1,68 @@
+// How a budget ends: a treasurer or its deadline closes it, or a treasurer deletes it.
+import calls { Seen }
+import server/backend { Staff, Tx }
+import server/jobs
+import server/private_rows
+import ../share/tally { Tally }
+import ./access
+import ./budget { Budget, Outcome }
+import ./state { database, State }
+
+// What a treasurer's decision to close or delete a budget depends on.
+pub data Standing { key id: Text, revision: Int, division_count: Int }
+
+export mutation close(treasurer: Staff, edit db: State, edit tx: Tx, seen: Seen<Standing>) {
+  budget = as_seen(db, treasurer, seen, tx.now)
+  if seen.value.division_count == 0 {
+    fail calls.invalid("No division is in yet, so there's nothing to make a plan from.")
+  }
+
+  settle(edit db, seen.value.id, budget, tx.now)
+}
+
+export mutation delete(treasurer: Staff, edit db: State, edit tx: Tx, seen: Seen<Standing>) {
+  _ = as_seen(db, treasurer, seen, tx.now)
+  id = seen.value.id
+  db.budgets.remove(id)
+  for key in db.divisions.all().under(id).keys() { db.divisions.remove(key) }
+}
+
+fn as_seen(db: State, treasurer: Staff, seen: Seen<Standing>, now: Moment) -> Budget {
+  id = seen.value.id
+  budget = access.budget_to_run(db, treasurer, id, now)
+  division_count = db.counted_divisions(id, budget).size
+  seen.check_unchanged(Standing { id, revision: budget.revision, division_count })
+  budget
+}
+
+// Runs until the server stops.
+pub fn close_at_deadlines() {
+  jobs.when_due(database, db => db.budgets.times(it => it.deadline), close_overdue)
+}
+
+fn close_overdue(edit db: State, edit tx: Tx, id: Str) {
+  budget = db.budgets.get(id) else panic("a budget that's due is there")
+  deadline = budget.proposal.closes_at else panic("a budget that's due has a deadline")
+  if budget.outcome is none and deadline <= tx.now { settle(edit db, id, budget, deadline) }
+}
+
+// This is the one place where everyone's amounts are read, and all that leaves it is a closed
+// budget.
+pub fn settle(edit db: State, id: Str, budget: Budget, closed_at: Moment) {
+  claim db.budgets.row(id)?.outcome is some(saved)
+    and saved.tally.plan.sum() == budget.proposal.pot
+    and tally.follows_middles(
+      budget.proposal.pot,
+      saved.tally.spreads.map(it => it.twice_middle),
+      saved.tally.plan,
+    )
+
+  divisions = db.counted_divisions(id, budget).map(division => {
+    reader = private_rows.read_as(division.amounts.owner)
+    copy (division.amounts.read(reader) else panic("its owner can read it"))
+  })
+
+  counted = Tally(budget.proposal.pot, budget.proposal.categories.size, divisions)
+  outcome = Outcome { closed_at, division_count: divisions.size, tally: counted }
+  db.budgets.put(id, Budget { ..budget, outcome })
+}

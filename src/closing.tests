@@ -1,0 +1,113 @@
+import tasks
+import server/scenarios { TestClient, kill, start, wait }
+import ../share/tally { Spread }
+import ./budgets
+import ./club { handing_in, member, open_season, revise, standing }
+import ./divisions
+import ./main { play }
+import ./treasury
+
+with scenarios
+
+fn outcome_of(reader: TestClient, id: Str) -> Outcome {
+  reader.send(Server.budgets.one(id)).outcome else panic("it's still open")
+}
+
+test "a close counts the latest divisions of this budget, and no others" {
+  play(() => {
+    ((tess, id), ann, bo, cy) = (open_season(), member("ann"), member("bo"), member("cy"))
+    other = tess.send(Server.treasury.open(club.season()))
+    cy.send(handing_in(other, [0, 0, 1000]))
+    cy.send(handing_in(id, [0, 1000, 0]))
+    revise(tess, id, it => { it.categories[2].name = "Dinners" })
+    ann.send(handing_in(id, [1000, 0, 0], revision: 2))
+    ann.send(handing_in(id, [600, 300, 100], revision: 2))
+    bo.send(handing_in(id, [200, 300, 500], revision: 2))
+    tess.send(handing_in(id, [500, 450, 50], revision: 2))
+    tess.send(Server.closing.close(standing(tess, id)))
+
+    outcome = outcome_of(cy, id)
+    expect outcome.division_count == 3 and outcome.tally.plan == [556, 333, 111]
+    expect outcome.tally.spreads[1] == Spread { lowest: 300, twice_middle: 600, highest: 450 }
+    expect cy.send(Server.budgets.one(other)).outcome is none
+  })
+}
+
+test "nothing changes a budget once it has closed" {
+  play(() => {
+    (tess, id) = open_season()
+    tess.send(handing_in(id, [500, 300, 200]))
+    seen = standing(tess, id)
+    tess.send(Server.closing.close(seen))
+    expect tess.send(handing_in(id, [0, 0, 1000])) fails e and e.message.contains("has closed")
+    expect tess.send(Server.divisions.withdraw(id)) fails e and e.message.contains("has closed")
+    expect tess.send(Server.closing.close(seen)) fails e and e.message.contains("has closed")
+    expect tess.send(Server.closing.delete(seen)) fails e and e.message.contains("has closed")
+    expect revise(tess, id, it => { it.pot = 5 }) fails e and e.message.contains("has closed")
+  })
+}
+
+test "a member can't close or delete a budget, and nor can a treasurer whose screen is behind" {
+  play(() => {
+    ((tess, id), ann) = (open_season(), member("ann"))
+    behind = standing(tess, id)
+    expect tess.send(Server.closing.close(behind)) fails e
+      and e.message.contains("No division is in")
+    ann.send(handing_in(id, [500, 300, 200]))
+    expect tess.send(Server.closing.close(behind)) fails e and e.code == "changed_elsewhere"
+    expect tess.send(Server.closing.delete(behind)) fails e and e.code == "changed_elsewhere"
+    expect ann.send(Server.closing.close(standing(ann, id))) fails e and e.kind is :forbidden
+    expect ann.send(Server.closing.delete(standing(ann, id))) fails e and e.kind is :forbidden
+
+    tess.send(Server.closing.delete(standing(tess, id)))
+    expect ann.send(handing_in(id, [500, 300, 200])) fails e and e.kind is :not_found
+  })
+}
+
+test "a deadline closes a budget, even if the server was down at the time" {
+  play(() => {
+    deadline = Clock.now() + 1h
+    (tess, id) = open_season(deadline)
+    wait(59m)
+    tess.send(handing_in(id, [500, 300, 200]))
+    is_down = each(false, true)
+    if is_down { kill() }
+    wait(5m)
+    if is_down { start([]) }
+    expect tess.send(handing_in(id, [0, 0, 1000])) fails e and e.message.contains("has closed")
+    wait(5s)
+    outcome = outcome_of(tess, id)
+    expect outcome.tally.plan == [500, 300, 200] and outcome.closed_at.ms() == deadline.ms()
+  })
+}
+
+test "a deadline that's put back holds, and splits the pot equally if no division is in" {
+  play(() => {
+    (tess, id) = open_season(Clock.now() + 1h)
+    revise(tess, id, it => { it.closes_at = Clock.now() + 3h })
+    wait(2h)
+    expect tess.send(Server.budgets.one(id)).outcome is none
+    wait(61m)
+    expect outcome_of(tess, id).tally.plan == [334, 333, 333]
+  })
+}
+
+test "a division that races with the close is either counted or refused" {
+  play(() => {
+    ((tess, id), ann) = (open_season(), member("ann"))
+    ann.send(handing_in(id, [500, 300, 200]))
+    racers = [
+      (copy ann, handing_in(id, [0, 0, 1000])),
+      (copy tess, Server.closing.close(standing(tess, id))),
+    ]
+    first = each(0, 1)
+    replies = simulate(only: [], () => tasks.map_index(2, i => {
+      (caller, call) = racers[(first + i) % 2]
+      caller.post_call(call)
+    }))
+
+    is_accepted = replies[first].status() == 200
+    expect outcome_of(ann, id).tally.plan
+      == if is_accepted { [0, 0, 1000] } else { [500, 300, 200] }
+  })
+}
