@@ -5,6 +5,12 @@ pub fn dollars(amount: Int) -> Text { "${amount.with_commas()}" }
 
 expect dollars(12500) == "$12,500"
 
+pub fn half_dollars(halves: Int) -> Text {
+  if halves % 2 == 0 { dollars(halves / 2) } else { "{dollars(halves / 2)}.50" }
+}
+
+expect half_dollars(2001) == "$1,000.50" and half_dollars(50) == "$25"
+
 // The part's share of the pot, to the nearest whole percent.
 pub fn percent(part: Int, pot: Pot) -> Text {
   rounded = (200 * part + pot) / (2 * pot)

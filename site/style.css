@@ -20,6 +20,7 @@ main.medium > form { max-width: none }
   .with-aside { grid-template-columns: minmax(0, 1fr) 19rem }
 }
 
+.labeled-bars { display: grid; grid-template-columns: auto 1fr; gap: 0.5rem 1rem; align-items: center }
 .note { white-space: pre-line; overflow-wrap: anywhere }
 
 /* A category has the same color on every screen. */

@@ -1,11 +1,78 @@
-import test_tabs
-import server/scenarios { anonymous }
+import test_tabs { BrowserTab, css }
+import server/scenarios { TestClient, anonymous, becomes_true }
 import ./account { signed_in }
+import ./closing
+import ./club { handing_in, member, open_season, revise, standing }
 import ./main { play }
 
 test "a new club has no budgets, and a visitor can't ask for them" with scenarios, test_tabs {
   play(() => {
     expect signed_in("admin").open_tab("/").is_visible("No budgets yet")
     expect anonymous().send(Server.budgets.list()) fails e and e.kind is :signed_out
+  })
+}
+
+// Has Ann, Bo and so on hand in these divisions. Returns Ann.
+fn divided(id: Str, divisions: List<List<Dollars>>) -> TestClient {
+  voters = ["ann", "bo", "cy", "di"][..divisions.size].map(name => member(name))
+  for i, amounts in divisions { voters[i].send(handing_in(id, amounts)) }
+  voters[0]
+}
+
+fn style_in_trips(tab: BrowserTab, part: Str) -> Text? {
+  tab.attribute(css("[aria-label=Trips] {part}"), "style")
+}
+
+test "at the close, a member's screen turns into a chart of the plan, their division and the range"
+    with scenarios, test_tabs {
+  play(() => {
+    (tess, id) = open_season()
+    ann = divided(id, [[800, 100, 100], [200, 300, 500], [500, 450, 50], [401, 300, 299]])
+    tab = ann.open_tab("/budgets/{id}")
+    tess.send(Server.closing.close(standing(tess, id)))
+    expect becomes_true(30s, () => tab.is_visible("The club's plan"))
+
+    // The middles are 450.50, 300 and 199.50. Scaled from 950, that's 474.21, 315.79 and 210.
+    expect tab.texts(css(".stats dd")) == ["$1,000", "4", "Mar 1, 2027"]
+    expect tab.texts(css(".plan .figure")) == ["$474", "$316", "$210"]
+    expect tab.texts(css(".own .figure")) == ["$800", "$100", "$100"]
+    expect tab.texts(css(".range .figure")) == ["$200 – $800", "$100 – $450", "$50 – $500"]
+    expect tab.texts(css(".gap"))
+      == ["$326 less than yours", "$216 more than yours", "$110 more than yours"]
+    expect tab.is_visible("It spends 67% of the pot just as you would have.")
+    expect tab.is_visible("47% of the pot") and not tab.is_visible("Hand in")
+    expect tab.count(css("[aria-label='The plan: Trips $474, Equipment $316, Parties $210']")) == 1
+
+    // The axis runs to $800.
+    expect tab.texts(css(".axis span")) == ["$0", "$400", "$800"]
+    expect style_in_trips(tab, ".plan .bar") == "width: 59.25%;"
+    expect style_in_trips(tab, ".own .bar") == "width: 100%;"
+    expect style_in_trips(tab, ".range .bar") == "inset-inline-start: 25%; width: 75%;"
+    expect style_in_trips(tab, ".middle") == "inset-inline-start: 56.3125%;"
+  })
+}
+
+test "an equal split is explained, even to someone with no division" with scenarios, test_tabs {
+  play(() => {
+    (tess, id) = open_season()
+    _ = divided(id, [[0, 0, 1000], [0, 1000, 0], [1000, 0, 0]])
+    tess.send(Server.closing.close(standing(tess, id)))
+    tab = tess.open_tab("/budgets/{id}")
+    expect tab.is_visible("Every category's middle amount was $0, so the pot is split equally.")
+    expect tab.texts(css(".plan .figure")) == ["$334", "$333", "$333"]
+    expect tab.is_visible("You didn't hand in a division.") and tab.count(css(".own")) == 0
+  })
+}
+
+test "a division that was set aside isn't charted" with scenarios, test_tabs {
+  play(() => {
+    (tess, id) = open_season()
+    ann = divided(id, [[500, 300, 200]])
+    revise(tess, id, it => { it.pot = 60 })
+    tess.send(handing_in(id, [10, 20, 30], revision: 2))
+    tess.send(Server.closing.close(standing(tess, id)))
+    tab = ann.open_tab("/budgets/{id}")
+    expect tab.is_visible("Your division was written for an earlier pot, so it wasn't counted.")
+    expect tab.texts(css(".plan .figure")) == ["$10", "$20", "$30"] and tab.count(css(".own")) == 0
   })
 }

@@ -1,4 +1,4 @@
-// One budget, which a member divides while it's open.
+// One budget, which a member divides while it's open, and whose result they see once it has closed.
 import icons { Icon }
 import locale
 import widgets/relative_time { RelativeTime }
@@ -7,6 +7,7 @@ import ../../src/account
 import ../../src/budgets { ShownBudget }
 import ./division_editor { DivisionEditor }
 import ./layout { Shell }
+import ./result { ClosedBudget }
 
 view BudgetScreen(id: Text) at "/budgets/{id}" in Shell {
   live budget = await Server.budgets.one(id)
@@ -19,7 +20,11 @@ view BudgetScreen(id: Text) at "/budgets/{id}" in Shell {
       <h1>{@asked.title}</h1>
       if not @asked.note.is_blank() { <p class="note">{@asked.note}</p> }
     </hgroup>
-    <OpenBudget budget={@budget} is_treasurer={@me.is_treasurer}/>
+    if @budget.outcome is some(outcome) {
+      <ClosedBudget budget={@budget} outcome={outcome}/>
+    } else {
+      <OpenBudget budget={@budget} is_treasurer={@me.is_treasurer}/>
+    }
   </main>
 }
 
