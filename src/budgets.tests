@@ -60,6 +60,7 @@ test "an equal split is explained, even to someone with no division" with scenar
     tab = tess.open_tab("/budgets/{id}")
     expect tab.is_visible("Every category's middle amount was $0, so the pot is split equally.")
     expect tab.texts(css(".plan .figure")) == ["$334", "$333", "$333"]
+    expect tab.texts(css("tbody td"))[..5] == ["Trips", "$0", "$333.33…", "+$1", "$334"]
     expect tab.is_visible("You didn't hand in a division.") and tab.count(css(".own")) == 0
   })
 }
@@ -74,5 +75,24 @@ test "a division that was set aside isn't charted" with scenarios, test_tabs {
     tab = ann.open_tab("/budgets/{id}")
     expect tab.is_visible("Your division was written for an earlier pot, so it wasn't counted.")
     expect tab.texts(css(".plan .figure")) == ["$10", "$20", "$30"] and tab.count(css(".own")) == 0
+  })
+}
+
+test "a member can check the arithmetic, and download the plan" with scenarios, test_tabs {
+  play(() => {
+    (tess, id) = open_season()
+    ann = divided(id, [[800, 100, 100], [200, 300, 500], [500, 450, 50], [401, 300, 299]])
+    tess.send(Server.closing.close(standing(tess, id)))
+    tab = ann.open_tab("/budgets/{id}")
+    expect tab.has_text(css(".summary"), "come to $950, so they're scaled up to $1,000.")
+    expect tab.has_text(css(".summary"), "leaves $1 spare")
+    cells = tab.texts(css("tbody td"))
+    expect cells[..5] == ["Trips", "$450.50", "$474.21…", "–", "$474"]
+    expect cells[5..10] == ["Equipment", "$300", "$315.78…", "+$1", "$316"]
+    expect cells[10..] == ["Parties", "$199.50", "$210.00", "–", "$210"]
+
+    tab.click("Download CSV")
+    expect tab.downloads()[0].text().lines()[1..]
+      == ["Trips,474,200,450.50,800", "Equipment,316,100,300.00,450", "Parties,210,50,199.50,500"]
   })
 }

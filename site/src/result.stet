@@ -1,10 +1,13 @@
 // What a member sees once a budget has closed.
+import browser
+import icons { Icon }
 import locale
 import ../../share/money { dollars, percent }
 import ../../src/budget { Outcome }
 import ../../src/budgets { ShownBudget }
 import ./pot_bar { PotBar }
 import ./result_chart { ResultChart }
+import ./working { Working }
 
 pub view ClosedBudget(budget: ShownBudget, outcome: Outcome) {
   live pot = budget.proposal.pot
@@ -46,6 +49,19 @@ pub view ClosedBudget(budget: ShownBudget, outcome: Outcome) {
     <small class="muted">
       "Each range runs from the lowest answer to the highest, and its ring marks the middle one."
     </small>
+  </section>
+  <section class="card stack">
+    <header class="row">
+      <h2>"How it was worked out"</h2>
+      <button
+        class="end"
+        on.click={Files.download(File([working.as_csv(@categories, outcome.tally)], "plan.csv"))}
+      >
+        <Icon name={icons.download}/>
+        "Download CSV"
+      </button>
+    </header>
+    <Working categories={@categories} pot={@pot} tally={outcome.tally}/>
   </section>
 }
 
