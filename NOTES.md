@@ -35,3 +35,5 @@ Results:
 
 ## Other rules that a user would notice
 - Amounts are whole dollars. A pot is from $1 to $1,000,000,000, and has 2 to 24 categories with different names.
+- A division still counts if its member is later disabled, so a treasurer can't strike one out that way.
+- If a member hands in from two devices, the division that reaches the server last is the one that counts.

@@ -1,4 +1,5 @@
 import tasks
+import test_tabs { css }
 import server/scenarios { TestClient, kill, start, wait }
 import ../share/tally { Spread }
 import ./budgets
@@ -109,5 +110,33 @@ test "a division that races with the close is either counted or refused" {
     is_accepted = replies[first].status() == 200
     expect outcome_of(ann, id).tally.plan
       == if is_accepted { [0, 0, 1000] } else { [500, 300, 200] }
+  })
+}
+
+// ## Through the page
+
+test "a treasurer is warned before closing with few divisions" with test_tabs {
+  play(() => {
+    (tess, id) = open_season()
+    tess.send(handing_in(id, [500, 300, 200]))
+    tab = tess.open_tab("/budgets/{id}")
+    tab.click("Close and show the result")
+    expect tab.has_text(css("dialog"), "the result will show every amount that was given")
+    tab.click("Cancel")
+    expect tess.send(Server.budgets.one(id)).outcome is none
+    tab.click("Close and show the result")
+    tab.click("Close it")
+    expect tab.is_visible("The club's plan")
+  })
+}
+
+test "a treasurer deletes a budget that they opened by mistake" with test_tabs {
+  play(() => {
+    (tess, id) = open_season()
+    tab = tess.open_tab("/budgets/{id}")
+    expect tab.is_disabled("Close and show the result")
+    tab.click("Delete budget")
+    tab.click("Delete it")
+    expect tab.address() == "/" and tab.is_visible("No budgets yet")
   })
 }

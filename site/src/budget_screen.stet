@@ -8,6 +8,7 @@ import ../../src/budgets { ShownBudget }
 import ./division_editor { DivisionEditor }
 import ./layout { Shell }
 import ./result { ClosedBudget }
+import ./treasurer_panel { TreasurerPanel }
 
 view BudgetScreen(id: Text) at "/budgets/{id}" in Shell {
   live budget = await Server.budgets.one(id)
@@ -46,9 +47,7 @@ view OpenBudget(budget: ShownBudget, is_treasurer: Bool) {
   <div class="with-aside">
     <DivisionEditor budget={budget}/>
     <aside class="stack">
-      if is_treasurer {
-        <a class="button" href="/budgets/{budget.id}/edit">"Edit budget"</a>
-      }
+      if is_treasurer { <TreasurerPanel budget={budget}/> }
       <section class="card stack">
         <h2><Icon name={icons.lock}/>" Sealed until the close"</h2>
         <p class="muted">

@@ -1,0 +1,80 @@
+// What a treasurer sees beside an open budget: who has handed in, and the ways to end it.
+import calls
+import router
+import widgets/dialog
+import ../../src/budgets { ShownBudget }
+import ../../src/closing { Standing }
+import ../../src/turnout { Voter }
+
+// With this many divisions or fewer, the lowest, middle and highest amounts are all of them.
+const revealing_count = 3
+
+pub view TreasurerPanel(budget: ShownBudget) {
+  live voters = Server.turnout.list(budget.id)
+  live count = budget.division_count
+  live decision =
+    calls.deciding_on(Standing { id: budget.id, revision: budget.revision, division_count: @count })
+
+  fn close() {
+    if await dialog.confirm(
+      "Close this budget?",
+      detail: closing_warning(@count),
+      accept: "Close it",
+    ) {
+      await Server.closing.close(@decision.seen)
+    }
+  }
+
+  fn delete() {
+    detail = "Every division of it is deleted too. This can't be undone."
+    if await dialog.confirm(
+      "Delete this budget?",
+      detail: detail,
+      accept: "Delete it",
+      is_destructive: true,
+    ) {
+      await Server.closing.delete(@decision.seen)
+      router.push("/")
+    }
+  }
+
+  <section class="card stack">
+    <h2>"Treasurer's desk"</h2>
+    if @voters is some(voters) { <Turnout voters={voters}/> }
+    <button disabled={@count == 0} on.click={await close()}>"Close and show the result"</button>
+    <div class="row">
+      <a class="button ghost small" href="/budgets/{budget.id}/edit">"Edit budget"</a>
+      <button class="ghost small end" on.click={await delete()}>"Delete budget"</button>
+    </div>
+  </section>
+}
+
+fn closing_warning(count: Int) -> Text {
+  counted = "The plan will be made from {count.with_noun("division", "divisions")}, and the budget can't be reopened."
+  if count > revealing_count {
+    counted
+  } else {
+    "{counted} With so few, the result will show every amount that was given."
+  }
+}
+
+view Turnout(voters: List<Voter>) {
+  live count = voters.count(voter => voter.progress is :handed_in)
+
+  <label>
+    "{@count} of {voters.size} handed in"
+    <progress max={voters.size} value={@count}></progress>
+  </label>
+  <ul class="voters">
+    for voter in voters {
+      <li>
+        <span>{voter.name}</span>
+        match voter.progress {
+          :set_aside => <span class="status warning">"Set aside"</span>
+          :not_yet => <span class="status">"Not yet"</span>
+          :handed_in => <span class="status success">"In"</span>
+        }
+      </li>
+    }
+  </ul>
+}
