@@ -37,3 +37,5 @@ Results:
 - Amounts are whole dollars. A pot is from $1 to $1,000,000,000, and has 2 to 24 categories with different names.
 - A division still counts if its member is later disabled, so a treasurer can't strike one out that way.
 - If a member hands in from two devices, the division that reaches the server last is the one that counts.
+- Members are mailed when a budget opens, when their division is set aside, and when it closes, unless they did that themselves. A treasurer can mail a reminder to those who haven't handed in, at most once an hour for each budget.
+- A new budget's form starts from the newest budget's categories.

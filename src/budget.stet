@@ -6,8 +6,12 @@ import ../share/tally { Tally }
 
 // `revision` goes up whenever the pot or the categories change. A budget is closed once it has an
 // `outcome`, which is saved so that no query has to read the divisions behind it.
-pub data Budget { proposal: Proposal, revision: Int = 1, outcome: Outcome? = none }
-  where if outcome is some(closed) { closed.tally.plan.sum() == proposal.pot } else { true }
+pub data Budget {
+  proposal: Proposal,
+  revision: Int = 1,
+  reminded_at: Moment? = none,
+  outcome: Outcome? = none,
+} where if outcome is some(closed) { closed.tally.plan.sum() == proposal.pot } else { true }
 
 pub data Outcome { closed_at: Moment, division_count: Int, tally: Tally }
 

@@ -5,6 +5,7 @@ import server/jobs
 import server/private_rows
 import ../share/tally { Tally }
 import ./access
+import ./announcements { announce }
 import ./budget { Budget, Outcome }
 import ./state { database, State }
 
@@ -18,6 +19,7 @@ export mutation close(treasurer: Staff, edit db: State, edit tx: Tx, seen: Seen<
   }
 
   settle(edit db, seen.value.id, budget, tx.now)
+  announce(db, edit tx, seen.value.id, :closed)
 }
 
 export mutation delete(treasurer: Staff, edit db: State, edit tx: Tx, seen: Seen<Standing>) {
@@ -43,7 +45,9 @@ pub fn close_at_deadlines() {
 fn close_overdue(edit db: State, edit tx: Tx, id: Str) {
   budget = db.budgets.get(id) else panic("a budget that's due is there")
   deadline = budget.proposal.closes_at else panic("a budget that's due has a deadline")
-  if budget.outcome is none and deadline <= tx.now { settle(edit db, id, budget, deadline) }
+  if budget.outcome is not none or tx.now < deadline { return }
+  settle(edit db, id, budget, deadline)
+  announce(db, edit tx, id, :closed)
 }
 
 // This is the one place where everyone's amounts are read, and all that leaves it is a closed

@@ -3,6 +3,7 @@ import server/backend
 import server/http
 import ./account
 import ./account_mail
+import ./announcements
 import ./budgets
 import ./closing
 import ./divisions
@@ -33,6 +34,7 @@ pub fn add(edit router: backend.Router) {
   router.background(() => account_mail.send_codes(database))
   router.background(() => account_mail.send_links(database))
   router.background(() => closing.close_at_deadlines())
+  router.background(() => announcements.send_queued())
 }
 
 // Says who sent each request.

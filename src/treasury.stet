@@ -4,6 +4,7 @@ import unicode
 import server/backend { Now, Staff, Tx, User }
 import ../share/proposal { Categories, Category, Proposal }
 import ./access
+import ./announcements { announce }
 import ./budget { Budget }
 import ./state { State }
 
@@ -27,6 +28,7 @@ export mutation open(_: Staff, edit db: State, edit tx: Tx, proposal: Proposal) 
   check_proposal(proposal, tx.now)
   id = tx.new_id()
   db.budgets.insert(id, Budget { proposal })
+  announce(db, edit tx, id, :opened)
   id
 }
 
@@ -41,14 +43,25 @@ export mutation change(
   saved = access.budget_to_run(db, treasurer, id, tx.now)
   proposal = edited.over(saved.proposal)
   check_proposal(proposal, tx.now)
-  revision = if proposal.asks_the_same(saved.proposal) {
-    saved.revision
+  if proposal.asks_the_same(saved.proposal) {
+    db.budgets.put(id, Budget { ..saved, proposal })
   } else {
-    saved.revision + 1
+    db.budgets.put(id, Budget { ..saved, proposal, revision: saved.revision + 1 })
+    announce(db, edit tx, id, :set_aside)
   }
 
-  db.budgets.put(id, Budget { proposal, revision })
   proposal
+}
+
+// Mails the members who have no division in, and returns how many they are.
+export mutation remind(treasurer: Staff, edit db: State, edit tx: Tx, id: Text) -> Int {
+  saved = access.budget_to_run(db, treasurer, id, tx.now)
+  if saved.reminded_at is some(last) and tx.now < last + 1h {
+    fail calls.invalid("A reminder has already gone out in the last hour.")
+  }
+
+  db.budgets.put(id, Budget { ..saved, reminded_at: tx.now })
+  announce(db, edit tx, id, :reminder)
 }
 
 fn check_proposal(proposal: Proposal, now: Moment) {

@@ -2,6 +2,8 @@
 import calls
 import router
 import widgets/dialog
+import widgets/toasts
+import ../../src/treasury
 import ../../src/budgets { ShownBudget }
 import ../../src/closing { Standing }
 import ../../src/turnout { Voter }
@@ -14,6 +16,15 @@ pub view TreasurerPanel(budget: ShownBudget) {
   live count = budget.division_count
   live decision =
     calls.deciding_on(Standing { id: budget.id, revision: budget.revision, division_count: @count })
+
+  fn remind() {
+    reminded = await Server.treasury.remind(budget.id)
+    if reminded == 0 { return toasts.show("Everyone else has handed in.") }
+    toasts.show(
+      "A reminder is on its way to {reminded.with_noun("member", "members")}.",
+      kind: :success,
+    )
+  }
 
   fn close() {
     if await dialog.confirm(
@@ -41,6 +52,7 @@ pub view TreasurerPanel(budget: ShownBudget) {
   <section class="card stack">
     <h2>"Treasurer's desk"</h2>
     if @voters is some(voters) { <Turnout voters={voters}/> }
+    <button on.click={await remind()}>"Remind the others"</button>
     <button disabled={@count == 0} on.click={await close()}>"Close and show the result"</button>
     <div class="row">
       <a class="button ghost small" href="/budgets/{budget.id}/edit">"Edit budget"</a>

@@ -1,0 +1,101 @@
+// The mail that tells members what has happened to a budget. No mail has anyone's amounts in it.
+import error
+import json { Json }
+import smtp
+import server/jobs
+import server/mail
+import server/saved_state { Tx }
+import ../share/money { dollars }
+import ../share/proposal { Proposal }
+import ./budget { Budget }
+import ./mail_settings { Mailer }
+import ./state { database, State }
+import ./turnout { Progress }
+
+pub type News = opened | set_aside | reminder | closed
+
+// This is asked when a mail is queued, and again when it's sent, which may be much later.
+table concerns(news: News, progress: Progress, is_closed: Bool) -> Bool {
+  :closed    | _                      | _     => true
+  _          | _                      | true  => false
+  :opened    | :not_yet               | false => true
+  :set_aside | :set_aside             | false => true
+  :reminder  | :not_yet or :set_aside | false => true
+  _          | _                      | _     => false
+}
+
+data Letter { news: News, budget_id: Text, member_id: Text }
+
+Letter is Json { is_saved = true }
+
+data Letters {}
+
+Letters is jobs.Queue {
+  name = "announcements"
+  Value = Letter
+}
+
+// Queues a mail to each member whom the news concerns, apart from whoever made it. Returns how many
+// that is.
+pub fn announce(db: State, edit tx: Tx, budget_id: Str, news: News) -> ignorable Int {
+  var count = 0
+  for member in tx.members.list().items {
+    letter = Letter { news, budget_id, member_id: member.id }
+    if member.id != tx.user_id
+        and turnout.has_a_say(member)
+        and budget_to_tell_of(db, letter) is not none {
+      Letters {}.add(edit tx, budget_id, letter)
+      count += 1
+    }
+  }
+
+  count
+}
+
+// The budget that a letter is about, or none if there's no reason to send it.
+fn budget_to_tell_of(db: State, letter: Letter) -> Budget? {
+  budget = try db.budgets.get(letter.budget_id)
+  progress = turnout.progress_of(db, letter.budget_id, budget, letter.member_id)
+  if concerns(letter.news, progress, budget.outcome is not none) { budget } else { none }
+}
+
+// Runs until the server stops. account_mail logs what's wrong with the settings.
+pub fn send_queued() {
+  mailer = mail_settings.mailer() catch _ { return }
+  site_url = mail_settings.site_url() catch _ { return }
+  Letters {}.run_calls(database, :one_peer, job => send(mailer, site_url, job.value))
+}
+
+fn send(mailer: Mailer, site_url: Href, letter: Letter) {
+  budget = budget_to_tell_of(database.state(), letter) else return
+  member = database.members().get(letter.member_id) else return
+  if not turnout.has_a_say(member) { return }
+
+  address =
+    smtp.Address.parse_international(member.name) else fail jobs.give_up(error.other("bad address"))
+  (subject, text) = wording(letter.news, budget.proposal)
+  link: Href = "{site_url}/budgets/{letter.budget_id}"
+  message = smtp.Mail {
+    sender: smtp.Mailbox { name: "The Middle Budget", address: mailer.sender },
+    to: [smtp.Mailbox { name: "", address }],
+    subject,
+    text: "{text}\n\n{link}\n",
+  }
+
+  jobs.require_sent(mail.try_send_smtp(mailer.relay, "", message))
+}
+
+// Returns the subject and the text.
+fn wording(news: News, asked: Proposal) -> (Text, Text) {
+  (title, pot) = (asked.title, dollars(asked.pot))
+  match news {
+    :opened => ("A new budget is open", "{title} is open. How would you divide {pot}?")
+    :set_aside => (
+      "Please hand in your division again",
+      "{title} has changed, so your division of it no longer counts.\nThe pot is {pot}.",
+    )
+    :reminder =>
+      ("Your division isn't in yet", "{title} is still open. How would you divide {pot}?")
+    :closed => ("The club's plan is ready", "{title} has closed. See how the club divided {pot}.")
+  }
+}
