@@ -2,8 +2,9 @@ import test_tabs { BrowserTab, css }
 import server/scenarios { TestClient, anonymous, becomes_true }
 import ./account { signed_in }
 import ./closing
-import ./club { handing_in, member, open_season, revise, standing }
+import ./club { handing_in, member, open_season, revise, season, standing }
 import ./main { play }
+import ./treasury
 
 test "a new club has no budgets, and a visitor can't ask for them" with scenarios, test_tabs {
   play(() => {
@@ -94,5 +95,33 @@ test "a member can check the arithmetic, and download the plan" with scenarios, 
     tab.click("Download CSV")
     expect tab.downloads()[0].text().lines()[1..]
       == ["Trips,474,200,450.50,800", "Equipment,316,100,300.00,450", "Parties,210,50,199.50,500"]
+  })
+}
+
+test "the first screen shows where a member stands with each budget" with scenarios, test_tabs {
+  play(() => {
+    ((tess, closed), ann) = (open_season(), member("ann"))
+    ann.send(handing_in(closed, [500, 300, 200]))
+    tess.send(handing_in(closed, [700, 300, 0]))
+    tess.send(Server.closing.close(standing(tess, closed)))
+    (changed, answered) =
+      (tess.send(Server.treasury.open(season())), tess.send(Server.treasury.open(season(30))))
+    ann.send(handing_in(changed, [500, 300, 200]))
+    revise(tess, changed, it => { it.pot = 2000 })
+    ann.send(handing_in(answered, [10, 10, 10]))
+    _ = tess.send(Server.treasury.open(season(40, Clock.now() + 73h)))
+
+    tab = ann.open_tab("/")
+    expect tab.texts(css(".pot")) == ["$40", "$30", "$2,000"]
+    expect tab.texts(css(".status"))
+      == ["Yours isn't in yet", "Your division is in", "The budget changed, so yours was set aside"]
+    expect tab.texts(css(".facts")) == [
+      "0 divisions in · closes in 3 days",
+      "1 division in",
+      "0 divisions in",
+      "$1,000 · 2 divisions · Mar 1, 2027",
+    ]
+    expect tab.texts(css(".legend li")) == ["Trips $600", "Equipment $300", "Parties $100"]
+    expect not tab.is_visible("New budget")
   })
 }

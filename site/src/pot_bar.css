@@ -18,3 +18,6 @@
   background: var(--series);
   print-color-adjust: exact;
 }
+
+.legend { display: flex; flex-wrap: wrap; gap: 0.25rem 1.25rem; margin: 0; padding: 0; list-style: none }
+.legend li { margin: 0; overflow-wrap: anywhere }

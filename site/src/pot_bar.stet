@@ -24,3 +24,11 @@ pub view PotBar(label: Str, categories: [Category], amounts: [Int], pot: Pot) {
 }
 
 pub view Swatch(position: Int) { <span class="swatch {series(position)}"></span> }
+
+pub view Legend(categories: [Category], amounts: [Int]) {
+  <ul class="legend">
+    for i, category in categories {
+      <li><Swatch position={i}/>"{category.name} "<strong>{dollars(amounts[i])}</strong></li>
+    }
+  </ul>
+}
