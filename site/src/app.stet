@@ -1,7 +1,6 @@
 // The page. Each screen is a view with an address. To add one, write it in a file of its own and
 // import that file here.
 import calls { CallError }
-import icons { Icon }
 import site
 import ./layout { Layout }
 import ./account_screen
@@ -10,7 +9,8 @@ import ./home_screen
 import ./proposal_screens
 import ./people_screen
 import ./reset_screens
-import ./sign_in { SignInForm }
+import ./method_screen
+import ./welcome { WaitingRoom, Welcome }
 
 // The page's settings, which an ordinary app leaves as they are.
 const config = site.Config {}
@@ -20,7 +20,7 @@ const config = site.Config {}
 view ErrorPage(error: CallError) at else in Layout {
   // If a session has just ended, the layout is already offering a sign-in.
   if error.kind is :signed_out and not Server.session_ended {
-    <main class="flow narrow"><SignInForm/></main>
+    <Welcome/>
   } else {
     <main class="flow narrow">
       if error.code == "waiting" {
@@ -31,12 +31,4 @@ view ErrorPage(error: CallError) at else in Layout {
       }
     </main>
   }
-}
-
-view WaitingRoom() {
-  <div class="empty">
-    <Icon name={icons.door_open}/>
-    <h1>"You're almost in"</h1>
-    <p>"Ask your club's treasurer to let you in. The budgets will then show up here."</p>
-  </div>
 }

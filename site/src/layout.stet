@@ -38,6 +38,10 @@ pub view Shell(children: view()) in Layout {
           <Icon name={icons.wallet}/>
           "Budgets"
         </a>
+        <a href="/method" aria-current={if @section == "method" { "page" }}>
+          <Icon name={icons.lightbulb}/>
+          "How it works"
+        </a>
         if @me.is_treasurer {
           <a href="/people" aria-current={if @section == "people" { "page" }}>
             <Icon name={icons.users}/>

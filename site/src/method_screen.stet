@@ -1,0 +1,96 @@
+// Explains the method with a made-up club, whose plan comes from the code that closes real budgets.
+import ../../share/money { dollars }
+import ../../share/proposal { Category, Dollars }
+import ../../share/tally { Tally }
+import ./layout { Shell }
+import ./pot_bar { Legend, PotBar }
+import ./working { Working }
+
+const pot = 1000
+
+const categories: List<Category> = [
+  Category { id: 1, name: "Trips" },
+  Category { id: 2, name: "Equipment" },
+  Category { id: 3, name: "Parties" },
+]
+
+const names: List<Text> = ["Ana", "Ben", "Cleo"]
+
+view MethodScreen() at "/method" in Shell {
+  var cleos_trips: Dollars = 500
+
+  <title>"How it works"</title>
+  <main class="flow medium">
+    <h1>"How it works"</h1>
+    <Steps/>
+    <Example cleos_trips={edit @cleos_trips}/>
+    <section class="card stack">
+      <h2>"The arithmetic"</h2>
+      <Working
+        categories={categories}
+        pot={pot}
+        tally={Tally(pot, categories.size, divisions(@cleos_trips))}
+      />
+      <small class="muted">
+        "With an even number of members, the middle is halfway between the two middle amounts. Of two equal remainders, the category that's listed first gets the spare dollar. If every middle is $0, the pot is split equally."
+      </small>
+    </section>
+  </main>
+}
+
+pub view Steps() {
+  <ol class="steps">
+    <li>
+      <strong>"Divide the whole pot"</strong>"Do it your own way. Nobody else sees your division."
+    </li>
+    <li>
+      <strong>"Take the middle"</strong>
+      "Each category's amounts are lined up, and the middle one is kept."
+    </li>
+    <li>
+      <strong>"Scale it to fit"</strong>"The middles are scaled to total the pot, to the dollar."
+    </li>
+  </ol>
+}
+
+pub view Example(edit cleos_trips: Dollars) {
+  live all = divisions(@cleos_trips)
+  live plan = Tally(pot, categories.size, @all).plan
+
+  <section class="card stack">
+    <h2>"Three members divide {dollars(pot)}"</h2>
+    <div class="labeled-bars">
+      for i, name in names key i {
+        <span class="muted">{name}</span>
+        <PotBar
+          label={name}
+          categories={categories}
+          amounts={@all[i].map(it => Int(it))}
+          pot={pot}
+        />
+      }
+      <hr/>
+      <strong>"Plan"</strong>
+      <PotBar label="The plan" categories={categories} amounts={@plan} pot={pot}/>
+    </div>
+    <Legend categories={categories} amounts={@plan}/>
+    <label>
+      "Cleo gives Trips {dollars(@cleos_trips)}"
+      <input
+        type="range"
+        aria-label="Cleo's amount for Trips"
+        min="0"
+        max={pot}
+        step="10"
+        value={edit @cleos_trips}
+      />
+      <small>"Drag to see how far one member can pull the plan."</small>
+    </label>
+  </section>
+}
+
+// Cleo gives a fifth of the rest to Parties.
+fn divisions(cleos_trips: Dollars) -> List<List<Dollars>> {
+  rest = pot - cleos_trips
+  [[600, 300, 100], [200, 250, 550], [cleos_trips, rest - rest / 5, rest / 5]]
+}
