@@ -93,3 +93,12 @@ test "a visitor can try the method before they join" with scenarios, test_tabs {
     expect tab.has_text(css(".summary"), "The middle amounts come to $900")
   })
 }
+
+test "the first admin gives themselves a name" with scenarios, test_tabs {
+  play(() => {
+    tab = signed_in("admin").open_tab("/account")
+    tab.type("Your name", "Ada")
+    tab.click("Change name")
+    expect tab.has_text(css(".account-link"), "Ada")
+  })
+}
