@@ -14,11 +14,14 @@ expect half_dollars(2001) == "$1,000.50" and half_dollars(50) == "$25"
 // The part's share of the pot, to the nearest whole percent.
 pub fn percent(part: Int, pot: Pot) -> Text {
   rounded = (200 * part + pot) / (2 * pot)
-  if rounded == 0 and part > 0 { "<1%" } else { "{rounded}%" }
+  if rounded == 0 and part > 0 { return "<1%" }
+  if rounded == 100 and part < pot { return ">99%" }
+  "{rounded}%"
 }
 
 expect percent(1, 3) == "33%" and percent(2, 3) == "67%"
 expect percent(1, 1000) == "<1%" and percent(0, 1000) == "0%"
+expect percent(999, 1000) == ">99%" and percent(1000, 1000) == "100%"
 
 // Reads whole dollars, with or without a $ and commas. A blank is $0.
 pub fn read_dollars(typed: Str) -> Dollars? {

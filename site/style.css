@@ -20,6 +20,13 @@ main.medium > form { max-width: none }
   .with-aside { grid-template-columns: minmax(0, 1fr) 19rem }
 }
 
+/* On a phone, a budget's three figures share one line. */
+@media (width < 48rem) {
+  .stats { display: flex; flex-wrap: wrap; gap: 0.5rem 1rem }
+  .stats > div { flex: auto }
+  .stats dt + dd { font-size: 1.25rem }
+}
+
 .labeled-bars { display: grid; grid-template-columns: auto 1fr; gap: 0.5rem 1rem; align-items: center }
 .note { white-space: pre-line; overflow-wrap: anywhere }
 

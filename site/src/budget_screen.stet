@@ -54,7 +54,7 @@ view OpenBudget(budget: ShownBudget, is_treasurer: Bool) {
           "Nobody else can see your amounts, not even a treasurer, and you can change them until the close."
         </p>
         <p class="muted">
-          "Then everyone sees each category's lowest, middle and highest amount, with no names."
+          "Then everyone sees each category's lowest, middle and highest amount, with no names. If only a few divisions are in, those can give yours away."
         </p>
       </section>
     </aside>

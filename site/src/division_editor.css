@@ -1,35 +1,43 @@
 .amount {
   display: grid;
-  grid-template-columns: minmax(0, 1fr) auto 8rem;
-  gap: 0.35rem 1rem;
-  align-items: center;
-  padding-block: 0.85rem;
+  grid-template: "name slider percent field" auto "name slider percent rest" auto / minmax(0, 2fr) minmax(0, 3fr) 2.5rem 8rem;
+  column-gap: 1rem;
+  align-items: start;
+  padding-block: 0.75rem 0.25rem;
   border-top: 1px solid var(--border);
 }
-.name { display: grid; overflow-wrap: anywhere }
-.amount .input input { min-width: 0; text-align: end; font-weight: 600; font-variant-numeric: tabular-nums }
-.amount > [type=range] { grid-column: span 2; width: 100%; accent-color: var(--series) }
-.amount > button { justify-self: end }
+.name { grid-area: name; display: grid; padding-block: 0.35rem; overflow-wrap: anywhere }
+.percent { grid-area: percent; line-height: 2rem; text-align: end }
+.amount > .input { grid-area: field }
+.amount > .input input { min-width: 0; text-align: end; font-weight: 600; font-variant-numeric: tabular-nums }
+.amount > [type=range] { grid-area: slider; width: 100%; height: 2rem; margin: 0; accent-color: var(--series) }
+.amount > button { grid-area: rest; justify-self: end; margin-top: 0.2rem }
 .amount > button:disabled { visibility: hidden }
 .amount > [role=alert] { grid-column: 1 / -1; text-align: end }
+
+/* A field that gets the focus scrolls clear of the total. */
+.amount input { scroll-margin-bottom: 11rem }
 
 /* The total stays in view while a long list of categories scrolls. */
 .balance {
   position: sticky;
-  bottom: 0;
+  bottom: 0.75rem;
   display: grid;
   grid-template-columns: 1fr auto;
   gap: 0.75rem;
   align-items: center;
-  padding-block: 1rem;
-  margin-bottom: -1rem;
-  border-top: 1px solid var(--border);
-  background: var(--card);
+  padding: 0.85rem;
+  border: 1px solid var(--border);
+  border-radius: var(--radius);
+  background: var(--popover);
+  box-shadow: 0 2px 18px rgb(0 0 0 / 0.14);
+  --bar-height: 1.25rem;
 }
 .balance > :global(.pot-bar) { grid-column: 1 / -1 }
 output { font-size: 1.15rem; font-weight: 600; font-variant-numeric: tabular-nums }
 
 /* On a phone, the nav is along the bottom of the window. */
 @media (width < 48rem) {
-  .balance { bottom: 3.5rem; padding-block: 0.75rem; --bar-height: 0.9rem }
+  .balance { bottom: 4rem; --bar-height: 0.75rem }
+  .amount { grid-template: "name percent field" auto "slider slider rest" auto / minmax(0, 1fr) auto 7.5rem }
 }

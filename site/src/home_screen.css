@@ -8,6 +8,7 @@
   background: linear-gradient(110deg, var(--selected), var(--card) 75%);
 }
 .about { flex: 1 1 18rem; display: grid; gap: 0.35rem; overflow-wrap: anywhere }
+.about > * { margin: 0 }
 .pot { font: 700 clamp(2rem, 8vw, 3rem) / 1.1 var(--font-heading); color: var(--primary-text) }
 .next { display: grid; gap: 0.6rem; justify-items: start }
 

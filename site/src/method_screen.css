@@ -1,6 +1,6 @@
 .steps {
   display: grid;
-  grid-template-columns: repeat(auto-fit, minmax(var(--step-width, 13rem), 1fr));
+  grid-template-columns: repeat(auto-fit, minmax(13rem, 1fr));
   gap: 1.25rem;
   padding: 0;
   counter-reset: step;
@@ -21,4 +21,4 @@
 }
 
 hr { grid-column: 1 / -1; width: 100%; margin-block: 0.25rem }
-input[type=range] { width: 100% }
+label, input[type=range] { width: 100%; max-width: none }

@@ -12,11 +12,15 @@
   break-inside: avoid;
 }
 .name { display: grid; align-content: start; gap: 0.1rem; padding-inline-end: 1rem }
+.name h3 { margin: 0 }
 
 .axis, .line { display: grid; grid-template-columns: var(--line-columns); column-gap: 0.5rem; align-items: center }
 .axis, .line { color: var(--muted-foreground); font-size: 0.8125rem; font-variant-numeric: tabular-nums }
 .axis { margin-inline-start: var(--name-width); padding-bottom: 0.25rem }
-.axis > div { grid-column: 2; display: flex; justify-content: space-between }
+.axis > div { grid-column: 2; display: flex }
+.axis span { flex: 1; text-align: center }
+.axis span:first-child { text-align: start }
+.axis span:last-child { text-align: end }
 .figure { text-align: end }
 
 /* The background draws a grid line at each quarter of the axis. */
