@@ -167,3 +167,16 @@ test "a division is handed in once, whatever the network does" with test_tabs {
     expect tab.is_visible("Handed in") and ann.send(Server.budgets.one(id)).division_count == 1
   })
 }
+
+test "a half-written division outlasts a reload, and can be discarded" with test_tabs {
+  play(() => {
+    (id, ann) = (open_season().1, member("ann"))
+    ann.send(handing_in(id, [500, 300, 200]))
+    tab = ann.open_tab("/budgets/{id}")
+    enter(tab, ["900"])
+    tab.reload()
+    expect entered(tab) == ["900", "300", "200"] and tab.is_visible("Changes not handed in")
+    tab.click("Discard them")
+    expect entered(tab) == ["500", "300", "200"] and tab.is_visible("Handed in")
+  })
+}

@@ -1,6 +1,7 @@
 // Where a member divides the pot.
 import calls
 import icons { Icon }
+import storage
 import widgets/toasts
 import ../../share/money { dollars, percent, read_dollars }
 import ../../share/proposal { Category, Dollars, Pot }
@@ -11,12 +12,13 @@ import ../../src/divisions
 import ./pot_bar { PotBar, Swatch, series }
 
 pub view DivisionEditor(budget: ShownBudget) {
-  // By category id, so that typing keeps its meaning if the categories change meanwhile.
-  var typed = Map<Int, Text>()
+  // What hasn't been handed in yet, which lasts as long as the tab. It's by category id, so that it
+  // keeps its meaning if the categories change meanwhile.
+  live typed = storage.slot("division-{budget.id}", Map<Int, Text>(), area: :session)
 
   live pot = budget.proposal.pot
   live categories = budget.proposal.categories
-  live texts = @categories.map(it => @typed.get(it.id) else saved_text(budget.mine, it.id))
+  live texts = @categories.map(it => @typed.value.get(it.id) else saved_text(budget.mine, it.id))
   live amounts: List<Dollars> = @texts.map(text => read_dollars(text) else 0)
   live left = @pot - @amounts.sum()
   live is_readable = @texts.all(text => read_dollars(text) is not none)
@@ -25,24 +27,29 @@ pub view DivisionEditor(budget: ShownBudget) {
   live is_saved = @is_in and budget.mine?.amounts == @amounts
   live decision = calls.deciding_on(budget.revision)
 
+  fn enter(category_id: Int, text: Str) { @typed.change(it => it[category_id] = text) }
+
   fn fill(amounts: [Int]) {
-    for i, category in @categories { @typed[category.id] = "{amounts[i]}" }
+    for i, category in @categories { enter(category.id, "{amounts[i]}") }
   }
 
   fn hand_in() {
-    sent = copy @typed
+    sent = copy @typed.value
     await Server.divisions.hand_in(budget.id, @decision.seen, @amounts)
-    if @typed == sent { @typed.clear() }
+    if @typed.value == sent { @typed.set(Map()) }
     toasts.show("Your division is in.", kind: :success)
   }
 
-  <form class="card" aria-label="Your division" on.submit={await hand_in()}>
+  <form class="card" aria-label="Your division" data-never-store="" on.submit={await hand_in()}>
     <header class="row">
       <h2>"Your division"</h2>
       if @is_saved {
         <span class="badge success"><Icon name={icons.check}/>"Handed in"</span>
       } else if @is_in {
         <span class="badge warning">"Changes not handed in"</span>
+        <button type="button" class="link small" on.click={@typed.set(Map())}>
+          "Discard them"
+        </button>
       }
     </header>
     if budget.mine is some(mine) and not mine.is_counted {
@@ -56,7 +63,7 @@ pub view DivisionEditor(budget: ShownBudget) {
           text={@texts[i]}
           pot={@pot}
           left={@left}
-          on.enter={@typed[category.id] = value}
+          on.enter={enter(category.id, value)}
         />
       }
     </div>
