@@ -1,4 +1,4 @@
-import test_tabs
+import test_tabs { css }
 import server/scenarios
 import ./account { joined }
 import ./club { member, open_season, revise, season, treasurer }
@@ -84,5 +84,23 @@ test "each mistake in a new budget is explained" with test_tabs {
     tab.click("Open the budget")
     expect tab.is_visible("That time has already passed.")
     expect tess.send(Server.budgets.list()).is_empty()
+  })
+}
+
+test "a treasurer who reorders the categories is told what that does" with test_tabs {
+  play(() => {
+    (tess, id) = open_season()
+    tab = tess.open_tab("/budgets/{id}/edit")
+    tab.type("Title", "Spring")
+    expect not tab.has_text(css("form"), "will be set aside")
+    tab.click("Move Trips")
+    tab.press("ArrowDown")
+    tab.press("enter")
+    expect tab.has_text(css("form"), "will be set aside")
+    tab.click("Save changes")
+    expect tess.send(Server.budgets.one(id)).proposal.categories.map(it => it.id) == [12, 11, 13]
+
+    tab.visit("/budgets/new")
+    expect tab.value("Name of category 1") == "Equipment"
   })
 }
