@@ -1,6 +1,7 @@
 // Where a member divides the pot.
 import calls
 import icons { Icon }
+import json { Json }
 import storage
 import widgets/toasts
 import ../../share/money { dollars, percent, read_dollars }
@@ -11,14 +12,19 @@ import ../../src/budgets { OwnDivision, ShownBudget }
 import ../../src/divisions
 import ./pot_bar { PotBar, Swatch, series }
 
+// What's been typed but not handed in, which lasts as long as the tab. It's by category id, so that
+// it keeps its meaning if the categories change meanwhile.
+data Typed { texts: Map<Int, Text> = Map() }
+
+Typed is Json
+
 pub view DivisionEditor(budget: ShownBudget) {
-  // What hasn't been handed in yet, which lasts as long as the tab. It's by category id, so that it
-  // keeps its meaning if the categories change meanwhile.
-  live typed = storage.slot("division-{budget.id}", Map<Int, Text>(), area: :session)
+  live typed = storage.slot("division-{budget.id}", Typed {}, area: :session)
 
   live pot = budget.proposal.pot
   live categories = budget.proposal.categories
-  live texts = @categories.map(it => @typed.value.get(it.id) else saved_text(budget.mine, it.id))
+  live texts =
+    @categories.map(it => @typed.value.texts.get(it.id) else saved_text(budget.mine, it.id))
   live amounts: List<Dollars> = @texts.map(text => read_dollars(text) else 0)
   live left = @pot - @amounts.sum()
   live is_readable = @texts.all(text => read_dollars(text) is not none)
@@ -27,7 +33,7 @@ pub view DivisionEditor(budget: ShownBudget) {
   live is_saved = @is_in and budget.mine?.amounts == @amounts
   live decision = calls.deciding_on(budget.revision)
 
-  fn enter(category_id: Int, text: Str) { @typed.change(it => it[category_id] = text) }
+  fn enter(category_id: Int, text: Str) { @typed.change(it => it.texts[category_id] = text) }
 
   fn fill(amounts: [Int]) {
     for i, category in @categories { enter(category.id, "{amounts[i]}") }
@@ -36,7 +42,7 @@ pub view DivisionEditor(budget: ShownBudget) {
   fn hand_in() {
     sent = copy @typed.value
     await Server.divisions.hand_in(budget.id, @decision.seen, @amounts)
-    if @typed.value == sent { @typed.set(Map()) }
+    if @typed.value == sent { @typed.set(Typed {}) }
     toasts.show("Your division is in.", kind: :success)
   }
 
@@ -47,7 +53,7 @@ pub view DivisionEditor(budget: ShownBudget) {
         <span class="badge success"><Icon name={icons.check}/>"Handed in"</span>
       } else if @is_in {
         <span class="badge warning">"Changes not handed in"</span>
-        <button type="button" class="link small" on.click={@typed.set(Map())}>
+        <button type="button" class="link small" on.click={@typed.set(Typed {})}>
           "Discard them"
         </button>
       }
@@ -68,21 +74,12 @@ pub view DivisionEditor(budget: ShownBudget) {
       }
     </div>
     <div class="row">
-      <button
-        type="button"
-        class="small"
-        on.click={fill(scaling.split_equally(@pot, @categories.size))}
-      >
-        "Split equally"
-      </button>
-      <button
-        type="button"
-        class="small"
-        disabled={@left == 0 or @left == @pot or not @is_readable}
-        on.click={fill(scaling.scale(@pot, @amounts.map(amount => Weight(amount))))}
-      >
-        "Scale to fit the pot"
-      </button>
+      <Shortcuts
+        amounts={@amounts}
+        pot={@pot}
+        may_scale={@is_readable and @left != 0 and @left != @pot}
+        on.fill={fill(value)}
+      />
       if @is_in {
         <button
           type="button"
@@ -110,6 +107,20 @@ fn saved_text(mine: OwnDivision?, category_id: Int) -> Text {
   division = mine else return ""
   position = division.category_ids.find(category_id) else return ""
   "{division.amounts[position]}"
+}
+
+view Shortcuts(amounts: [Dollars], pot: Pot, may_scale: Bool, on.fill: List<Int>) {
+  <button type="button" class="small" on.click={on.fill(scaling.split_equally(pot, amounts.size))}>
+    "Split equally"
+  </button>
+  <button
+    type="button"
+    class="small"
+    disabled={not may_scale}
+    on.click={on.fill(scaling.scale(pot, amounts.map(amount => Weight(amount))))}
+  >
+    "Scale to fit the pot"
+  </button>
 }
 
 view SetAside(earlier_pot: Pot, pot: Pot) {
