@@ -1,5 +1,5 @@
 import server/access_test { Customer }
-import server/scenarios { anonymous }
+import server/scenarios { TestClient, anonymous }
 import server/two_worlds
 import ../share/proposal { Proposal }
 import ./account { joined, signed_in }
@@ -50,9 +50,12 @@ test "before the close, nobody can tell how another member divided the pot" with
         () => ann.post_call(handing_in(id, [1000, 0, 0])),
         () => ann.post_call(handing_in(id, [1, 333, 666])),
       )
+      behind = standing(tess, id)
       bo.send(handing_in(id, [1, 333, 666]))
+      expect tess.send(Server.closing.delete(behind)) fails e and e.code == "changed_elsewhere"
+      delete_another(tess)
     },
-    except: ["POST /_calls/closing/close"],
+    except: ["POST /_calls/closing/close"],  // The close is meant to publish each range.
   )
 }
 
@@ -73,7 +76,14 @@ test "after the close, nobody can tell whose amounts were whose" with scenarios 
       },
     )
     tess.send(Server.closing.close(standing(tess, id)))
+    delete_another(tess)
   })
+}
+
+// two_worlds can't make up the arguments for a deletion, so the scenes make one for it.
+fn delete_another(tess: TestClient) {
+  id = tess.send(Server.treasury.open(season()))
+  tess.send(Server.closing.delete(standing(tess, id)))
 }
 
 // List what a lower role may use after `except`, so that a route that's added later is refused too.
