@@ -8,6 +8,7 @@ The brief leaves these open. Each says what the app does today.
 - **What happens to a division that was already handed in when the pot changes?** It's set aside, and doesn't count until its member hands in a new one. Scaling it for them would put words in their mouth.
 - **Does changing the categories count as a new pot?** Yes: adding, removing, renaming or reordering one does. Going back to an earlier figure doesn't bring earlier divisions back.
 - **Can members see each other's divisions after the close?** No, only each category's lowest, middle and highest amount. With three divisions or fewer, those show every amount that was given, so the treasurer is warned before closing.
+- **May a category get more than anyone gave it, or less?** Yes. Scaling the middles, as the brief says to, can take a share outside the range of answers, and nothing caps it.
 - **What if nobody hands in a division?** A treasurer can't close such a budget. If its deadline closes it, every middle counts as zero, so the pot is split equally.
 
 ## Rules that always hold

@@ -1,8 +1,9 @@
 import test_tabs { BrowserTab, css }
 import server/scenarios { TestClient, anonymous, becomes_true }
+import ../share/proposal { Category }
 import ./account { signed_in }
 import ./closing
-import ./club { handing_in, member, open_season, revise, season, standing }
+import ./club { handing_in, member, open_season, revise, season, standing, treasurer }
 import ./main { play }
 import ./treasury
 
@@ -123,5 +124,31 @@ test "the first screen shows where a member stands with each budget" with scenar
     ]
     expect tab.texts(css(".legend li")) == ["Trips $600", "Equipment $300", "Parties $100"]
     expect not tab.is_visible("New budget")
+  })
+}
+
+test "middles that come to more than the pot are scaled down" with scenarios, test_tabs {
+  play(() => {
+    (tess, id) = open_season()
+    ann = divided(id, [[600, 400, 0], [600, 0, 400], [0, 500, 500]])
+    tess.send(Server.closing.close(standing(tess, id)))
+    tab = ann.open_tab("/budgets/{id}")
+    expect tab.has_text(css(".summary"), "come to $1,400, so they're scaled down to $1,000.")
+    expect tab.has_text(css(".summary"), "leaves $2 spare")
+    expect tab.texts(css(".plan .figure")) == ["$428", "$286", "$286"]
+  })
+}
+
+test "the chart has room for a share that's above every answer" with scenarios, test_tabs {
+  play(() => {
+    var asked = season()
+    asked.categories.push(Category { id: 14, name: "Coaching" })
+    tess = treasurer()
+    id = tess.send(Server.treasury.open(asked))
+    ann = divided(id, [[500, 500, 0, 0], [500, 0, 500, 0], [500, 0, 0, 500]])
+    tess.send(Server.closing.close(standing(tess, id)))
+    tab = ann.open_tab("/budgets/{id}")
+    expect tab.texts(css(".plan .figure")) == ["$1,000", "$0", "$0", "$0"]
+    expect tab.texts(css(".axis span")) == ["$0", "$500", "$1,000"]
   })
 }

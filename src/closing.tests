@@ -1,6 +1,6 @@
 import tasks
 import test_tabs { css }
-import server/scenarios { TestClient, kill, start, wait }
+import server/scenarios { TestClient, kill, start, stored_rows, wait }
 import ../share/tally { Spread }
 import ./budgets
 import ./club { handing_in, member, open_season, revise, standing }
@@ -18,7 +18,8 @@ test "a close counts the latest divisions of this budget, and no others" {
   play(() => {
     ((tess, id), ann, bo, cy) = (open_season(), member("ann"), member("bo"), member("cy"))
     other = tess.send(Server.treasury.open(club.season()))
-    cy.send(handing_in(other, [0, 0, 1000]))
+    revise(tess, other, it => { it.pot = 900 })
+    cy.send(handing_in(other, [0, 0, 900], revision: 2))
     cy.send(handing_in(id, [0, 1000, 0]))
     revise(tess, id, it => { it.categories[2].name = "Dinners" })
     ann.send(handing_in(id, [1000, 0, 0], revision: 2))
@@ -60,7 +61,9 @@ test "a member can't close or delete a budget, and nor can a treasurer whose scr
     expect ann.send(Server.closing.close(standing(ann, id))) fails e and e.kind is :forbidden
     expect ann.send(Server.closing.delete(standing(ann, id))) fails e and e.kind is :forbidden
 
+    expect stored_rows("divisions").size == 1
     tess.send(Server.closing.delete(standing(tess, id)))
+    expect stored_rows("divisions").is_empty()
     expect ann.send(handing_in(id, [500, 300, 200])) fails e and e.kind is :not_found
   })
 }
@@ -118,7 +121,7 @@ test "a division that races with the close is either counted or refused" {
 test "a treasurer is warned before closing with few divisions" with test_tabs {
   play(() => {
     (tess, id) = open_season()
-    tess.send(handing_in(id, [500, 300, 200]))
+    for name in ["ann", "bo", "cy"] { member(name).send(handing_in(id, [500, 300, 200])) }
     tab = tess.open_tab("/budgets/{id}")
     tab.click("Close and show the result")
     expect tab.has_text(css("dialog"), "the result will show every amount that was given")

@@ -107,6 +107,7 @@ test "the editor shows what's left, and only hands in a whole pot" with test_tab
     expect tab.is_visible("$25 over the pot") and tab.is_disabled("Hand in")
     tab.type("Trips slider", "600")
     expect tab.is_visible("$275 left to place") and tab.is_disabled("Hand in")
+    expect tab.attribute(css(".pot-bar .series-1"), "style") == "width: 60%;"
     tab.click("Give Parties the rest")
     expect tab.texts(css(".percent")) == ["60%", "13%", "28%"]
     expect tab.attribute(css(".pot-bar .series-3"), "style") == "width: 27.5%;"
