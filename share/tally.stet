@@ -17,13 +17,7 @@ pub fn is_complete(amounts: [Dollars], pot: Pot, category_count: Size) -> Bool {
 pub fn Tally.new(pot: Pot, category_count: Size, divisions: [List<Dollars>]) -> Tally {
   require 1 <= category_count <= max_categories
   require every division in divisions { division.size == category_count }
-  claim result.spreads.size == category_count and result.plan.size == category_count
-  claim result.plan.sum() == pot
-  claim every i, spread in result.spreads {
-    is_spread_of(spread, divisions.map(division => division[i]))
-  }
-
-  claim follows_middles(pot, result.spreads.map(spread => spread.twice_middle), result.plan)
+  claim result.is_of(pot, category_count, divisions)
 
   spreads = List.filled_by(category_count, i => Spread(divisions.map(division => division[i])))
   plan = scaling.scale(pot, spreads.map(spread => spread.twice_middle))
@@ -45,6 +39,15 @@ pub fn Spread.new(amounts: [Dollars]) -> Spread {
 }
 
 // ## What the claims mean
+
+// Whether each range and middle is that of these divisions, and the plan follows from the middles.
+pub spec fn Tally.is_of(self, pot: Int, category_count: Int, divisions: [List<Dollars>]) -> Bool {
+  @spreads.size == category_count
+    and @plan.size == category_count
+    and @plan.sum() == pot
+    and follows_middles(pot, @spreads.map(spread => spread.twice_middle), @plan)
+    and every i, spread in @spreads { is_spread_of(spread, divisions.map(division => division[i])) }
+}
 
 pub spec fn is_spread_of(spread: Spread, amounts: [Dollars]) -> Bool {
   (sorted, count) = (amounts.sorted(), amounts.size)

@@ -40,3 +40,21 @@ pub fn Budget.is_open(self, now: Moment) -> Bool {
 }
 
 pub fn Budget.counts(self, division: Division) -> Bool { division.revision == @revision }
+
+// ## What the claims mean
+
+// A claim never runs, so it may look at anyone's amounts.
+pub spec fn Division.unsealed(self) -> List<Dollars> {
+  @amounts.read(private_rows.read_as(@amounts.owner)) else []
+}
+
+// Whether this is the budget `open`, closed at that time with the result of just these divisions.
+pub spec fn Budget.is_close_of(self, open: Budget, divisions: [Division], at: Moment) -> Bool {
+  outcome = @outcome else return false
+  asked = open.proposal
+  identical(@proposal, asked)
+    and @revision == open.revision
+    and outcome.closed_at == at
+    and outcome.division_count == divisions.size
+    and outcome.tally.is_of(asked.pot, asked.categories.size, divisions.map(it => it.unsealed()))
+}

@@ -53,13 +53,8 @@ fn close_overdue(edit db: State, edit tx: Tx, id: Str) {
 // This is the one place where everyone's amounts are read, and all that leaves it is a closed
 // budget.
 pub fn settle(edit db: State, id: Str, budget: Budget, closed_at: Moment) {
-  claim db.budgets.row(id)?.outcome is some(saved)
-    and saved.tally.plan.sum() == budget.proposal.pot
-    and tally.follows_middles(
-      budget.proposal.pot,
-      saved.tally.spreads.map(it => it.twice_middle),
-      saved.tally.plan,
-    )
+  claim db.budgets.row(id) is some(saved)
+    and saved.is_close_of(budget, (old db).divisions_for(id, budget.revision), closed_at)
 
   divisions = db.counted_divisions(id, budget).map(division => {
     reader = private_rows.read_as(division.amounts.owner)

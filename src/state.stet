@@ -104,6 +104,27 @@ pub State is saved_state.Stored {
 // The divisions that were written for the budget as it is now.
 pub fn State.counted_divisions(self, id: Str, budget: Budget) -> List<Division> {
   claim every division in result { division.revision == budget.revision }
+  claim identical(result, @divisions_for(id, budget.revision))
 
-  @divisions.all().under(id).values().filter(division => budget.counts(division))
+  // Nobody's say is lost.
+  claim every member: Text {
+    if @divisions.row((id, member)) is some(theirs) and theirs.revision == budget.revision {
+      result.has(theirs)
+    }
+  }
+
+  rows = @divisions.all().under(id).to_list()
+  proof same_members_sorted(rows, @rows_under(id), (one, other) => one.0 < other.0)
+  rows.map(row => row.1).filter(division => budget.counts(division))
+}
+
+// ## What the claims mean
+
+// Each division that's saved for this revision of this budget, once.
+pub spec fn State.divisions_for(self, id: Str, revision: Int) -> [Division] {
+  @rows_under(id).map(row => row.1).filter(division => division.revision == revision)
+}
+
+pub spec fn State.rows_under(self, id: Str) -> [((Text, Text), Division)] {
+  @divisions.entries().filter(((key, _)) => key.0 == id)
 }
