@@ -1,5 +1,5 @@
 // From everyone's divisions to the shared plan. The server does this when a budget closes.
-import ./proposal { Dollars, Pot, max_categories }
+import ./proposal { Dollars, Pot, Proposal, max_categories }
 import ./scaling { Weight }
 
 // What the members gave one category. The middle of an even number of amounts can end in half a
@@ -8,6 +8,15 @@ pub data Spread { lowest: Dollars, twice_middle: Weight, highest: Dollars }
 
 // Both lists have an item for each category, in order.
 pub data Tally { spreads: List<Spread>, plan: List<Int> }
+
+// Whether this could be the proposal's result: a share for each category, with none below zero,
+// that together spend the pot.
+pub fn Tally.fits(self, asked: Proposal) -> Bool {
+  @spreads.size == asked.categories.size
+    and @plan.size == asked.categories.size
+    and @plan.all(share => 0 <= share <= asked.pot)
+    and @plan.sum() == asked.pot
+}
 
 // A division is complete if it gives every category an amount, and those total the pot.
 pub fn is_complete(amounts: [Dollars], pot: Pot, category_count: Size) -> Bool {
@@ -18,6 +27,7 @@ pub fn Tally.new(pot: Pot, category_count: Size, divisions: [List<Dollars>]) -> 
   require 1 <= category_count <= max_categories
   require every division in divisions { division.size == category_count }
   claim result.is_of(pot, category_count, divisions)
+  claim every share in result.plan { 0 <= share <= pot }
 
   spreads = List.filled_by(category_count, i => Spread(divisions.map(division => division[i])))
   plan = scaling.scale(pot, spreads.map(spread => spread.twice_middle))

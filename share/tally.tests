@@ -1,3 +1,5 @@
+import ./proposal { Category }
+
 test "the middle of an odd number of amounts ignores how far out the others are" {
   expect Spread([900, 10, 40]) == Spread { lowest: 10, twice_middle: 80, highest: 900 }
   expect Spread([7]) == Spread { lowest: 7, twice_middle: 14, highest: 7 }
@@ -25,4 +27,16 @@ test "with no divisions, the pot is split equally" { expect Tally(7, 2, []).plan
 
 test "a majority that agrees gets exactly its division" {
   expect Tally(100, 3, [[70, 29, 1], [0, 0, 100], [70, 29, 1]]).plan == [70, 29, 1]
+}
+
+test "a plan only fits if it gives each category a share of the pot, and spends it all" {
+  categories: List<Category> = [
+    Category { id: 1, name: "Trips" },
+    Category { id: 2, name: "Boats" },
+  ]
+  (asked, right) = (Proposal { title: "2027", pot: 100, categories }, Tally(100, 2, [[100, 0]]))
+  expect right.fits(asked) and not Tally { ..right, spreads: [] }.fits(asked)
+
+  wrong: List<List<Int>> = [[101, -1], [100], [60, 40, 0], [60, 39]]
+  for plan in wrong { expect not Tally { ..right, plan }.fits(asked) }
 }

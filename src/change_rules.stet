@@ -17,6 +17,14 @@ pub fn closed_budgets_stay(before: State, after: State) -> Bool {
   after.budgets.all_old_rows(before.budgets, earlier => earlier.outcome is none)
 }
 
+pub fn plans_fit_their_budgets(before: State, after: State) -> Bool {
+  after.budgets.all_changes(before.budgets, (_, _, now) => {
+    later = now else return true
+    outcome = later.outcome else return true
+    outcome.tally.fits(later.proposal)
+  })
+}
+
 pub fn new_pots_are_revisions(before: State, after: State) -> Bool {
   after.budgets.all_changes(before.budgets, (_, was, now) => {
     (some(earlier), some(later)) = (was, now) else return true

@@ -4,7 +4,7 @@ import server/members
 import server/private_rows
 import server/saved_state
 import server/store
-import ../share/tally
+import ../share/tally { Tally }
 import ./budget { Budget, BudgetIndexes, Division }
 import ./change_rules
 import ./roles { Role }
@@ -64,6 +64,12 @@ pub State is saved_state.Stored {
     )
     proved require stays_closed
 
+    plan_fits = tx.keeps_rule(
+      "a plan has a share for each category, none negative, and totals the pot",
+      change_rules.plans_fit_their_budgets(before, after),
+    )
+    proved require plan_fits
+
     is_revised = tx.keeps_rule(
       "a change to the pot or the categories sets earlier divisions aside",
       change_rules.new_pots_are_revisions(before, after),
@@ -88,7 +94,7 @@ pub State is saved_state.Stored {
     )
     proved require is_current
 
-    // This one opens divisions, so it stays here, where no query can call it.
+    // The last two open divisions, so they stay here, where no query can call them.
     all_complete = divisions.all_changes(before.divisions, ((budget_id, member_id), _, now) => {
       division = now else return true
       asked = budgets.get(budget_id)?.proposal else return false
@@ -98,6 +104,25 @@ pub State is saved_state.Stored {
 
     is_complete = tx.keeps_rule("a division covers every category and totals the pot", all_complete)
     proved require is_complete
+
+    all_tallied = budgets.all_changes(before.budgets, (id, was, now) => {
+      later = now else return true
+      outcome = later.outcome else return true
+      earlier = was else return false
+      asked = earlier.proposal
+      counted = before.counted_divisions(id, earlier).map(division => {
+        copy (division.amounts.read(private_rows.read_as(division.amounts.owner)) else [])
+      })
+
+      later.proposal == asked
+        and later.revision == earlier.revision
+        and outcome.division_count == counted.size
+        and outcome.tally == Tally(asked.pot, asked.categories.size, counted)
+    })
+
+    is_tallied =
+      tx.keeps_rule("a budget closes with the result of its members' divisions", all_tallied)
+    proved require is_tallied
   }
 }
 

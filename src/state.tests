@@ -2,7 +2,6 @@
 // would notice if a rule were weakened or removed.
 import server/private_rows { Private }
 import ../share/proposal { Category, Dollars, Proposal }
-import ../share/tally { Tally }
 import ./budget { Outcome }
 
 const noon = Moment.epoch() + 12h
@@ -15,11 +14,13 @@ fn open_budget(closes_at: Moment? = none) -> Budget {
   Budget { proposal: Proposal { title: "2027", pot: 100, categories, closes_at }, revision: 2 }
 }
 
-fn closed(open: Budget) -> Budget {
-  Budget {
-    ..open,
-    outcome: Outcome { closed_at: noon, division_count: 0, tally: Tally(100, 2, []) },
-  }
+// By default, this has the result of the one division that `is_allowed` starts with.
+fn closed(
+  open: Budget,
+  tally: Tally = Tally(100, 2, [[60, 40]]),
+  division_count: Int = 1,
+) -> Budget {
+  Budget { ..open, outcome: Outcome { closed_at: noon, division_count, tally } }
 }
 
 fn division_by(owner: Str, amounts: List<Dollars> = [60, 40], revision: Int = 2) -> Division {
@@ -67,6 +68,17 @@ test "a closed budget is never changed, reopened or deleted" {
   expect not is_allowed("bo", :admin, db => db.budgets.remove("closed"))
 }
 
+// The rule on a close's result refuses these too, so this asks the one rule by itself.
+test "a plan has a share for each category, and none is negative" {
+  plans: List<List<Int>> = [[100, 0], [101, -1], [100], [60, 40, 0]]
+  for i, plan in plans {
+    before = State {}
+    var after = copy before
+    after.budgets.put("new", closed(open_budget(), Tally { ..Tally(100, 2, []), plan }))
+    expect change_rules.plans_fit_their_budgets(before, after) == (i == 0)
+  }
+}
+
 test "a change to the pot or the categories needs a later revision" {
   var changed = open_budget()
   match each(0..4) {
@@ -106,4 +118,30 @@ test "a division covers every category and totals the pot" {
     division = division_by("bo", amounts)
     expect not is_allowed("bo", :member, db => db.divisions.put(("open", "bo"), division))
   }
+}
+
+test "a budget closes with the result of its members' divisions, and no other" {
+  right = Tally(100, 2, [[60, 40]])
+  expect is_allowed("bo", :admin, db => db.budgets.put("open", closed(open_budget(), right)))
+
+  var wider = copy right
+  wider.spreads[0].highest = 61
+  wrong = [
+    closed(open_budget(), Tally(100, 2, []), division_count: 0),
+    closed(open_budget(), Tally { ..right, plan: [61, 39] }),
+    closed(open_budget(), wider),
+    closed(open_budget(), right, division_count: 2),
+  ]
+  for budget in wrong {
+    expect not is_allowed("bo", :admin, db => db.budgets.put("open", budget))
+  }
+}
+
+test "a close can't also change what was asked, and no budget starts out closed" {
+  var changed = open_budget()
+  if each(false, true) { changed.revision = 3 } else { changed.proposal.title = "2028" }
+  expect not is_allowed("bo", :admin, db => db.budgets.put("open", closed(changed)))
+
+  unasked = closed(open_budget(), Tally(100, 2, []), division_count: 0)
+  expect not is_allowed("bo", :admin, db => db.budgets.put("new", unasked))
 }
