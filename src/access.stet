@@ -45,6 +45,7 @@ fn existing(db: State, id: Str) -> Budget {
 // Returns none if the division is someone else's.
 pub fn own_amounts(user: User, division: Division) -> List<Dollars>? {
   claim (result is not none) == (division.amounts.owner == user.id)
+  claim if result is some(amounts) { amounts == division.unsealed() }
 
   division.amounts.read(private_rows.read_as(user.id))
 }

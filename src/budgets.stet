@@ -3,6 +3,7 @@ import server/backend { User }
 import ../share/proposal { Dollars, Pot, Proposal }
 import ./access
 import ./budget { Budget, Outcome }
+import ./roles { Role }
 import ./state { State }
 
 // `division_count` leaves out those that have been set aside.
@@ -19,10 +20,26 @@ pub data ShownBudget {
 pub data OwnDivision { is_counted: Bool, pot: Pot, category_ids: List<Int>, amounts: List<Dollars> }
 
 export query list(user: User, db: State) -> List<ShownBudget> {
+  claim succeeds == (user.role >= Role.member.rank())
+  claim if succeeds {
+    every listed in result { is_as_saved(listed, db, user) }
+  }
+
+  claim if succeeds {
+    every id: Text {
+      if db.budgets.row(id) is not none {
+        any listed in result { listed.id == id }
+      }
+    }
+  }
+
   access.budgets(db, user).map(((id, saved)) => shown(db, user, id, saved))
 }
 
 export query one(user: User, db: State, id: Text) -> ShownBudget {
+  claim succeeds == (user.role >= Role.member.rank() and db.budgets.row(id) is not none)
+  claim if succeeds { result.id == id and is_as_saved(result, db, user) }
+
   shown(db, user, id, access.budget_to_see(db, user, id))
 }
 
@@ -45,4 +62,24 @@ fn own_division(db: State, user: User, id: Str, saved: Budget) -> OwnDivision? {
     category_ids: division.category_ids,
     amounts: try access.own_amounts(user, division),
   }
+}
+
+// ## What the claims mean
+
+// Whether a member is sent the saved budget and result, the true count, and their own amounts.
+spec fn is_as_saved(sent: ShownBudget, db: State, user: User) -> Bool {
+  saved = db.budgets.row(sent.id) else return false
+  sent.proposal == saved.proposal
+    and sent.revision == saved.revision
+    and sent.outcome == saved.outcome
+    and sent.division_count == db.divisions_for(sent.id, saved.revision).size
+    and if db.divisions.row((sent.id, user.id)) is some(own) and own.amounts.owner == user.id {
+      sent.mine is some(mine)
+        and mine.amounts == own.unsealed()
+        and mine.is_counted == (own.revision == saved.revision)
+        and mine.pot == own.pot
+        and mine.category_ids == own.category_ids
+    } else {
+      sent.mine is none
+    }
 }

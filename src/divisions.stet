@@ -7,6 +7,7 @@ import ../share/money { dollars }
 import ../share/proposal { Dollars, Proposal }
 import ./access
 import ./budget { Division }
+import ./roles { Role }
 import ./state { State }
 
 // `amounts` is in the order of the categories. It replaces any division that the member had in.
@@ -18,7 +19,21 @@ export mutation hand_in(
   revision: Seen<Int>,
   amounts: List<Dollars>,
 ) {
-  claim if succeeds { (old db).budgets.row(id)?.revision == revision.value }
+  claim succeeds
+    == (may_divide(user, old db, id, tx.now)
+      and (old db).budgets.row(id) is some(open)
+      and revision.value == open.revision
+      and amounts.size == open.proposal.categories.size
+      and amounts.sum() == open.proposal.pot)
+
+  // What's saved is what was sent. It counts, only its member can open it, and it displaces nobody.
+  claim if succeeds {
+    db.divisions.row((id, user.id)) is some(saved)
+      and saved.unsealed() == amounts
+      and saved.revision == db.budgets.row(id)?.revision
+      and saved.amounts.owner == user.id
+      and db.divisions.differs_only_at((old db).divisions, (id, user.id))
+  }
 
   budget = access.budget_to_divide(db, user, id, tx.now)
   asked = budget.proposal
@@ -36,6 +51,12 @@ export mutation hand_in(
 }
 
 export mutation withdraw(user: User, edit db: State, edit tx: Tx, id: Text) {
+  claim succeeds == may_divide(user, old db, id, tx.now)
+  claim if succeeds {
+    db.divisions.row((id, user.id)) is none
+      and db.divisions.differs_only_at((old db).divisions, (id, user.id))
+  }
+
   _ = access.budget_to_divide(db, user, id, tx.now)
   db.divisions.remove((id, user.id))
 }
@@ -54,4 +75,10 @@ fn check_complete(amounts: [Dollars], asked: Proposal) {
       "Your division comes to {dollars(amounts.sum())}, but the pot is {dollars(asked.pot)}."
     )
   }
+}
+
+// ## What the claims mean
+
+spec fn may_divide(user: User, db: State, id: Str, now: Moment) -> Bool {
+  user.role >= Role.member.rank() and db.budgets.row(id) is some(found) and found.is_open(now)
 }
