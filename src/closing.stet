@@ -13,6 +13,9 @@ import ./state { database, State }
 pub data Standing { key id: Text, revision: Int, division_count: Int }
 
 export mutation close(treasurer: Staff, edit db: State, edit tx: Tx, seen: Seen<Standing>) {
+  claim succeeds == (still_stands(seen.value, old db, old tx.now) and seen.value.division_count > 0)
+  claim if succeeds { has_closed(old db, db, seen.value.id, old tx.now) }
+
   budget = as_seen(db, treasurer, seen, tx.now)
   if seen.value.division_count == 0 {
     fail calls.invalid("No division is in yet, so there's nothing to make a plan from.")
@@ -23,6 +26,12 @@ export mutation close(treasurer: Staff, edit db: State, edit tx: Tx, seen: Seen<
 }
 
 export mutation delete(treasurer: Staff, edit db: State, edit tx: Tx, seen: Seen<Standing>) {
+  claim succeeds == still_stands(seen.value, old db, tx.now)
+  claim if succeeds {
+    db.budgets.row(seen.value.id) is none
+      and db.budgets.differs_only_at((old db).budgets, seen.value.id)
+  }
+
   _ = as_seen(db, treasurer, seen, tx.now)
   id = seen.value.id
   db.budgets.remove(id)
@@ -43,6 +52,13 @@ pub fn close_at_deadlines() {
 }
 
 fn close_overdue(edit db: State, edit tx: Tx, id: Str) {
+  claim if (old db).budgets.row(id) is some(open)
+      and open.outcome is none
+      and open.proposal.closes_at is some(end)
+      and end <= old tx.now {
+    has_closed(old db, db, id, end)
+  }
+
   budget = db.budgets.get(id) else panic("a budget that's due is there")
   deadline = budget.proposal.closes_at else panic("a budget that's due has a deadline")
   if budget.outcome is not none or tx.now < deadline { return }
@@ -64,4 +80,21 @@ pub fn settle(edit db: State, id: Str, budget: Budget, closed_at: Moment) {
   counted = Tally(budget.proposal.pot, budget.proposal.categories.size, divisions)
   outcome = Outcome { closed_at, division_count: divisions.size, tally: counted }
   db.budgets.put(id, Budget { ..budget, outcome })
+}
+
+// ## What the claims mean
+
+// Whether the budget is open, and just as the treasurer saw it.
+spec fn still_stands(seen: Standing, db: State, now: Moment) -> Bool {
+  db.budgets.row(seen.id) is some(found)
+    and found.is_open(now)
+    and seen.revision == found.revision
+    and seen.division_count == db.divisions_for(seen.id, found.revision).size
+}
+
+// Whether this budget, and no other, was closed with the result of its current divisions.
+spec fn has_closed(before: State, after: State, id: Str, at: Moment) -> Bool {
+  (some(open), some(closed)) = (before.budgets.row(id), after.budgets.row(id)) else return false
+  closed.is_close_of(open, before.divisions_for(id, open.revision), at)
+    and after.budgets.differs_only_at(before.budgets, id)
 }
