@@ -36,13 +36,12 @@ pub fn Proposal.is_overdue(self, now: Moment) -> Bool { @closes_at is some(end) 
 // Whether a division that was written for one still means the same for the other. The order of the
 // categories matters, since it settles ties.
 pub fn Proposal.asks_the_same(self, other: Proposal) -> Bool {
-  claim if result {
-    @pot == other.pot and @categories.size == other.categories.size
-  }
+  spec has_same_categories = @categories.size == other.categories.size
+    and every i, category in @categories {
+      category.id == other.categories[i].id and category.name == other.categories[i].name
+    }
 
-  claim if result {
-    every i, category in @categories { category.name == other.categories[i].name }
-  }
+  claim result == (@pot == other.pot and has_same_categories)
 
   @pot == other.pot
     and @categories.map(it => it.id) == other.categories.map(it => it.id)

@@ -50,6 +50,15 @@ pub fn divisions_change_while_open(before: State, after: State, tx: Tx) -> Bool 
 pub fn new_divisions_are_current(before: State, after: State) -> Bool {
   after.divisions.all_changes(before.divisions, ((budget_id, _), _, now) => {
     division = now else return true
-    after.budgets.get(budget_id)?.revision == division.revision
+    current = after.budgets.get(budget_id) else return false
+    division.revision == current.revision
+      and division.pot == current.proposal.pot
+      and division.category_ids == current.proposal.categories.map(category => category.id)
+  })
+}
+
+pub fn deleted_budgets_leave_no_divisions(before: State, after: State) -> Bool {
+  after.budgets.all_changes(before.budgets, (id, _, now) => {
+    now is not none or after.divisions.keys_in(:under(id)).first() is none
   })
 }

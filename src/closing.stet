@@ -35,7 +35,7 @@ export mutation delete(treasurer: Staff, edit db: State, edit tx: Tx, seen: Seen
   _ = as_seen(db, treasurer, seen, tx.now)
   id = seen.value.id
   db.budgets.remove(id)
-  for key in db.divisions.all().under(id).keys() { db.divisions.remove(key) }
+  _ = db.divisions.remove_range(:under(id))
 }
 
 fn as_seen(db: State, treasurer: Staff, seen: Seen<Standing>, now: Moment) -> Budget {

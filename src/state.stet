@@ -94,6 +94,12 @@ pub State is saved_state.Stored {
     )
     proved require is_current
 
+    none_left = tx.keeps_rule(
+      "a deleted budget's divisions go with it",
+      change_rules.deleted_budgets_leave_no_divisions(before, after),
+    )
+    proved require none_left
+
     // The last two open divisions, so they stay here, where no query can call them.
     all_complete = divisions.all_changes(before.divisions, ((budget_id, member_id), _, now) => {
       division = now else return true
@@ -123,6 +129,12 @@ pub State is saved_state.Stored {
     is_tallied =
       tx.keeps_rule("a budget closes with the result of its members' divisions", all_tallied)
     proved require is_tallied
+
+    // The rules above test a division as it's handed in. This follows it through every later
+    // change.
+    if not tx.skips_proof {
+      proved require if before.is_valid() { after.is_valid() }
+    }
   }
 }
 
@@ -144,6 +156,24 @@ pub fn State.counted_divisions(self, id: Str, budget: Budget) -> List<Division> 
 }
 
 // ## What the claims mean
+
+// A division that counts is a whole division of the pot as it is now. Any other is for an earlier
+// revision, so it can never come to count.
+spec fn State.is_valid(self) -> Bool {
+  every key: (Text, Text) {
+    if @divisions.row(key) is some(division) {
+      division.amounts.owner == key.1
+        and @budgets.row(key.0) is some(current)
+        and division.revision <= current.revision
+        and if division.revision == current.revision {
+          division.unsealed().size == current.proposal.categories.size
+            and division.unsealed().sum() == current.proposal.pot
+        }
+    }
+  }
+}
+
+pub proof fn new_state_is_valid() { claim State {}.is_valid() }
 
 // Each division that's saved for this revision of this budget, once.
 pub spec fn State.divisions_for(self, id: Str, revision: Int) -> [Division] {

@@ -27,6 +27,11 @@ fn division_by(owner: Str, amounts: List<Dollars> = [60, 40], revision: Int = 2)
   Division { revision, pot: 100, category_ids: [1, 2], amounts: Private(owner, amounts) }
 }
 
+fn delete(edit db: State, id: Str) {
+  db.budgets.remove(id)
+  db.divisions.remove((id, "ann"))
+}
+
 // Returns whether the rules let `user_id` make this edit at noon. The budgets are "open", "closed"
 // and "overdue", whose deadline is noon, and Ann has divided each.
 fn is_allowed(user_id: Str, role: Role, make_edit: fn(edit State)) -> Bool {
@@ -54,7 +59,11 @@ test "only a treasurer opens, changes, closes or deletes a budget" {
   expect may == is_allowed("bo", role, db => db.budgets.put("new", open_budget()))
   expect may == is_allowed("bo", role, db => db.budgets.put("open", open_budget(noon + 1h)))
   expect may == is_allowed("bo", role, db => db.budgets.put("open", closed(open_budget())))
-  expect may == is_allowed("bo", role, db => db.budgets.remove("open"))
+  expect may == is_allowed("bo", role, db => delete(edit db, "open"))
+}
+
+test "a deleted budget's divisions go with it" {
+  expect not is_allowed("bo", :admin, db => db.budgets.remove("open"))
 }
 
 test "a deadline lets the server close a budget, but not change what it asked" {
@@ -65,7 +74,7 @@ test "a deadline lets the server close a budget, but not change what it asked" {
 test "a closed budget is never changed, reopened or deleted" {
   expect not is_allowed("bo", :admin, db => db.budgets.put("closed", closed(open_budget(noon))))
   expect not is_allowed("bo", :admin, db => db.budgets.put("closed", open_budget()))
-  expect not is_allowed("bo", :admin, db => db.budgets.remove("closed"))
+  expect not is_allowed("bo", :admin, db => delete(edit db, "closed"))
 }
 
 // The rule on a close's result refuses these too, so this asks the one rule by itself.
@@ -107,8 +116,15 @@ test "no division changes after the close or the deadline" {
   expect not is_allowed("ann", :member, db => db.divisions.remove((id, "ann")))
 }
 
-test "a division written for an earlier pot is refused" {
-  stale = division_by("bo", revision: 1)
+test "a division written for any other revision, pot or categories is refused" {
+  var stale = division_by("bo")
+  match each(0..4) {
+    0 => stale.revision = 1
+    1 => stale.revision = 3
+    2 => stale.pot = 90
+    else => stale.category_ids = [2, 1]
+  }
+
   expect not is_allowed("bo", :member, db => db.divisions.put(("open", "bo"), stale))
 }
 

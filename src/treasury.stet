@@ -40,6 +40,14 @@ export mutation change(
   id: Text,
   edited: Edit<Proposal>,
 ) -> Proposal {
+  // Any other edit, such as a new title or deadline, leaves everyone's division counting.
+  claim if succeeds {
+    (old db).budgets.row(id) is some(earlier)
+      and db.budgets.row(id) is some(later)
+      and later.proposal == result
+      and (later.revision == earlier.revision) == result.asks_the_same(earlier.proposal)
+  }
+
   saved = access.budget_to_run(db, treasurer, id, tx.now)
   proposal = edited.over(saved.proposal)
   check_proposal(proposal, tx.now)
