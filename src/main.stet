@@ -16,10 +16,15 @@ import ./access
 import ./closing
 import ./people
 import ./routes
+import ./secrecy
 import ./state { database }
 
 // Nothing else can look at the amounts in a saved division.
 claim never uses private_rows.read_as except [access.own_amounts, closing.settle, state.State.rules]
+claim never uses private_rows.Private.read_for_index
+
+// Otherwise a query could settle a copy of the data, and show the result early.
+claim never uses closing.settle except [closing.close, closing.close_overdue]
 
 fn main() {
   system.private_file_modes()  // so that this machine's other users can't read what it saves

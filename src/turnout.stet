@@ -11,19 +11,24 @@ pub type Progress = set_aside | not_yet | handed_in
 
 pub data Voter { key id: Text, name: Text, progress: Progress }
 
-// Someone who has left the club is still listed if their division counts.
+// secrecy.stet can't call a query that uses a port, so keep all of the logic in `voters`.
 export query list(treasurer: Staff, id: Text) -> List<Voter> {
-  db = database.state()
-  budget = access.budget_to_see(db, User.of_staff(treasurer), id)
-  var voters = List<Voter>()
-  for member in database.members().list().items {
-    progress = progress_of(db, id, budget, member.id)
-    if has_a_say(member) or progress is :handed_in {
-      voters.push(Voter { id: member.id, name: account.name_of(db, member.id), progress })
-    }
-  }
+  voters(treasurer, database.state(), database.members().list().items, id)
+}
 
-  voters.sorted_by(voter => Int(voter.progress))
+// Someone who has left the club is still listed if their division counts.
+pub fn voters(treasurer: Staff, db: State, everyone: [Member], id: Str) -> List<Voter> {
+  budget = access.budget_to_see(db, User.of_staff(treasurer), id)
+  everyone
+    .map(member => as_voter(db, id, budget, member))
+    .filter_map(voter => voter)
+    .sorted_by(voter => Int(voter.progress))
+}
+
+fn as_voter(db: State, id: Str, budget: Budget, member: Member) -> Voter? {
+  progress = progress_of(db, id, budget, member.id)
+  if not has_a_say(member) and progress is not :handed_in { return none }
+  Voter { id: member.id, name: account.name_of(db, member.id), progress }
 }
 
 pub fn has_a_say(member: Member) -> Bool {
