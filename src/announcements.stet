@@ -38,18 +38,22 @@ Letters is jobs.Queue {
 // Queues a mail to each member whom the news concerns, apart from whoever made it. Returns how many
 // that is.
 pub fn announce(db: State, edit tx: Tx, budget_id: Str, news: News) -> ignorable Int {
-  var count = 0
-  for member in tx.members.list().items {
-    letter = Letter { news, budget_id, member_id: member.id }
-    if member.id != tx.user_id
-        and turnout.has_a_say(member)
-        and budget_to_tell_of(db, letter) is not none {
-      Letters {}.add(edit tx, budget_id, letter)
-      count += 1
-    }
+  told = others_with_a_say(tx).filter(member_id => {
+    budget_to_tell_of(db, Letter { news, budget_id, member_id }) is not none
+  })
+
+  for member_id in told {
+    Letters {}.add(edit tx, budget_id, Letter { news, budget_id, member_id })
   }
 
-  count
+  told.size
+}
+
+// The ids of the club's members, apart from whoever is making this change.
+pub fn others_with_a_say(tx: Tx) -> List<Text> {
+  tx.members.list().items
+    .filter(member => member.id != tx.user_id and turnout.has_a_say(member))
+    .map(member => member.id)
 }
 
 // The budget that a letter is about, or none if there's no reason to send it.

@@ -1,10 +1,14 @@
 // Proves that no reply about a budget depends on anyone else's amounts. Each proof makes the same
 // call on two States that differ only in those, and compares the replies, refusals included.
 // Nothing calls this code. Add a proof for each new export that reads budgets or divisions.
-import server/backend { Staff, User }
+import calls { Edit, Seen }
+import server/backend { Staff, Tx, User }
 import server/members { Member }
+import ../share/proposal { Dollars, Proposal }
 import ./budget { Division }
 import ./budgets
+import ./closing { Standing }
+import ./divisions
 import ./state { State }
 import ./treasury
 import ./turnout
@@ -95,6 +99,131 @@ pub fn turnout_keeps_secrets(
 
   first = reply(() => turnout.voters(staff, one, everyone, id))
   second = reply(() => turnout.voters(staff, other, everyone, id))
+  proof_only(identical(first, second))
+}
+
+// ## Mutations
+// The two States also look alike afterward, so a mutation can't leave a secret for a query to find.
+
+pub fn hand_in_keeps_secrets(
+  edit one: State,
+  edit other: State,
+  edit tx: Tx,
+  edit same_tx: Tx,
+  user: User,
+  id: Text,
+  revision: Seen<Int>,
+  amounts: List<Dollars>,
+) -> ProofOnly<Bool> fails nothing {
+  proved require look_alike(one, other, user.id) and identical(tx, same_tx)
+  claim result
+
+  first = reply(() => divisions.hand_in(user, edit one, edit tx, id, revision, amounts))
+  second = reply(() => divisions.hand_in(user, edit other, edit same_tx, id, revision, amounts))
+  proof_only(identical(first, second) and look_alike(one, other, user.id))
+}
+
+pub fn withdraw_keeps_secrets(
+  edit one: State,
+  edit other: State,
+  edit tx: Tx,
+  edit same_tx: Tx,
+  user: User,
+  id: Text,
+) -> ProofOnly<Bool> fails nothing {
+  proved require look_alike(one, other, user.id) and identical(tx, same_tx)
+  claim result
+
+  first = reply(() => divisions.withdraw(user, edit one, edit tx, id))
+  second = reply(() => divisions.withdraw(user, edit other, edit same_tx, id))
+  proof_only(identical(first, second) and look_alike(one, other, user.id))
+}
+
+pub fn open_keeps_secrets(
+  edit one: State,
+  edit other: State,
+  edit tx: Tx,
+  edit same_tx: Tx,
+  staff: Staff,
+  proposal: Proposal,
+) -> ProofOnly<Bool> fails nothing {
+  proved require look_alike(one, other, staff.id) and identical(tx, same_tx)
+  claim result
+
+  first = reply(() => treasury.open(staff, edit one, edit tx, proposal))
+  second = reply(() => treasury.open(staff, edit other, edit same_tx, proposal))
+  prove identical(first, second)
+  prove identical(one.budgets, other.budgets)
+  proof_only(identical(first, second) and look_alike(one, other, staff.id))
+}
+
+pub fn change_keeps_secrets(
+  edit one: State,
+  edit other: State,
+  edit tx: Tx,
+  edit same_tx: Tx,
+  staff: Staff,
+  id: Text,
+  edited: Edit<Proposal>,
+) -> ProofOnly<Bool> fails nothing {
+  proved require look_alike(one, other, staff.id) and identical(tx, same_tx)
+  claim result
+
+  first = reply(() => treasury.change(staff, edit one, edit tx, id, edited))
+  second = reply(() => treasury.change(staff, edit other, edit same_tx, id, edited))
+  proof_only(identical(first, second) and look_alike(one, other, staff.id))
+}
+
+pub fn remind_keeps_secrets(
+  edit one: State,
+  edit other: State,
+  edit tx: Tx,
+  edit same_tx: Tx,
+  staff: Staff,
+  id: Text,
+) -> ProofOnly<Bool> fails nothing {
+  proved require look_alike(one, other, staff.id) and identical(tx, same_tx)
+  claim result
+
+  first = reply(() => treasury.remind(staff, edit one, edit tx, id))
+  second = reply(() => treasury.remind(staff, edit other, edit same_tx, id))
+  prove identical(one.budgets, other.budgets)
+  prove identical(first, second)
+  proof_only(identical(first, second) and look_alike(one, other, staff.id))
+}
+
+pub fn delete_keeps_secrets(
+  edit one: State,
+  edit other: State,
+  edit tx: Tx,
+  edit same_tx: Tx,
+  staff: Staff,
+  seen: Seen<Standing>,
+) -> ProofOnly<Bool> fails nothing {
+  proved require look_alike(one, other, staff.id) and identical(tx, same_tx)
+  claim result
+
+  proof counts_alike(one, other, staff.id)
+  first = reply(() => closing.delete(staff, edit one, edit tx, seen))
+  second = reply(() => closing.delete(staff, edit other, edit same_tx, seen))
+  proof_only(identical(first, second) and look_alike(one, other, staff.id))
+}
+
+// The close is meant to publish each range and middle, so this only compares its replies.
+pub fn close_keeps_secrets(
+  edit one: State,
+  edit other: State,
+  edit tx: Tx,
+  edit same_tx: Tx,
+  staff: Staff,
+  seen: Seen<Standing>,
+) -> ProofOnly<Bool> fails nothing {
+  proved require look_alike(one, other, staff.id) and identical(tx, same_tx)
+  claim result
+
+  proof counts_alike(one, other, staff.id)
+  first = reply(() => closing.close(staff, edit one, edit tx, seen))
+  second = reply(() => closing.close(staff, edit other, edit same_tx, seen))
   proof_only(identical(first, second))
 }
 

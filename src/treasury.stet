@@ -63,6 +63,12 @@ export mutation change(
 
 // Mails the members who have no division in, and returns how many they are.
 export mutation remind(treasurer: Staff, edit db: State, edit tx: Tx, id: Text) -> Int {
+  claim if succeeds {
+    result == announcements.others_with_a_say(old tx).count(member_id => {
+      (old db).divisions.row((id, member_id))?.revision != (old db).budgets.row(id)?.revision
+    })
+  }
+
   saved = access.budget_to_run(db, treasurer, id, tx.now)
   if saved.reminded_at is some(last) and tx.now < last + 1h {
     fail calls.invalid("A reminder has already gone out in the last hour.")
