@@ -1,13 +1,15 @@
 import server/access_test { Customer }
-import server/scenarios { TestClient, anonymous }
+import server/scenarios { Reply, TestClient, anonymous, wait }
 import server/two_worlds
-import ../share/proposal { Proposal }
+import ../share/proposal { Dollars, Proposal }
 import ./account { joined, signed_in }
-import ./club { handing_in, member, open_season, season, standing }
+import ./club { handing_in, member, open_season, revise, season, standing }
 import ./main { play }
 import ./people { invited }
 import ./treasury
 import ./closing
+import ./budgets
+import ./divisions
 
 // This fails if a user can see or change what's another's, or use what's only for staff. It finds
 // each export by itself. What the whole club shares is listed here.
@@ -38,12 +40,12 @@ test "only a treasurer can tell what a member's email address is" with scenarios
   })
 }
 
-test "before the close, nobody can tell how another member divided the pot" with scenarios {
+test "even near the deadline, nobody can tell how another member divided the pot" with scenarios {
   set_time_limit(5m)
   two_worlds.run(
     play,
     worlds => {
-      ((tess, id), ann, bo) = (open_season(), member("ann"), member("bo"))
+      ((tess, id), ann, bo) = (open_season(Clock.now() + 1h), member("ann"), member("bo"))
       _ = worlds.secretly_either(
         owner: ann,
         outsiders: [copy bo, tess, signed_in("admin"), joined("mal"), anonymous()],
@@ -54,9 +56,48 @@ test "before the close, nobody can tell how another member divided the pot" with
       bo.send(handing_in(id, [1, 333, 666]))
       expect tess.send(Server.closing.delete(behind)) fails e and e.code == "changed_elsewhere"
       delete_another(tess)
+      wait(55m)
     },
     except: ["POST /_calls/closing/close"],  // The close is meant to publish each range.
   )
+}
+
+test "a division that's set aside, replaced or withdrawn stays secret, even after the close"
+    with scenarios {
+  set_time_limit(10m)
+  is_past_deadline = each(false, true)
+  two_worlds.run(play, worlds => {
+    ((tess, id), ann, bo, cy) =
+      (open_season(Clock.now() + 1h), member("ann"), member("bo"), member("cy"))
+    _ = worlds.secretly_either(
+      owner: copy ann,
+      outsiders: [member("di"), copy tess],
+      () => hand_in_and_lose(id, [1000, 0, 0], tess, set_aside: ann, replaced: bo, withdrawn: cy),
+      () => hand_in_and_lose(id, [1, 333, 666], tess, set_aside: ann, replaced: bo, withdrawn: cy),
+    )
+    if is_past_deadline { wait(61m) }
+    expect (tess.send(Server.budgets.one(id)).outcome is not none) == is_past_deadline
+    close_another(tess)
+    delete_another(tess)
+  })
+}
+
+// Three members hand in the secret, and each one's stops counting in a different way.
+fn hand_in_and_lose(
+  id: Str,
+  secret: List<Dollars>,
+  tess: TestClient,
+  set_aside: TestClient,
+  replaced: TestClient,
+  withdrawn: TestClient,
+) -> Reply {
+  reply = set_aside.post_call(handing_in(id, secret))
+  revise(tess, id, it => { it.categories[0].name = "Cruises" })
+  replaced.send(handing_in(id, secret, revision: 2))
+  replaced.send(handing_in(id, [1, 333, 666], revision: 2))
+  withdrawn.send(handing_in(id, secret, revision: 2))
+  withdrawn.send(Server.divisions.withdraw(id))
+  reply
 }
 
 test "after the close, nobody can tell whose amounts were whose" with scenarios {
@@ -80,7 +121,13 @@ test "after the close, nobody can tell whose amounts were whose" with scenarios 
   })
 }
 
-// two_worlds can't make up the arguments for a deletion, so the scenes make one for it.
+// two_worlds can't make up the arguments for a close or a deletion, so the scenes make one for it.
+fn close_another(tess: TestClient) {
+  id = tess.send(Server.treasury.open(season()))
+  tess.send(handing_in(id, [500, 300, 200]))
+  tess.send(Server.closing.close(standing(tess, id)))
+}
+
 fn delete_another(tess: TestClient) {
   id = tess.send(Server.treasury.open(season()))
   tess.send(Server.closing.delete(standing(tess, id)))

@@ -62,3 +62,27 @@ test "a reminder goes to those who haven't handed in, at most once an hour" with
     expect tess.send(Server.treasury.remind(id)) == 2
   })
 }
+
+// The proofs of secrecy and two_worlds both leave mail out.
+test "no mail has a member's amounts in it" {
+  play(() => {
+    ((tess, id), ann, _, since) = (open_season(), member("ann"), member("bo"), checkpoint())
+    revise(tess, id, it => { it.pot = 999_999_999 })
+    ann.send(handing_in(id, [123_456_789, 876_543_210, 0], revision: 2))
+    _ = tess.send(Server.treasury.remind(id))
+    reminder = mail_to("bo", since)
+    revise(tess, id, it => { it.categories[0].name = "Cruises" })
+    set_aside = mail_to("ann", since)
+    ann.send(handing_in(id, [123_456_789, 876_543_210, 0], revision: 3))
+    tess.send(Server.closing.close(standing(tess, id)))
+    closed = mail_to("bo", since)
+
+    expect reminder.contains("still open")
+      and set_aside.contains("has changed")
+      and closed.contains("has closed")
+    all = "{reminder}{set_aside}{closed}".replace(",", "")
+    expect all.contains("999999999")
+      and not all.contains("123456789")
+      and not all.contains("876543210")
+  })
+}
