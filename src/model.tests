@@ -1,0 +1,150 @@
+// Plays generated seasons on the real server and on a plain model of NOTES.md, which shares no code
+// with it, and compares what each member is shown after every step.
+import server/scenarios { TestClient, kill, start, wait }
+import ../share/proposal { Dollars, Pot }
+import ./budgets
+import ./closing
+import ./club { handing_in, member, revise, season, standing, treasurer }
+import ./divisions
+import ./main { play }
+import ./treasury
+
+with scenarios
+
+type Person = ann | bo | cy | di
+
+// A division is made by cutting the pot in two places.
+type Seventh = Int where 0 <= it <= 7
+
+type Step =
+  | hand_in(Person, Seventh, Seventh)
+  | hand_in_stale(Person)
+  | withdraw(Person)
+  | switch_pot
+  | retitle
+  | close
+  | pass_deadline
+  | crash
+
+type Steps = List<Step> where it.size <= 16
+
+// `latest` has each person's last division, and `counted` has the people whose division counts.
+data Model {
+  pot: Pot = 1000,
+  revision: Int = 1,
+  latest: Map<Person, List<Dollars>> = Map(),
+  counted: Set<Person> = Set(),
+  is_closed: Bool = false,
+}
+
+// What the counted divisions give a category, from least to most.
+fn Model.answers(self, category: Int) -> List<Int> {
+  var answers = List<Int>()
+  for person, amounts in @latest {
+    if @counted.has(person) { answers.push(amounts[category]) }
+  }
+
+  if answers.is_empty() { [0] } else { answers.sorted() }
+}
+
+fn twice_middle(sorted: [Int]) -> Int {
+  if sorted.size > 2 { return twice_middle(sorted[1..sorted.size - 1]) }
+  sorted[0] + sorted[sorted.size - 1]
+}
+
+fn Model.plan(self) -> List<Int> {
+  var middles = List.filled_by(3, category => twice_middle(@answers(category)))
+  if middles.sum() == 0 { middles = [1, 1, 1] }
+  total = middles.sum()
+  var plan = middles.map(middle => @pot * middle / total)
+  by_remainder = [0, 1, 2].sorted_by(category => -(@pot * middles[category] % total))
+  spare = @pot - plan.sum()
+  for category in by_remainder[..spare] { plan[category] += 1 }
+  plan
+}
+
+data Club { tess: TestClient, members: List<TestClient>, id: Text }
+
+fn Club.take_step(self, edit model: Model, step: Step) {
+  match step {
+    :hand_in(person, one, other) => {
+      (low, high) = (model.pot * min(one, other) / 7, model.pot * max(one, other) / 7)
+      amounts = [low, high - low, model.pot - high].map(amount => Dollars(amount))
+      reply = @members[Int(person)].post_call(handing_in(@id, amounts, model.revision))
+      expect (reply.status() == 200) == not model.is_closed and reply.status() < 500
+      if model.is_closed { return }
+      model.latest[person] = amounts
+      model.counted.add(person)
+    }
+    :hand_in_stale(person) => {
+      stale = handing_in(@id, [model.pot, 0, 0], model.revision - 1)
+      expect @members[Int(person)].send(stale) fails e
+        and e.message.contains(if model.is_closed { "has closed" } else { "an earlier pot" })
+    }
+    :withdraw(person) => {
+      reply = @members[Int(person)].post_call(Server.divisions.withdraw(@id))
+      expect (reply.status() == 200) == not model.is_closed and reply.status() < 500
+      if model.is_closed { return }
+      _ = model.latest.swap_remove(person)
+      model.counted.swap_remove(person)
+    }
+    :switch_pot | :retitle | :close if model.is_closed => {
+      expect revise(@tess, @id, it => { it.pot = 5 }) fails e and e.message.contains("has closed")
+    }
+    :switch_pot => {
+      model.pot = if model.pot == 1000 { 10 } else { 1000 }
+      model.revision += 1
+      model.counted = Set()
+      revise(@tess, @id, it => { it.pot = model.pot })
+    }
+    :retitle => revise(@tess, @id, it => { it.title = "{it.title}!" })
+    :close => {
+      model.is_closed = model.counted.size > 0
+      reply = @tess.post_call(Server.closing.close(standing(@tess, @id)))
+      expect (reply.status() == 200) == model.is_closed and reply.status() < 500
+    }
+    :pass_deadline => {
+      wait(61m)
+      model.is_closed = true
+    }
+    :crash => {
+      kill()
+      start([])
+    }
+  }
+}
+
+fn Club.expect_to_match(self, model: Model) {
+  for person in Person.all {
+    shown = @members[Int(person)].send(Server.budgets.one(@id))
+    expect shown.proposal.pot == model.pot and shown.division_count == model.counted.size
+    expect shown.mine?.amounts == model.latest.get(person)
+    expect (shown.mine?.is_counted == true) == model.counted.has(person)
+    expect (shown.outcome is not none) == model.is_closed
+
+    outcome = shown.outcome else continue
+    expect outcome.tally.plan == model.plan() and outcome.division_count == model.counted.size
+    for category, spread in outcome.tally.spreads {
+      answers = model.answers(category)
+      expect spread.lowest == answers[0] and spread.highest == answers[answers.size - 1]
+      expect spread.twice_middle == twice_middle(answers)
+    }
+  }
+}
+
+// Everyone hands in first and the deadline comes last, or most seasons would end with no result
+// worth comparing.
+test "the server agrees with a plain model" (first_cuts: [(Seventh, Seventh); 4], steps: Steps) {
+  set_time_limit(5m)
+  play(() => {
+    tess = treasurer()
+    id = tess.send(Server.treasury.open(season(closes_at: Clock.now() + 1h)))
+    real = Club { tess, members: Person.all.map(person => member(person.name)), id }
+    opening = List.filled_by(4, i => Step.hand_in(Person.all[i], first_cuts[i].0, first_cuts[i].1))
+    var model = Model {}
+    for step in opening + steps + [Step.pass_deadline] {
+      real.take_step(edit model, step)
+      real.expect_to_match(model)
+    }
+  })
+}
