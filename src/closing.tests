@@ -6,6 +6,7 @@ import ./budgets
 import ./club { handing_in, member, open_season, revise, standing }
 import ./divisions
 import ./main { play }
+import ./people
 import ./treasury
 
 with scenarios
@@ -93,6 +94,66 @@ test "a deadline that's put back holds, and splits the pot equally if no divisio
     expect tess.send(Server.budgets.one(id)).outcome is none
     wait(61m)
     expect outcome_of(tess, id).tally.plan == [334, 333, 333]
+  })
+}
+
+test "odd deadlines hold: one that's between milliseconds, one that's shared, and one in 9999" {
+  play(() => {
+    soon = Moment.checked_from_micros((Clock.now() + 1h).ms() * 1000 + 500)
+    (tess, distant) = open_season(Moment.from_seconds(253_402_300_799))
+    ids = List.filled_by(2, _ => tess.send(Server.treasury.open(club.season(closes_at: soon))))
+    wait(1h + 2s)
+    for id in ids { expect outcome_of(tess, id).tally.plan == [334, 333, 333] }
+
+    kill()
+    start([])
+    tess.send(handing_in(distant, [500, 300, 200]))
+    expect tess.send(Server.budgets.one(distant)).outcome is none
+  })
+}
+
+test "a division still counts once its member has been disabled" {
+  play(() => {
+    ((tess, id), (ann, ann_id)) = (open_season(), people.invited("ann"))
+    ann.send(handing_in(id, [500, 300, 200]))
+    tess.send(handing_in(id, [700, 300, 0]))
+    tess.send(Server.people.set_disabled(ann_id, true))
+    tess.send(Server.closing.close(standing(tess, id)))
+    expect outcome_of(tess, id).tally.plan == [600, 300, 100]
+  })
+}
+
+test "a close that meets a crash or a failing disk is saved whole, or not at all" {
+  play(() => {
+    (tess, id) = open_season()
+    tess.send(handing_in(id, [500, 300, 200]))
+    call = Server.closing.close(standing(tess, id))
+    reply = simulate(() => tess.post_call(call))
+    shown = tess.send(Server.budgets.one(id))
+    expect shown.mine?.amounts == [500, 300, 200]
+    if shown.outcome is some(outcome) {
+      expect outcome.tally.plan == [500, 300, 200] and outcome.division_count == 1
+    } else {
+      expect reply.end is not :status(200)
+    }
+  })
+}
+
+test "of the divisions that race with the deadline, just those that were accepted are counted" {
+  play(() => {
+    deadline = Clock.now() + 1m
+    (tess, id) = open_season(deadline)
+    voters = ["ann", "bo", "cy"].map(name => member(name))
+    wait(deadline - Clock.now() - 1s)
+    replies = simulate(only: [], () => tasks.map_index(3, i => {
+      wait(1s * i)
+      voters[i].post_call(handing_in(id, [500, 300, 200]))
+    }))
+
+    wait(5s)
+    expect replies.all(it => it.status() == 200 or it.contains("has closed"))
+    expect replies[0].status() == 200 and replies[2].status() != 200
+    expect outcome_of(tess, id).division_count == replies.count(it => it.status() == 200)
   })
 }
 
