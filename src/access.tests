@@ -40,6 +40,18 @@ test "only a treasurer can tell what a member's email address is" with scenarios
   })
 }
 
+test "a visitor or a newcomer can't tell that a budget exists" with scenarios {
+  set_time_limit(5m)
+  two_worlds.run(play, worlds => {
+    tess = club.treasurer()
+    _ = worlds.secretly(
+      owner: copy tess,
+      outsiders: [joined("mal"), anonymous()],
+      () => tess.post_call(Server.treasury.open(season())),
+    )
+  })
+}
+
 test "even near the deadline, nobody can tell how another member divided the pot" with scenarios {
   set_time_limit(5m)
   two_worlds.run(
