@@ -8,8 +8,10 @@ pub fn only_treasurers_run_budgets(before: State, after: State, tx: Tx) -> Bool 
   tx.role >= Role.treasurer.rank() or after.budgets.all_changes(before.budgets, (_, was, now) => {
     (some(earlier), some(later)) = (was, now) else return false
     earlier.proposal.is_overdue(tx.now)
+      and later.outcome is not none
       and later.proposal == earlier.proposal
       and later.revision == earlier.revision
+      and later.reminded_at == earlier.reminded_at
   })
 }
 

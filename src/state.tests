@@ -69,6 +69,10 @@ test "a deleted budget's divisions go with it" {
 test "a deadline lets the server close a budget, but not change what it asked" {
   expect is_allowed("", :waiting, db => db.budgets.put("overdue", closed(open_budget(noon))))
   expect not is_allowed("", :waiting, db => db.budgets.put("overdue", open_budget()))
+
+  reminded = Budget { ..open_budget(noon), reminded_at: noon }
+  expect not is_allowed("", :waiting, db => db.budgets.put("overdue", reminded))
+  expect not is_allowed("", :waiting, db => db.budgets.put("overdue", closed(reminded)))
 }
 
 test "a closed budget is never changed, reopened or deleted" {
