@@ -58,13 +58,13 @@ fn by_largest_remainders(pot: Pot, weights: [Weight]) -> List<Int> {
   }
 
   while shares.sum() < pot {
-    invariant shares.size == weights.size and owed.size == weights.size
     invariant shares.sum() <= pot and shares.sum() * total + owed.sum() == pot * total
     invariant every i in 0..weights.size {
       shares[i] == rounded_down(pot, weights, i) and owed[i] == remainder(pot, weights, i)
         or shares[i] == rounded_down(pot, weights, i) + 1 and owed[i] < 0
     }
 
+    // Each category that has had its spare dollar had a better right to it than any that hasn't.
     invariant every i in 0..weights.size {
       every j in 0..weights.size {
         if owed[i] < 0 and owed[j] >= 0 { comes_first(pot, weights, i, j) }

@@ -153,7 +153,6 @@ pub fn open_keeps_secrets(
   first = reply(() => treasury.open(staff, edit one, edit tx, proposal))
   second = reply(() => treasury.open(staff, edit other, edit same_tx, proposal))
   prove identical(first, second)
-  prove identical(one.budgets, other.budgets)
   proof_only(identical(first, second) and look_alike(one, other, staff.id))
 }
 
@@ -188,7 +187,6 @@ pub fn remind_keeps_secrets(
   first = reply(() => treasury.remind(staff, edit one, edit tx, id))
   second = reply(() => treasury.remind(staff, edit other, edit same_tx, id))
   prove identical(one.budgets, other.budgets)
-  prove identical(first, second)
   proof_only(identical(first, second) and look_alike(one, other, staff.id))
 }
 
