@@ -20,16 +20,17 @@ spec fn look_alike(one: State, other: State, viewer: Str) -> Bool {
     and identical(one.budgets, other.budgets)
     and every key: (Text, Text) {
       match (one.divisions.row(key), other.divisions.row(key)) {
-        (some(first), some(second)) => identical(first, Division {
-          ..second,
-          amounts: first.amounts,
-        })
-          and first.amounts.owner == second.amounts.owner
-          and if first.amounts.owner == viewer { identical(first, second) }
+        (some(first), some(second)) => divisions_look_alike(first, second, viewer)
         (none, none) => true
         else => false
       }
     }
+}
+
+spec fn divisions_look_alike(one: Division, other: Division, viewer: Str) -> Bool {
+  identical(one, Division { ..other, amounts: one.amounts })
+    and one.amounts.owner == other.amounts.owner
+    and if one.amounts.owner == viewer { identical(one, other) }
 }
 
 type Reply<T, E> = answered(T) | refused(E)
@@ -103,24 +104,47 @@ pub fn turnout_keeps_secrets(
 }
 
 // ## Mutations
-// The two States also look alike afterward, so a mutation can't leave a secret for a query to find.
+// `viewer` is anyone, whether or not they're the caller. The two States still look alike to them
+// afterward, so a mutation can't leave a secret for a query to find.
 
 pub fn hand_in_keeps_secrets(
   edit one: State,
   edit other: State,
   edit tx: Tx,
   edit same_tx: Tx,
+  viewer: Str,
   user: User,
   id: Text,
   revision: Seen<Int>,
   amounts: List<Dollars>,
 ) -> ProofOnly<Bool> fails nothing {
-  proved require look_alike(one, other, user.id) and identical(tx, same_tx)
+  proved require look_alike(one, other, viewer) and identical(tx, same_tx)
   claim result
 
   first = reply(() => divisions.hand_in(user, edit one, edit tx, id, revision, amounts))
   second = reply(() => divisions.hand_in(user, edit other, edit same_tx, id, revision, amounts))
-  proof_only(identical(first, second) and look_alike(one, other, user.id))
+  proof_only(identical(first, second) and look_alike(one, other, viewer))
+}
+
+// Others can tell that a member has handed in a division, but not which of any two it was.
+pub fn hand_in_seals_its_amounts(
+  edit one: State,
+  edit other: State,
+  edit tx: Tx,
+  edit same_tx: Tx,
+  viewer: Str,
+  user: User,
+  id: Text,
+  revision: Seen<Int>,
+  either: (List<Dollars>, List<Dollars>),
+) -> ProofOnly<Bool> fails nothing {
+  proved require look_alike(one, other, viewer) and identical(tx, same_tx) and viewer != user.id
+  proved require either.0.size == either.1.size and either.0.sum() == either.1.sum()
+  claim result
+
+  _ = reply(() => divisions.hand_in(user, edit one, edit tx, id, revision, either.0))
+  _ = reply(() => divisions.hand_in(user, edit other, edit same_tx, id, revision, either.1))
+  proof_only(look_alike(one, other, viewer))
 }
 
 pub fn withdraw_keeps_secrets(
@@ -128,15 +152,16 @@ pub fn withdraw_keeps_secrets(
   edit other: State,
   edit tx: Tx,
   edit same_tx: Tx,
+  viewer: Str,
   user: User,
   id: Text,
 ) -> ProofOnly<Bool> fails nothing {
-  proved require look_alike(one, other, user.id) and identical(tx, same_tx)
+  proved require look_alike(one, other, viewer) and identical(tx, same_tx)
   claim result
 
   first = reply(() => divisions.withdraw(user, edit one, edit tx, id))
   second = reply(() => divisions.withdraw(user, edit other, edit same_tx, id))
-  proof_only(identical(first, second) and look_alike(one, other, user.id))
+  proof_only(identical(first, second) and look_alike(one, other, viewer))
 }
 
 pub fn open_keeps_secrets(
@@ -144,16 +169,17 @@ pub fn open_keeps_secrets(
   edit other: State,
   edit tx: Tx,
   edit same_tx: Tx,
+  viewer: Str,
   staff: Staff,
   proposal: Proposal,
 ) -> ProofOnly<Bool> fails nothing {
-  proved require look_alike(one, other, staff.id) and identical(tx, same_tx)
+  proved require look_alike(one, other, viewer) and identical(tx, same_tx)
   claim result
 
   first = reply(() => treasury.open(staff, edit one, edit tx, proposal))
   second = reply(() => treasury.open(staff, edit other, edit same_tx, proposal))
   prove identical(first, second)
-  proof_only(identical(first, second) and look_alike(one, other, staff.id))
+  proof_only(identical(first, second) and look_alike(one, other, viewer))
 }
 
 pub fn change_keeps_secrets(
@@ -161,16 +187,17 @@ pub fn change_keeps_secrets(
   edit other: State,
   edit tx: Tx,
   edit same_tx: Tx,
+  viewer: Str,
   staff: Staff,
   id: Text,
   edited: Edit<Proposal>,
 ) -> ProofOnly<Bool> fails nothing {
-  proved require look_alike(one, other, staff.id) and identical(tx, same_tx)
+  proved require look_alike(one, other, viewer) and identical(tx, same_tx)
   claim result
 
   first = reply(() => treasury.change(staff, edit one, edit tx, id, edited))
   second = reply(() => treasury.change(staff, edit other, edit same_tx, id, edited))
-  proof_only(identical(first, second) and look_alike(one, other, staff.id))
+  proof_only(identical(first, second) and look_alike(one, other, viewer))
 }
 
 pub fn remind_keeps_secrets(
@@ -178,16 +205,21 @@ pub fn remind_keeps_secrets(
   edit other: State,
   edit tx: Tx,
   edit same_tx: Tx,
+  viewer: Str,
   staff: Staff,
   id: Text,
 ) -> ProofOnly<Bool> fails nothing {
-  proved require look_alike(one, other, staff.id) and identical(tx, same_tx)
+  proved require look_alike(one, other, viewer) and identical(tx, same_tx)
   claim result
+
+  // Who is reminded depends only on which revision each division is for.
+  prove every key: (Text, Text) { one.divisions.row(key)?.revision == other.divisions.row(key)?.revision }
 
   first = reply(() => treasury.remind(staff, edit one, edit tx, id))
   second = reply(() => treasury.remind(staff, edit other, edit same_tx, id))
   prove identical(one.budgets, other.budgets)
-  proof_only(identical(first, second) and look_alike(one, other, staff.id))
+  prove identical(first, second)
+  proof_only(identical(first, second) and look_alike(one, other, viewer))
 }
 
 pub fn delete_keeps_secrets(
@@ -195,16 +227,17 @@ pub fn delete_keeps_secrets(
   edit other: State,
   edit tx: Tx,
   edit same_tx: Tx,
+  viewer: Str,
   staff: Staff,
   seen: Seen<Standing>,
 ) -> ProofOnly<Bool> fails nothing {
-  proved require look_alike(one, other, staff.id) and identical(tx, same_tx)
+  proved require look_alike(one, other, viewer) and identical(tx, same_tx)
   claim result
 
-  proof counts_alike(one, other, staff.id)
+  proof counts_alike(one, other, viewer)
   first = reply(() => closing.delete(staff, edit one, edit tx, seen))
   second = reply(() => closing.delete(staff, edit other, edit same_tx, seen))
-  proof_only(identical(first, second) and look_alike(one, other, staff.id))
+  proof_only(identical(first, second) and look_alike(one, other, viewer))
 }
 
 // The close is meant to publish each range and middle, so this only compares its replies.
@@ -213,13 +246,14 @@ pub fn close_keeps_secrets(
   edit other: State,
   edit tx: Tx,
   edit same_tx: Tx,
+  viewer: Str,
   staff: Staff,
   seen: Seen<Standing>,
 ) -> ProofOnly<Bool> fails nothing {
-  proved require look_alike(one, other, staff.id) and identical(tx, same_tx)
+  proved require look_alike(one, other, viewer) and identical(tx, same_tx)
   claim result
 
-  proof counts_alike(one, other, staff.id)
+  proof counts_alike(one, other, viewer)
   first = reply(() => closing.close(staff, edit one, edit tx, seen))
   second = reply(() => closing.close(staff, edit other, edit same_tx, seen))
   proof_only(identical(first, second))
