@@ -26,10 +26,12 @@ Divisions:
 - A division gives an amount to every category, and totals the pot exactly.
 - A division written for an earlier pot is refused, and one that's already in never counts toward the new pot.
 - No division is handed in, changed or withdrawn after the close or the deadline.
+- A deleted budget's divisions are deleted with it.
 
 Results:
 
-- The result is each category's middle amount, scaled to total the pot exactly.
+- The result is made from every division of the budget's current pot and categories, once each, and from no other.
+- The result is each category's middle amount, scaled to total the pot exactly. No share is negative.
 - Spare dollars go to the largest remainders, one each.
 - If every middle amount is zero, the pot is split equally.
 - A closed budget is never changed, reopened or deleted.

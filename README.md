@@ -10,20 +10,33 @@ Open http://127.0.0.1:8081 and sign in with those. An admin is a treasurer too, 
 
 ## What's proved
 - **The arithmetic.** For any divisions, each category gets its true lowest, middle and highest amount, and the plan totals the pot exactly. Spare dollars go to the largest remainders, one each, and the split is equal if every middle is zero.
-- **The close** saves a plan that totals the pot, and that follows from the middles saved with it.
+- **Handing in.** A division is accepted exactly when it's a member's, is complete, and was written for an open budget as it is now. It's saved as it was sent, and changes nobody else's. A member can withdraw theirs while the budget is open.
+- **The close,** whether by a treasurer or at the deadline, does that arithmetic on every current division of that budget, once each, and on no other. A treasurer's close is accepted exactly when the budget is open, has a division in, and still has the revision and the count that they saw.
+- **What a member is sent** is every budget and result as it's saved, the true count of divisions, and their own amounts. Someone who hasn't been let in is refused.
+- **Secrecy.** No reply or refusal about a budget depends on the amounts in anyone else's division, even for a treasurer, apart from the result that a close publishes. Nothing else that's done to a budget or a division saves a trace of them where others could read it. src/secrecy.stet proves this of each of today's twelve such queries and mutations.
 - **No change to the saved data breaks these rules,** which are also checked on every change:
   - Only a member hands in or withdraws a division, only their own, and never after the close or the deadline.
   - A division covers every category and totals the pot when it's handed in.
   - A new pot or new categories make a new revision, and a division that's sent for any other revision is refused.
-  - Only a treasurer opens, changes, closes or deletes a budget, apart from the close at its deadline.
+  - Only a treasurer opens, changes, closes or deletes a budget, apart from the close at its deadline. A deleted budget's divisions go with it.
+  - A budget can only close with the result of its current divisions. Its plan has a share for each category, none negative, and totals the pot.
   - A closed budget never changes.
+- **A division that counts always divides the pot as it is now,** and one that was set aside never counts again. A new title, note or deadline sets nothing aside.
 
-The proofs take Stet's store on trust.
+Where the proofs stop:
+- They take Stet's store on trust, and that sign-in finds the right person and role.
+- They cover this build's changes, starting from an empty store. Rows that another release saved aren't checked again, beyond each plan's total.
+- They say nothing of a call that panics, of a save that the disk refuses, or of how long a reply takes.
+- The proofs of secrecy leave out mail, the exports for accounts and people, and the line of `turnout.list` that fetches its data. A new export needs a proof of its own.
 
-## What's only tested
-- That the close gathers just the divisions of that budget's current revision, and that a deadline brings it about.
-- That no reply gives away another member's amounts before the close, or whose they were after it. Tests play the same scene with different secrets, and compare all that the others are sent. The compiler also checks that only three functions can open a saved division: one for its owner, the close, and the rule that it's complete.
-- Who may see what, accounts and roles, mail, races, crashes, and everything on the page.
+## What's only checked or tested
+The compiler checks that only three functions can open a saved division: one for its owner, the close, and the rules above. That only a treasurer sets someone else's name is checked on every change, and isn't proved.
+
+These are only tested:
+- That a deadline brings the close about, even after a restart.
+- That the whole server keeps secrets. Tests play the same scene with different secrets, and compare all that the others are sent. They cover amounts before the close, whose they were after it, divisions that were set aside, replaced or withdrawn, and whether a newcomer can tell that a budget exists. Another looks for amounts in the mail.
+- That the parts work together. Generated seasons are compared with a plain model, and the built server is given the largest budget.
+- Which new or edited budgets are accepted, who may see the turnout, accounts and roles, mail, races, crashes, and everything on the page, including the chart.
 
 Divisions aren't hidden from whoever can read the server's files. A result that's made from very few can give them away. Treasurers decide who is let in, so it's up to them to keep each person to one account.
 
