@@ -213,7 +213,9 @@ pub fn remind_keeps_secrets(
   claim result
 
   // Who is reminded depends only on which revision each division is for.
-  prove every key: (Text, Text) { one.divisions.row(key)?.revision == other.divisions.row(key)?.revision }
+  prove every key: (Text, Text) {
+    one.divisions.row(key)?.revision == other.divisions.row(key)?.revision
+  }
 
   first = reply(() => treasury.remind(staff, edit one, edit tx, id))
   second = reply(() => treasury.remind(staff, edit other, edit same_tx, id))
