@@ -157,6 +157,22 @@ test "a category that's renamed under a member's hands stops their first press" 
   })
 }
 
+test "a draft is refused if its categories changed while its member was away" with test_tabs {
+  play(() => {
+    ((tess, id), ann) = (open_season(), member("ann"))
+    tab = ann.open_tab("/budgets/{id}")
+    enter(tab, ["500", "300", "200"])
+    tab.click("How it works")
+    revise(tess, id, it => { it.categories[0].name = "Cruises" })
+    tab.visit("/budgets/{id}")
+    tab.click("Hand in")
+    expect saved_amounts(ann, id).is_empty()
+    expect tab.has_text(css("body"), "written for an earlier pot")
+    tab.click("Hand in")
+    expect saved_amounts(ann, id) == [500, 300, 200]
+  })
+}
+
 test "a division is handed in once, whatever the network does" with test_tabs {
   play(() => {
     (id, ann) = (open_season().1, member("ann"))
