@@ -39,7 +39,7 @@ export mutation hand_in(
   asked = budget.proposal
   revision.check_unchanged(
     budget.revision,
-    "Your division was written for an earlier pot or other categories. Check it against the budget as it is now, and hand it in again.",
+    "Your division was written for an earlier pot or other categories. The budget has changed since, so check your amounts and hand them in again.",
   )
   check_complete(amounts, asked)
   db.divisions.put((id, user.id), Division {

@@ -45,7 +45,7 @@ view OpenBudget(budget: ShownBudget, is_treasurer: Bool) {
     </div>
   </dl>
   <div class="with-aside">
-    <DivisionEditor budget={budget}/>
+    <DivisionEditor key={budget.id} budget={budget}/>
     <aside class="stack">
       if is_treasurer { <TreasurerPanel budget={budget}/> }
       <section class="card stack">

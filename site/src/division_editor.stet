@@ -1,5 +1,5 @@
 // Where a member divides the pot.
-import calls
+import calls { Seen }
 import icons { Icon }
 import json { Json }
 import storage
@@ -13,13 +13,16 @@ import ../../src/divisions
 import ./pot_bar { PotBar, Swatch, series }
 
 // What's been typed but not handed in, which lasts as long as the tab. It's by category id, so that
-// it keeps its meaning if the categories change meanwhile.
-data Typed { texts: Map<Int, Text> = Map() }
+// it keeps its meaning if the categories change meanwhile. `revision` is what it was written for.
+data Typed { texts: Map<Int, Text> = Map(), revision: Int? = none }
 
 Typed is Json
 
 pub view DivisionEditor(budget: ShownBudget) {
   live typed = storage.slot("division-{budget.id}", Typed {}, area: :session)
+
+  // This only catches up with the budget once a refusal has told the member of the change.
+  var written_for = @typed.value.revision else budget.revision
 
   live pot = budget.proposal.pot
   live categories = budget.proposal.categories
@@ -31,17 +34,34 @@ pub view DivisionEditor(budget: ShownBudget) {
   live is_complete = @is_readable and tally.is_complete(@amounts, @pot, @categories.size)
   live is_in = budget.mine?.is_counted == true
   live is_saved = @is_in and budget.mine?.amounts == @amounts
-  live decision = calls.deciding_on(budget.revision)
 
-  fn enter(category_id: Int, text: Str) { @typed.change(it => it.texts[category_id] = text) }
+  fn keep(by_id: Map<Int, Text>) { @typed.set(Typed { texts: by_id, revision: @written_for }) }
+
+  fn enter(category_id: Int, text: Str) {
+    var changed = copy @typed.value.texts
+    changed[category_id] = text
+    keep(changed)
+  }
 
   fn fill(amounts: [Int]) {
     for i, category in @categories { enter(category.id, "{amounts[i]}") }
   }
 
+  // This asks the server, since a handler's `budget` stays as it was at the press.
+  fn catch_up() {
+    @written_for = (await Server.budgets.one(budget.id)).revision
+    keep(@typed.value.texts)
+  }
+
   fn hand_in() {
     sent = copy @typed.value
-    await Server.divisions.hand_in(budget.id, @decision.seen, @amounts)
+
+    // allow(unchecked-edit): No refresh changes `written_for`, and deciding_on forgets at a reload.
+    await Server.divisions.hand_in(budget.id, Seen.of(@written_for), @amounts) catch refusal {
+      if refusal.code == "changed_elsewhere" { await catch_up() }
+      fail refusal
+    }
+
     if @typed.value == sent { @typed.set(Typed {}) }
     toasts.show("Your division is in.", kind: :success)
   }
