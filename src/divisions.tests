@@ -197,3 +197,35 @@ test "a half-written division outlasts a reload, and can be discarded" with test
     expect entered(tab) == ["500", "300", "200"] and tab.is_visible("Handed in")
   })
 }
+
+test "a member who withdraws their division still has its figures" with test_tabs {
+  play(() => {
+    (id, ann) = (open_season().1, member("ann"))
+    ann.send(handing_in(id, [500, 300, 200]))
+    tab = ann.open_tab("/budgets/{id}")
+    tab.click("Withdraw my division")
+    expect saved_amounts(ann, id).is_empty() and entered(tab) == ["500", "300", "200"]
+  })
+}
+
+test "a draft isn't mixed with a division from another device" with test_tabs {
+  play(() => {
+    (id, ann) = (open_season().1, member("ann"))
+    ann.send(handing_in(id, [500, 300, 200]))
+    tab = ann.open_tab("/budgets/{id}")
+    enter(tab, ["600", "200"])
+    ann.send(handing_in(id, [1, 2, 997]))
+    wait(5s)
+    expect entered(tab) == ["600", "200", "200"]
+  })
+}
+
+test "a figure that can't be read isn't shown as handed in" with test_tabs {
+  play(() => {
+    (id, ann) = (open_season().1, member("ann"))
+    ann.send(handing_in(id, [1000, 0, 0]))
+    tab = ann.open_tab("/budgets/{id}")
+    tab.type("Parties in dollars", "12.50")
+    expect tab.texts(css(".badge")) == ["Changes not handed in"]
+  })
+}
