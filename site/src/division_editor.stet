@@ -21,7 +21,7 @@ Typed is Json
 pub view DivisionEditor(budget: ShownBudget) {
   live typed = storage.slot("division-{budget.id}", Typed {}, area: :session)
 
-  // This only catches up with the budget once a refusal has told the member of the change.
+  // If the budget changes under the figures, this stays behind until a refusal has said so.
   var written_for = @typed.value.revision else budget.revision
 
   live pot = budget.proposal.pot
@@ -33,24 +33,27 @@ pub view DivisionEditor(budget: ShownBudget) {
   live is_readable = @texts.all(text => read_dollars(text) is not none)
   live is_complete = @is_readable and tally.is_complete(@amounts, @pot, @categories.size)
   live is_in = budget.mine?.is_counted == true
-  live is_saved = @is_in and budget.mine?.amounts == @amounts
+  live is_saved = @is_in and @is_readable and budget.mine?.amounts == @amounts
 
-  fn keep(by_id: Map<Int, Text>) { @typed.set(Typed { texts: by_id, revision: @written_for }) }
-
-  fn enter(category_id: Int, text: Str) {
-    var changed = copy @typed.value.texts
-    changed[category_id] = text
-    keep(changed)
+  // A draft has every figure, so it stays whole whatever becomes of the division that it began
+  // from.
+  fn keep(figures: [Text]) {
+    if @is_in and @typed.value.texts.is_empty() { @written_for = budget.revision }
+    var draft = Typed { revision: @written_for }
+    for i, category in @categories { draft.texts[category.id] = figures[i] }
+    @typed.set(draft)
   }
 
-  fn fill(amounts: [Int]) {
-    for i, category in @categories { enter(category.id, "{amounts[i]}") }
+  fn enter(position: Int, text: Str) {
+    var figures = copy @texts
+    figures[position] = text
+    keep(figures)
   }
 
   // This asks the server, since a handler's `budget` stays as it was at the press.
   fn catch_up() {
     @written_for = (await Server.budgets.one(budget.id)).revision
-    keep(@typed.value.texts)
+    keep(@texts)
   }
 
   fn hand_in() {
@@ -64,6 +67,11 @@ pub view DivisionEditor(budget: ShownBudget) {
 
     if @typed.value == sent { @typed.set(Typed {}) }
     toasts.show("Your division is in.", kind: :success)
+  }
+
+  fn withdraw() {
+    keep(@texts)
+    await Server.divisions.withdraw(budget.id)
   }
 
   <form class="card" aria-label="Your division" data-never-store="" on.submit={await hand_in()}>
@@ -89,7 +97,7 @@ pub view DivisionEditor(budget: ShownBudget) {
           text={@texts[i]}
           pot={@pot}
           left={@left}
-          on.enter={enter(category.id, value)}
+          on.enter={enter(i, value)}
         />
       }
     </div>
@@ -98,14 +106,10 @@ pub view DivisionEditor(budget: ShownBudget) {
         amounts={@amounts}
         pot={@pot}
         may_scale={@is_readable and @left != 0 and @left != @pot}
-        on.fill={fill(value)}
+        on.fill={keep(value.map(amount => "{amount}"))}
       />
       if @is_in {
-        <button
-          type="button"
-          class="ghost small end"
-          on.click={await Server.divisions.withdraw(budget.id)}
-        >
+        <button type="button" class="ghost small end" on.click={await withdraw()}>
           "Withdraw my division"
         </button>
       }
