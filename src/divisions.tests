@@ -229,3 +229,17 @@ test "a figure that can't be read isn't shown as handed in" with test_tabs {
     expect tab.texts(css(".badge")) == ["Changes not handed in"]
   })
 }
+
+test "a withdrawal that arrives late leaves a newer division in" with test_tabs {
+  play(() => {
+    (id, ann) = (open_season().1, member("ann"))
+    ann.send(handing_in(id, [500, 300, 200]))
+    tab = ann.open_tab("/budgets/{id}")
+    tab.set_network(:late_request(5s))
+    tab.click("Withdraw my division")
+    newer: List<Dollars> = each([1000, 0, 0], [500, 300, 200])
+    ann.send(handing_in(id, newer))
+    wait(40s)
+    expect saved_amounts(ann, id) == newer and tab.is_visible("Handed in")
+  })
+}
