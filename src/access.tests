@@ -3,13 +3,12 @@ import server/scenarios { Reply, TestClient, anonymous, wait }
 import server/two_worlds
 import ../share/proposal { Dollars, Proposal }
 import ./account { joined, signed_in }
-import ./club { handing_in, member, open_season, revise, season, standing }
+import ./club { handing_in, member, open_season, revise, season, standing, withdrawing }
 import ./main { play }
 import ./people { invited }
 import ./treasury
 import ./closing
 import ./budgets
-import ./divisions
 
 // This fails if a user can see or change what's another's, or use what's only for staff. It finds
 // each export by itself. What the whole club shares is listed here.
@@ -108,7 +107,7 @@ fn hand_in_and_lose(
   replaced.send(handing_in(id, secret, revision: 2))
   replaced.send(handing_in(id, [1, 333, 666], revision: 2))
   withdrawn.send(handing_in(id, secret, revision: 2))
-  withdrawn.send(Server.divisions.withdraw(id))
+  withdrawn.send(withdrawing(withdrawn, id))
   reply
 }
 

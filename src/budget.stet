@@ -23,13 +23,15 @@ pub BudgetIndexes is store.Indexes<Text, Budget> {
   }
 }
 
-// `revision`, `pot` and `category_ids` say what it was written for. Only the amounts are secret, so
-// divisions can be counted without being opened.
+// `revision`, `pot` and `category_ids` say what it was written for, and `receipt` tells it from its
+// member's earlier ones. Only the amounts are secret, so divisions can be counted without being
+// opened.
 pub data Division {
   revision: Int,
   pot: Pot,
   category_ids: List<Int>,
   amounts: Private<List<Dollars>>,
+  receipt: Text = "",
 }
 
 // A deadline holds from its very moment, even if the server hasn't closed the budget yet.

@@ -17,7 +17,13 @@ pub data ShownBudget {
 }
 
 // One that isn't counted was written for an earlier revision, whose pot and categories it has.
-pub data OwnDivision { is_counted: Bool, pot: Pot, category_ids: List<Int>, amounts: List<Dollars> }
+pub data OwnDivision {
+  is_counted: Bool,
+  pot: Pot,
+  category_ids: List<Int>,
+  amounts: List<Dollars>,
+  receipt: Text,
+}
 
 export query list(user: User, db: State) -> List<ShownBudget> {
   claim succeeds == (user.role >= Role.member.rank())
@@ -61,6 +67,7 @@ fn own_division(db: State, user: User, id: Str, saved: Budget) -> OwnDivision? {
     pot: division.pot,
     category_ids: division.category_ids,
     amounts: try access.own_amounts(user, division),
+    receipt: division.receipt,
   }
 }
 
@@ -79,6 +86,7 @@ spec fn is_as_saved(sent: ShownBudget, db: State, user: User) -> Bool {
         and mine.is_counted == (own.revision == saved.revision)
         and mine.pot == own.pot
         and mine.category_ids == own.category_ids
+        and mine.receipt == own.receipt
     } else {
       sent.mine is none
     }

@@ -3,8 +3,7 @@ import test_tabs { css }
 import server/scenarios { TestClient, kill, start, stored_rows, wait }
 import ../share/tally { Spread }
 import ./budgets
-import ./club { handing_in, member, open_season, revise, standing }
-import ./divisions
+import ./club { handing_in, member, open_season, revise, standing, withdrawing }
 import ./main { play }
 import ./people
 import ./treasury
@@ -43,7 +42,7 @@ test "nothing changes a budget once it has closed" {
     seen = standing(tess, id)
     tess.send(Server.closing.close(seen))
     expect tess.send(handing_in(id, [0, 0, 1000])) fails e and e.message.contains("has closed")
-    expect tess.send(Server.divisions.withdraw(id)) fails e and e.message.contains("has closed")
+    expect tess.send(withdrawing(tess, id)) fails e and e.message.contains("has closed")
     expect tess.send(Server.closing.close(seen)) fails e and e.message.contains("has closed")
     expect tess.send(Server.closing.delete(seen)) fails e and e.message.contains("has closed")
     expect revise(tess, id, it => { it.pot = 5 }) fails e and e.message.contains("has closed")

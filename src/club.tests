@@ -38,6 +38,12 @@ pub fn handing_in(id: Str, amounts: List<Dollars>, revision: Int = 1) -> ExportC
   Server.divisions.hand_in(id, Seen.of(revision), amounts)
 }
 
+// Withdraws whichever division they have in now.
+pub fn withdrawing(owner: TestClient, id: Str) -> ExportCall<()> {
+  receipt: Text = owner.send(Server.budgets.one(id)).mine?.receipt else ""
+  Server.divisions.withdraw(id, Seen.of(receipt))
+}
+
 pub fn standing(reader: TestClient, id: Str) -> Seen<Standing> {
   shown = reader.send(Server.budgets.one(id))
   Seen.of(Standing { id, revision: shown.revision, division_count: shown.division_count })

@@ -20,7 +20,7 @@ export mutation hand_in(
   amounts: List<Dollars>,
 ) {
   claim succeeds
-    == (may_divide(user, old db, id, tx.now)
+    == (may_divide(user, old db, id, old tx.now)
       and (old db).budgets.row(id) is some(open)
       and revision.value == open.revision
       and amounts.size == open.proposal.categories.size
@@ -47,11 +47,16 @@ export mutation hand_in(
     pot: asked.pot,
     category_ids: asked.categories.map(category => category.id),
     amounts: Private(user.id, amounts),
+    receipt: tx.new_id(),
   })
 }
 
-export mutation withdraw(user: User, edit db: State, edit tx: Tx, id: Text) {
-  claim succeeds == may_divide(user, old db, id, tx.now)
+export mutation withdraw(user: User, edit db: State, edit tx: Tx, id: Text, receipt: Seen<Text>) {
+  // It never takes away a division that its member wasn't looking at.
+  claim succeeds
+    == (may_divide(user, old db, id, tx.now)
+      and if (old db).divisions.row((id, user.id)) is some(own) { own.receipt == receipt.value })
+
   claim if succeeds {
     db.divisions.row((id, user.id)) is none
       and db.divisions.differs_only_at((old db).divisions, (id, user.id))

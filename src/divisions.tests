@@ -3,7 +3,7 @@ import test_tabs { BrowserTab, css }
 import server/scenarios { TestClient, anonymous, becomes_true, kill, start, wait }
 import ./account { joined }
 import ./budgets
-import ./club { handing_in, member, open_season, revise }
+import ./club { handing_in, member, open_season, revise, withdrawing }
 import ./main { play }
 
 with scenarios
@@ -23,7 +23,7 @@ test "a member's latest division is their only one, and they can withdraw it" {
     expect saved_amounts(ann, id) == [0, 0, 1000]
     expect ann.send(Server.budgets.one(id)).division_count == 2
 
-    ann.send(Server.divisions.withdraw(id))
+    ann.send(withdrawing(ann, id))
     expect saved_amounts(ann, id).is_empty() and saved_amounts(tess, id) == [1, 2, 997]
   })
 }

@@ -4,8 +4,7 @@ import server/scenarios { TestClient, kill, start, wait }
 import ../share/proposal { Dollars, Pot }
 import ./budgets
 import ./closing
-import ./club { handing_in, member, revise, season, standing, treasurer }
-import ./divisions
+import ./club { handing_in, member, revise, season, standing, treasurer, withdrawing }
 import ./main { play }
 import ./treasury
 
@@ -82,7 +81,7 @@ fn Club.take_step(self, edit model: Model, step: Step) {
         and e.message.contains(if model.is_closed { "has closed" } else { "an earlier pot" })
     }
     :withdraw(person) => {
-      reply = @members[Int(person)].post_call(Server.divisions.withdraw(@id))
+      reply = @members[Int(person)].post_call(withdrawing(@members[Int(person)], @id))
       expect (reply.status() == 200) == not model.is_closed and reply.status() < 500
       if model.is_closed { return }
       _ = model.latest.swap_remove(person)

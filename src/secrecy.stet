@@ -155,12 +155,13 @@ pub fn withdraw_keeps_secrets(
   viewer: Str,
   user: User,
   id: Text,
+  receipt: Seen<Text>,
 ) -> ProofOnly<Bool> fails nothing {
   proved require look_alike(one, other, viewer) and identical(tx, same_tx)
   claim result
 
-  first = reply(() => divisions.withdraw(user, edit one, edit tx, id))
-  second = reply(() => divisions.withdraw(user, edit other, edit same_tx, id))
+  first = reply(() => divisions.withdraw(user, edit one, edit tx, id, receipt))
+  second = reply(() => divisions.withdraw(user, edit other, edit same_tx, id, receipt))
   proof_only(identical(first, second) and look_alike(one, other, viewer))
 }
 

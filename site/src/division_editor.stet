@@ -34,6 +34,7 @@ pub view DivisionEditor(budget: ShownBudget) {
   live is_complete = @is_readable and tally.is_complete(@amounts, @pot, @categories.size)
   live is_in = budget.mine?.is_counted == true
   live is_saved = @is_in and @is_readable and budget.mine?.amounts == @amounts
+  live withdrawal = calls.deciding_on(Text(budget.mine?.receipt else ""))
 
   // A draft has every figure, so it stays whole whatever becomes of the division that it began
   // from.
@@ -71,7 +72,7 @@ pub view DivisionEditor(budget: ShownBudget) {
 
   fn withdraw() {
     keep(@texts)
-    await Server.divisions.withdraw(budget.id)
+    await Server.divisions.withdraw(budget.id, @withdrawal.seen)
   }
 
   <form class="card" aria-label="Your division" data-never-store="" on.submit={await hand_in()}>
