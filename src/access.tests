@@ -117,7 +117,7 @@ test "after the close, nobody can tell whose amounts were whose" with scenarios 
     ((tess, id), ann, bo, cy) = (open_season(), member("ann"), member("bo"), member("cy"))
     _ = worlds.secretly_either(
       owner: ann,
-      outsiders: [cy, copy tess],
+      outsiders: [copy cy, copy tess],
       () => {
         bo.send(handing_in(id, [1, 333, 666]))
         ann.post_call(handing_in(id, [1000, 0, 0]))
@@ -127,6 +127,7 @@ test "after the close, nobody can tell whose amounts were whose" with scenarios 
         ann.post_call(handing_in(id, [1, 333, 666]))
       },
     )
+    for outsider in [copy cy, copy tess] { outsider.send(withdrawing(outsider, id)) }
     tess.send(Server.closing.close(standing(tess, id)))
     delete_another(tess)
   })

@@ -63,6 +63,11 @@ export mutation withdraw(user: User, edit db: State, edit tx: Tx, id: Text, rece
   }
 
   _ = access.budget_to_divide(db, user, id, tx.now)
+  own = db.divisions.get((id, user.id)) else return
+  receipt.check_unchanged(
+    own.receipt,
+    "You've handed in a newer division since, which is still in.",
+  )
   db.divisions.remove((id, user.id))
 }
 

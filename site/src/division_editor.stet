@@ -71,8 +71,8 @@ pub view DivisionEditor(budget: ShownBudget) {
   }
 
   fn withdraw() {
-    keep(@texts)
     await Server.divisions.withdraw(budget.id, @withdrawal.seen)
+    keep(@texts)  // In this handler, `budget` still has the division.
   }
 
   <form class="card" aria-label="Your division" data-never-store="" on.submit={await hand_in()}>
