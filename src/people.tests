@@ -1,5 +1,5 @@
-import test_tabs { open_tab }
-import server/scenarios { TestClient, anonymous, becomes_true, checkpoint }
+import test_tabs { css, open_tab }
+import server/scenarios { TestClient, anonymous, becomes_true, checkpoint, wait }
 import ./account { joined, mailed_code, signed_in }
 import ./main { play }
 import ./people
@@ -81,5 +81,19 @@ test "letting in someone who has since been made a treasurer doesn't demote them
     (tess, id) = invited("tess", :treasurer)
     signed_in("admin").send(Server.people.let_in(id))
     expect tess.send(Server.account.me()).is_treasurer
+  })
+}
+
+test "turning away someone who has since been let in doesn't shut them out"
+    with scenarios, test_tabs {
+  play(() => {
+    ((tess, _), admin, bo) = (invited("tess", :treasurer), signed_in("admin"), joined("bo"))
+    tab = tess.open_tab("/people")
+    tab.set_network(:late_request(5s))
+    tab.click("Turn away bo@example.com")
+    admin.send(Server.people.let_in(id_of(admin, "bo")))
+    wait(20s)
+    expect bo.open_tab("/").is_visible("No budgets yet")
+    expect tab.has_text(css("body"), "They've been let in since.")
   })
 }
