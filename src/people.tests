@@ -97,3 +97,22 @@ test "turning away someone who has since been let in doesn't shut them out"
     expect tab.has_text(css("body"), "They've been let in since.")
   })
 }
+
+test "of two decisions about a newcomer, the one that arrives first stands"
+    with scenarios, test_tabs {
+  play(() => {
+    ((tess, _), admin, _) = (invited("tess", :treasurer), signed_in("admin"), joined("bo"))
+    (quick, slow) = (tess.open_tab("/people"), admin.open_tab("/people"))
+    first = each("Turn away", "Let in")
+    second = each("Turn away", "Let in")
+    slow.set_network(:late_request(5s))
+    slow.click("{second} bo@example.com")
+    quick.click("{first} bo@example.com")
+    wait(20s)
+
+    everyone = admin.send(Server.people.list())
+    bo = everyone.first_where(it => it.name == "bo") else panic("not listed")
+    expect (bo.role, bo.is_disabled)
+      == if first == "Let in" { (Role.member, false) } else { (Role.waiting, true) }
+  })
+}
