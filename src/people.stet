@@ -76,7 +76,14 @@ Invitation is backend.Change {
 export mutation let_in(staff: Staff, edit _db: State, edit tx: Tx, id: Text) {
   person = tx.members.get(id) else fail calls.not_found("That account no longer exists.")
   if person.role >= Role.member.rank() { return }
+  if person.disabled { fail calls.invalid("They've been turned away since.") }
   members.set_role(edit tx, id, Role.member.rank(), members.as_staff(staff), database)
+}
+
+export mutation turn_away(staff: Staff, edit _db: State, edit tx: Tx, id: Text) {
+  person = tx.members.get(id) else fail calls.not_found("That account no longer exists.")
+  if person.role >= Role.member.rank() { fail calls.invalid("They've been let in since.") }
+  members.disable(edit tx, id, members.as_staff(staff), database)
 }
 
 // Removes someone who hasn't accepted, which ends their link and frees their address.
