@@ -63,6 +63,16 @@ test "a reminder goes to those who haven't handed in, at most once an hour" with
   })
 }
 
+test "a reminder that went to nobody doesn't hold up the next" {
+  play(() => {
+    ((tess, id), admin) = (open_season(), account.signed_in("admin"))
+    admin.send(handing_in(id, [500, 300, 200]))
+    expect tess.send(Server.treasury.remind(id)) == 0
+    _ = member("ann")
+    expect tess.send(Server.treasury.remind(id)) == 1
+  })
+}
+
 // The proofs of secrecy and two_worlds both leave mail out.
 test "no mail has a member's amounts in it" {
   play(() => {
