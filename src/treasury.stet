@@ -69,6 +69,14 @@ export mutation remind(treasurer: Staff, edit db: State, edit tx: Tx, id: Text) 
     })
   }
 
+  // `reminded_at` is when someone was last reminded, and nothing else about a budget changes.
+  claim if succeeds {
+    (old db).budgets.row(id) is some(earlier)
+      and db.budgets.row(id) is some(later)
+      and later.reminded_at == (if result > 0 { some(old tx.now) } else { earlier.reminded_at })
+      and identical(later, Budget { ..earlier, reminded_at: later.reminded_at })
+  }
+
   saved = access.budget_to_run(db, treasurer, id, tx.now)
   if saved.reminded_at is some(last) and tx.now < last + 1h {
     fail calls.invalid("A reminder has already gone out in the last hour.")
