@@ -82,8 +82,9 @@ export mutation remind(treasurer: Staff, edit db: State, edit tx: Tx, id: Text) 
     fail calls.invalid("A reminder has already gone out in the last hour.")
   }
 
-  db.budgets.put(id, Budget { ..saved, reminded_at: tx.now })
-  announce(db, edit tx, id, :reminder)
+  count = announce(db, edit tx, id, :reminder)
+  if count > 0 { db.budgets.put(id, Budget { ..saved, reminded_at: tx.now }) }
+  count
 }
 
 fn check_proposal(proposal: Proposal, now: Moment) {
