@@ -104,3 +104,41 @@ test "a treasurer who reorders the categories is told what that does" with test_
     expect tab.value("Name of category 1") == "Equipment"
   })
 }
+
+test "a half-written budget outlasts a reload or Back, until it's saved or canceled"
+    with test_tabs {
+  play(() => {
+    (tess, id) = open_season()
+    (address, save): (Text, Text) =
+      each(("/budgets/new", "Open the budget"), ("/budgets/{id}/edit", "Save changes"))
+    tab = tess.open_tab(address)
+    untouched = tab.value("Title")
+    tab.type("Title", "Spring")
+    tab.type("Pot in dollars", "2500")
+    tab.click("Remove category 2")
+    tab.click("Add a category")
+    tab.type("Name of category 3", "Coaching")
+    if each(false, true) {
+      tab.reload()
+    } else {
+      tab.click("People")
+      tab.back()
+    }
+
+    expect tab.value("Title") == "Spring" and tab.value("Name of category 3") == "Coaching"
+    if each(false, true) {
+      tab.click("Cancel")
+      tab.visit(address)
+      expect tab.value("Title") == untouched
+    } else {
+      tab.click(save)
+      saved = copy tess.send(Server.budgets.list())[0].proposal
+      expect saved.pot == 2500
+      expect saved.categories.map(it => it.name) == ["Trips", "Parties", "Coaching"]
+      tab.visit("/budgets/new")
+      expect tab.value("Title") == ""
+    }
+
+    expect not tab.has_text(css("body"), "Spring")
+  })
+}
