@@ -42,5 +42,5 @@ Results:
 - If a member hands in from two devices, the division that reaches the server last is the one that counts. A withdrawal is refused if they've handed in again since they saw it.
 - Members are mailed when a budget opens, when their division is set aside, and when it closes, unless they did that themselves. A treasurer can mail a reminder to those who haven't handed in, at most once an hour for each budget.
 - If one treasurer lets a newcomer in and another turns them away, the first to reach the server stands.
-- A new budget's form starts from the newest budget's categories.
+- A new budget's form starts from the newest budget's categories. A half-written budget or edit stays on its device, for that account alone, until it's saved or canceled.
 - A division that hasn't been handed in, or has been withdrawn, is kept in its browser tab, until that's closed or its member signs out. If the pot or the categories change meanwhile, it's refused once, so that its member checks it.

@@ -1,4 +1,5 @@
 // The treasurer's forms, which open a budget and change one.
+import drafts
 import editing { Draft }
 import icons { Icon }
 import router
@@ -27,9 +28,18 @@ view NewBudget() at "/budgets/new" in Shell {
       }
     >
       <ProposalFields draft={edit @draft}/>
+      <drafts.Autosave name="budget"/>
       <footer>
         <button class="primary">"Open the budget"</button>
-        <button type="button" on.click={router.push("/")}>"Cancel"</button>
+        <button
+          type="button"
+          on.click={
+            form.reset()
+            router.push("/")
+          }
+        >
+          "Cancel"
+        </button>
       </footer>
     </form>
   </main>
@@ -57,9 +67,18 @@ view EditBudget(id: Text) at "/budgets/{id}/edit" in Shell {
           "This changes the pot or its categories, so any division that's already in will be set aside until its member hands in a new one."
         </p>
       }
+      <drafts.Autosave name="budget"/>
       <footer>
         <button class="primary">"Save changes"</button>
-        <button type="button" on.click={router.push("/budgets/{id}")}>"Cancel"</button>
+        <button
+          type="button"
+          on.click={
+            form.reset()
+            router.push("/budgets/{id}")
+          }
+        >
+          "Cancel"
+        </button>
       </footer>
     </form>
   </main>
