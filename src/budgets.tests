@@ -152,3 +152,10 @@ test "the chart has room for a share that's above every answer" with scenarios, 
     expect tab.texts(css(".axis span")) == ["$0", "$500", "$1,000"]
   })
 }
+
+test "the example's divisions can be read without a mouse" with scenarios, test_tabs {
+  play(() => {
+    tab = member("ann").open_tab("/method")
+    expect tab.has_text(css("main"), "Trips $200, Equipment $250, Parties $550")
+  })
+}
