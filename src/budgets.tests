@@ -159,3 +159,20 @@ test "the example's divisions can be read without a mouse" with scenarios, test_
     expect tab.has_text(css("main"), "Trips $200, Equipment $250, Parties $550")
   })
 }
+
+const figure_characters = ascii_set("0123456789,.")
+
+// `screen` has each picture's label, which says what its tooltips do.
+test "every amount that a picture gives is also written out" with scenarios, test_tabs {
+  play(() => {
+    (tess, id) = open_season()
+    ann = divided(id, [[800, 110, 90], [200, 300, 500], [500, 450, 50], [401, 300, 299]])
+    tess.send(Server.closing.close(standing(tess, id)))
+    address: Text = each("/", "/budgets/{id}", "/method")
+    tab = ann.open_tab(address)
+    for rest in tab.screen().split('$').list()[1..] {
+      amount = rest[..rest.skip(0, figure_characters)]
+      expect tab.has_text(css("main"), "${amount.strip_suffix(",") else amount}")
+    }
+  })
+}
