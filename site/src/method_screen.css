@@ -20,5 +20,6 @@
   text-align: center;
 }
 
+.given { grid-column: 2; margin-top: -0.35rem }
 hr { grid-column: 1 / -1; width: 100%; margin-block: 0.25rem }
 label, input[type=range] { width: 100%; max-width: none }

@@ -61,13 +61,10 @@ pub view Example(edit cleos_trips: Dollars) {
     <h2>"Three members divide {dollars(pot)}"</h2>
     <div class="labeled-bars">
       for i, name in names key i {
+        amounts = @all[i].map(it => Int(it))
         <span class="muted">{name}</span>
-        <PotBar
-          label={name}
-          categories={categories}
-          amounts={@all[i].map(it => Int(it))}
-          pot={pot}
-        />
+        <PotBar label={name} categories={categories} amounts={amounts} pot={pot}/>
+        <small class="muted given">{pot_bar.in_words(categories, amounts).join(", ")}</small>
       }
       <hr/>
       <strong>"Plan"</strong>

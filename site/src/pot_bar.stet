@@ -7,10 +7,14 @@ const series_count = 8
 // Gives an element the `--series` color of the category at this position.
 pub fn series(position: Int) -> HtmlName { "series-{position % series_count + 1}" }
 
+pub fn in_words(categories: [Category], amounts: [Int]) -> List<Text> {
+  List.filled_by(categories.size, i => "{categories[i].name} {dollars(amounts[i])}")
+}
+
 // What's left of the pot stays empty. Amounts that come to more than the pot are squeezed to fit.
 pub view PotBar(label: Str, categories: [Category], amounts: [Int], pot: Pot) {
   live whole = max(pot, amounts.sum())
-  live parts = List.filled_by(categories.size, i => "{categories[i].name} {dollars(amounts[i])}")
+  live parts = in_words(categories, amounts)
 
   <div class="pot-bar" role="img" aria-label="{label}: {@parts.join(", ")}">
     for i, category in categories if amounts[i] > 0 {
