@@ -56,6 +56,7 @@ pub spec fn Budget.is_close_of(self, open: Budget, divisions: [Division], at: Mo
   asked = open.proposal
   identical(@proposal, asked)
     and @revision == open.revision
+    and @reminded_at == open.reminded_at
     and outcome.closed_at == at
     and outcome.division_count == divisions.size
     and outcome.tally.is_of(asked.pot, asked.categories.size, divisions.map(it => it.unsealed()))

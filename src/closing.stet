@@ -92,9 +92,11 @@ spec fn still_stands(seen: Standing, db: State, now: Moment) -> Bool {
     and seen.division_count == db.divisions_for(seen.id, found.revision).size
 }
 
-// Whether this budget, and no other, was closed with the result of its current divisions.
+// Whether this budget was closed with the result of its current divisions, and nothing else
+// changed. A close reads everyone's amounts, so anything else that it saved could give them away.
 spec fn has_closed(before: State, after: State, id: Str, at: Moment) -> Bool {
   (some(open), some(closed)) = (before.budgets.row(id), after.budgets.row(id)) else return false
   closed.is_close_of(open, before.divisions_for(id, open.revision), at)
     and after.budgets.differs_only_at(before.budgets, id)
+    and identical(after, State { ..before, budgets: after.budgets })
 }

@@ -243,7 +243,8 @@ pub fn delete_keeps_secrets(
   proof_only(identical(first, second) and look_alike(one, other, viewer))
 }
 
-// The close is meant to publish each range and middle, so this only compares its replies.
+// The close is meant to publish each range and middle, so this only compares its replies. Its own
+// claim says that it saves nothing else.
 pub fn close_keeps_secrets(
   edit one: State,
   edit other: State,
