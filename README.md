@@ -11,6 +11,7 @@ Open http://127.0.0.1:8081 and sign in with those. An admin is a treasurer too, 
 ## What's proved
 - **The arithmetic.** For any divisions, each category gets its true lowest, middle and highest amount, and the plan totals the pot exactly. Spare dollars go to the largest remainders, one each, and the split is equal if every middle is zero.
 - **Handing in.** A division is accepted exactly when it's a member's, is complete, and was written for an open budget as it is now. It's saved as it was sent, and changes nobody else's. A member can withdraw theirs while the budget is open, but only by that division's receipt. That each gets a new receipt is only tested.
+- **A new or edited budget** that's accepted is saved as its treasurer sent it, and changes no other. Handing in, withdrawing and reminding set nobody's division aside.
 - **The close,** whether by a treasurer or at the deadline, does that arithmetic on every current division of that budget, once each, and on no other. A treasurer's close is accepted exactly when the budget is open, has a division in, and still has the revision and the count that they saw.
 - **What a member is sent** is every budget and result as it's saved, the true count of divisions, and their own amounts. Someone who hasn't been let in is refused.
 - **Secrecy.** No reply or refusal about a budget depends on the amounts in anyone else's division, even for a treasurer, apart from the result that a close publishes. A close changes nothing in the tables but that result, and nothing else that's done to a budget or a division saves a trace of them where others could read it. src/secrecy.stet proves this of each of today's twelve such queries and mutations.

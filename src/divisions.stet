@@ -33,6 +33,7 @@ export mutation hand_in(
       and saved.revision == db.budgets.row(id)?.revision
       and saved.amounts.owner == user.id
       and db.divisions.differs_only_at((old db).divisions, (id, user.id))
+      and identical(db.budgets, (old db).budgets)
   }
 
   budget = access.budget_to_divide(db, user, id, tx.now)
@@ -60,6 +61,7 @@ export mutation withdraw(user: User, edit db: State, edit tx: Tx, id: Text, rece
   claim if succeeds {
     db.divisions.row((id, user.id)) is none
       and db.divisions.differs_only_at((old db).divisions, (id, user.id))
+      and identical(db.budgets, (old db).budgets)
   }
 
   _ = access.budget_to_divide(db, user, id, tx.now)

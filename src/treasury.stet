@@ -25,6 +25,11 @@ export query to_edit(treasurer: Staff, db: State, now: Now, id: Text) -> Proposa
 
 // Returns the new budget's id.
 export mutation open(_: Staff, edit db: State, edit tx: Tx, proposal: Proposal) -> Text {
+  claim if succeeds {
+    db.budgets.row(result)?.proposal == proposal
+      and db.budgets.differs_only_at((old db).budgets, result)
+  }
+
   check_proposal(proposal, tx.now)
   id = tx.new_id()
   db.budgets.insert(id, Budget { proposal })
@@ -40,6 +45,11 @@ export mutation change(
   id: Text,
   edited: Edit<Proposal>,
 ) -> Proposal {
+  // What's saved is what the treasurer wrote, and no other budget changes.
+  claim if succeeds {
+    Edit<Proposal>.over returned result and db.budgets.differs_only_at((old db).budgets, id)
+  }
+
   // Any other edit, such as a new title or deadline, leaves everyone's division counting.
   claim if succeeds {
     (old db).budgets.row(id) is some(earlier)
