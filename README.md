@@ -28,10 +28,10 @@ Where the proofs stop:
 - They take Stet's store on trust, and that sign-in finds the right person and role.
 - They cover this build's changes, starting from an empty store. Rows that another release saved aren't checked again, beyond each plan's total.
 - They say nothing of a call that panics, of a save that the disk refuses, or of how long a reply takes.
-- The proofs of secrecy leave out mail, the exports for accounts and people, and the line of `turnout.list` that fetches its data. A new export needs a proof of its own.
+- The proofs of secrecy leave out mail, the exports for accounts and people, and the line of `turnout.list` that fetches its data. A new export needs a proof of its own, and a script in test/ fails until it has one or is listed as exempt.
 
 ## What's only checked or tested
-The compiler checks that only three functions can open a saved division: one for its owner, the close, and the rules above. That only a treasurer sets someone else's name is checked on every change, and isn't proved.
+The compiler checks that only three functions can open a saved division: one for its owner, the close, and the rules above. It doesn't stop code from comparing one with a guess, which is left to the proofs of secrecy. That only a treasurer sets someone else's name is checked on every change, and isn't proved.
 
 These are only tested:
 - That a deadline brings the close about, even after a restart.

@@ -19,7 +19,8 @@ import ./routes
 import ./secrecy
 import ./state { database }
 
-// Nothing else can look at the amounts in a saved division.
+// Nothing else can open a saved division. Any code can still compare one with a guess, so each
+// export about budgets also has a proof in secrecy.stet.
 claim never uses private_rows.read_as except [access.own_amounts, closing.settle, state.State.rules]
 claim never uses private_rows.Private.read_for_index
 
