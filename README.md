@@ -10,7 +10,7 @@ Open http://127.0.0.1:8081 and sign in with those. An admin is a treasurer too, 
 
 ## What's proved
 - **The arithmetic.** For any divisions, each category gets its true lowest, middle and highest amount, and the plan totals the pot exactly. Spare dollars go to the largest remainders, one each, and the split is equal if every middle is zero.
-- **Handing in.** A division is accepted exactly when it's a member's, is complete, and was written for an open budget as it is now. It's saved as it was sent, and changes nobody else's. A member can withdraw theirs while the budget is open, but only by that division's receipt. That each gets a new receipt is only tested.
+- **Handing in.** A division is accepted exactly when it's a member's, is complete, and is sent for an open budget's current revision. It's saved as it was sent, and changes nobody else's. A member can withdraw theirs while the budget is open, but only by that division's receipt. That each gets a new receipt is only tested.
 - **A new or edited budget** that's accepted is saved as its treasurer sent it, and changes no other. Handing in, withdrawing and reminding set nobody's division aside.
 - **The close,** whether by a treasurer or at the deadline, does that arithmetic on every current division of that budget, once each, and on no other. A treasurer's close is accepted exactly when the budget is open, has a division in, and still has the revision and the count that they saw.
 - **What a member is sent** is every budget and result as it's saved, the true count of divisions, and their own amounts. Someone who hasn't been let in is refused.
@@ -36,6 +36,7 @@ The compiler checks that only three functions can open a saved division: one for
 These are only tested:
 - That a deadline brings the close about, even after a restart.
 - That the whole server keeps secrets. Tests play the same scene with different secrets, and compare all that the others are sent. They cover amounts before the close, whose they were after it, divisions that were set aside, replaced or withdrawn, and whether a newcomer can tell that a budget exists. Another looks for amounts in the mail.
+- That the page sends a division with the revision that it was written for, and keeps a member's figures. Generated steps in the editor are compared with a plain model.
 - That the parts work together. Generated seasons are compared with a plain model, and the built server is given the largest budget.
 - Which new or edited budgets are accepted, who may see the turnout, accounts and roles, mail, races, crashes, and everything on the page, including the chart.
 
