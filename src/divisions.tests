@@ -243,3 +243,15 @@ test "a withdrawal that arrives late leaves a newer division in" with test_tabs 
     expect saved_amounts(ann, id) == newer and tab.is_visible("Handed in")
   })
 }
+
+test "one press withdraws a division that has come from another device" with test_tabs {
+  play(() => {
+    (id, ann) = (open_season().1, member("ann"))
+    ann.send(handing_in(id, [500, 300, 200]))
+    tab = ann.open_tab("/budgets/{id}")
+    ann.send(handing_in(id, [1000, 0, 0]))
+    wait(5s)
+    tab.click("Withdraw my division")
+    expect saved_amounts(ann, id).is_empty() and entered(tab) == ["1000", "0", "0"]
+  })
+}

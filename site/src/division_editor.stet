@@ -34,7 +34,6 @@ pub view DivisionEditor(budget: ShownBudget) {
   live is_complete = @is_readable and tally.is_complete(@amounts, @pot, @categories.size)
   live is_in = budget.mine?.is_counted == true
   live is_saved = @is_in and @is_readable and budget.mine?.amounts == @amounts
-  live withdrawal = calls.deciding_on(Text(budget.mine?.receipt else ""))
 
   // A draft has every figure, so it stays whole whatever becomes of the division that it began
   // from.
@@ -71,7 +70,10 @@ pub view DivisionEditor(budget: ShownBudget) {
   }
 
   fn withdraw() {
-    await Server.divisions.withdraw(budget.id, @withdrawal.seen)
+    mine = budget.mine else panic("only a division that's in can be withdrawn")
+
+    // allow(unchecked-edit): Only this member can have replaced it, so they know of any that's shown.
+    await Server.divisions.withdraw(budget.id, Seen.of(mine.receipt))
     keep(@texts)  // In this handler, `budget` still has the division.
   }
 
