@@ -220,8 +220,8 @@ pub fn remind_keeps_secrets(
 
   first = reply(() => treasury.remind(staff, edit one, edit tx, id))
   second = reply(() => treasury.remind(staff, edit other, edit same_tx, id))
-  prove identical(one.budgets, other.budgets)
   prove identical(first, second)
+  prove identical(one.budgets, other.budgets)
   proof_only(identical(first, second) and look_alike(one, other, viewer))
 }
 

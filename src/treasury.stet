@@ -85,6 +85,7 @@ export mutation remind(treasurer: Staff, edit db: State, edit tx: Tx, id: Text) 
       and db.budgets.row(id) is some(later)
       and later.reminded_at == (if result > 0 { some(old tx.now) } else { earlier.reminded_at })
       and identical(later, Budget { ..earlier, reminded_at: later.reminded_at })
+      and db.budgets.differs_only_at((old db).budgets, id)
   }
 
   saved = access.budget_to_run(db, treasurer, id, tx.now)
