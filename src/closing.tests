@@ -68,6 +68,18 @@ test "a member can't close or delete a budget, and nor can a treasurer whose scr
   })
 }
 
+test "a treasurer can't set everyone's division aside and close at once" {
+  play(() => {
+    (tess, id) = open_season()
+    for name in ["ann", "bo", "cy", "di"] { member(name).send(handing_in(id, [500, 300, 200])) }
+    revise(tess, id, it => { it.categories[0].name = "Trips " })
+    tess.send(handing_in(id, [0, 0, 1000], revision: 2))
+    expect tess.send(Server.closing.close(standing(tess, id))) fails e
+      and e.message.contains("can't close until")
+    expect tess.send(Server.budgets.one(id)).outcome is none
+  })
+}
+
 test "a deadline closes a budget, even if the server was down at the time" {
   play(() => {
     deadline = Clock.now() + 1h
