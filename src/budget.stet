@@ -4,11 +4,13 @@ import server/store
 import ../share/proposal { Dollars, Pot, Proposal }
 import ../share/tally { Tally }
 
-// `revision` goes up whenever the pot or the categories change. A budget is closed once it has an
-// `outcome`, which is saved so that no query has to read the divisions behind it.
+// `revision` goes up whenever the pot or the categories change, and `revised_at` is the last time
+// that they did. A budget is closed once it has an `outcome`, which is saved so that no query has
+// to read the divisions behind it.
 pub data Budget {
   proposal: Proposal,
   revision: Int = 1,
+  revised_at: Moment? = none,
   reminded_at: Moment? = none,
   outcome: Outcome? = none,
 } where if outcome is some(closed) { closed.tally.plan.sum() == proposal.pot } else { true }

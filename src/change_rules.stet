@@ -35,6 +35,25 @@ pub fn new_pots_are_revisions(before: State, after: State) -> Bool {
   })
 }
 
+pub fn revisions_are_dated(before: State, after: State, tx: Tx) -> Bool {
+  after.budgets.all_changes(before.budgets, (_, was, now) => {
+    (some(earlier), some(later)) = (was, now) else return true
+    later.revised_at
+      == if later.revision == earlier.revision { earlier.revised_at } else { some(tx.now) }
+  })
+}
+
+// This shares nothing with `State.wait_end`, so that a slip there can't let a close through.
+pub fn closes_leave_time_to_answer(before: State, after: State, tx: Tx) -> Bool {
+  after.budgets.all_changes(before.budgets, (id, _, now) => {
+    later = now else return true
+    revised_at = later.revised_at else return true
+    later.outcome is none
+      or tx.now >= revised_at + 48h
+      or before.divisions.all().under(id).to_list().all(row => row.1.revision == later.revision)
+  })
+}
+
 // The exception is for a budget that's deleted, whose divisions go with it.
 pub fn members_change_own_divisions(before: State, after: State, tx: Tx) -> Bool {
   after.divisions.all_changes(before.divisions, ((budget_id, member_id), _, now) => {

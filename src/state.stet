@@ -76,6 +76,18 @@ pub State is saved_state.Stored {
     )
     proved require is_revised
 
+    is_dated = tx.keeps_rule(
+      "a budget records when its pot or its categories last changed",
+      change_rules.revisions_are_dated(before, after, tx),
+    )
+    proved require is_dated
+
+    has_waited = change_rules.closes_leave_time_to_answer(before, after, tx)
+    tx.guard_rule(
+      "no budget closes within 48 hours of a revision while a division is set aside",
+      has_waited,
+    )
+
     only_own = tx.keeps_rule(
       "only a member hands in a division, and only their own",
       change_rules.members_change_own_divisions(before, after, tx),
@@ -131,9 +143,10 @@ pub State is saved_state.Stored {
     proved require is_tallied
 
     // The rules above test a division as it's handed in. This follows it through every later
-    // change.
+    // change. A close at a deadline has only waited because no edit left that deadline too early.
     if not tx.skips_proof {
       proved require if before.is_valid() { after.is_valid() }
+      proved require if before.is_valid() { has_waited }
     }
   }
 }
@@ -158,7 +171,7 @@ pub fn State.counted_divisions(self, id: Str, budget: Budget) -> List<Division> 
 // ## What the claims mean
 
 // A division that counts is a whole division of the pot as it is now. Any other is for an earlier
-// revision, so it can never come to count.
+// revision, so it can never come to count, and the deadline leaves its member time to replace it.
 spec fn State.is_valid(self) -> Bool {
   every key: (Text, Text) {
     if @divisions.row(key) is some(division) {
@@ -168,6 +181,8 @@ spec fn State.is_valid(self) -> Bool {
         and if division.revision == current.revision {
           division.unsealed().size == current.proposal.categories.size
             and division.unsealed().sum() == current.proposal.pot
+        } else if current.revised_at is some(start) and current.proposal.closes_at is some(end) {
+          end >= start + 48h
         }
     }
   }

@@ -32,15 +32,23 @@ fn delete(edit db: State, id: Str) {
   db.divisions.remove((id, "ann"))
 }
 
-// Returns whether the rules let `user_id` make this edit at noon. The budgets are "open", "closed"
-// and "overdue", whose deadline is noon, and Ann has divided each.
-fn is_allowed(user_id: Str, role: Role, make_edit: fn(edit State)) -> Bool {
+// The budgets are "open", "closed" and "overdue", whose deadline is noon, and Ann has divided each.
+fn usual_state() -> State {
   var before = State {}
   before.budgets.insert("open", open_budget())
   before.budgets.insert("closed", closed(open_budget()))
   before.budgets.insert("overdue", open_budget(noon))
   for id in before.budgets.all().keys() { before.divisions.insert((id, "ann"), division_by("ann")) }
 
+  before
+}
+
+// Returns whether the rules let `user_id` make this edit at noon.
+fn is_allowed(user_id: Str, role: Role, make_edit: fn(edit State)) -> Bool {
+  is_allowed_from(usual_state(), user_id, role, make_edit)
+}
+
+fn is_allowed_from(before: State, user_id: Str, role: Role, make_edit: fn(edit State)) -> Bool {
   var after = copy before, tx = saved_state.fake_tx(user_id, noon, role.rank())
   make_edit(edit after)
   saved_state.run_rules(before, after, edit tx)
@@ -102,8 +110,31 @@ test "a change to the pot or the categories needs a later revision" {
   }
 
   changed.revision = each(1, 2, 3)
+  if changed.revision != 2 { changed.revised_at = noon }
   expect is_allowed("bo", :treasurer, db => db.budgets.put("open", changed))
     == (changed.revision == 3)
+}
+
+test "a revision is dated as it's made, and nothing else moves that date" {
+  var changed = open_budget()
+  changed.revision = each(2, 3)
+  changed.revised_at = each(none, some(noon - 1ms), some(noon))
+  is_right = changed.revised_at == if changed.revision == 3 { some(noon) } else { none }
+  expect is_allowed("bo", :treasurer, db => db.budgets.put("open", changed)) == is_right
+}
+
+test "no budget closes within 48 hours of a revision while a division is set aside" {
+  (age, is_set_aside) = (each(0s, 48h - 1ms, 48h), each(false, true))
+  revised = Budget { ..open_budget(noon), revised_at: noon - age }
+  var before = usual_state()
+  before.budgets.put("overdue", revised)
+  if is_set_aside {
+    before.divisions.put(("overdue", "eve"), division_by("eve", revision: 1))
+  }
+
+  role = each(Role.waiting, Role.admin)  // A deadline has the lowest rank.
+  expect is_allowed_from(before, "", role, db => db.budgets.put("overdue", closed(revised)))
+    == (age == 48h or not is_set_aside)
 }
 
 test "only a member hands in a division, and only their own" {
@@ -159,7 +190,12 @@ test "a budget closes with the result of its members' divisions, and no other" {
 
 test "a close can't also change what was asked, and no budget starts out closed" {
   var changed = open_budget()
-  if each(false, true) { changed.revision = 3 } else { changed.proposal.title = "2028" }
+  if each(false, true) {
+    (changed.revision, changed.revised_at) = (3, noon)
+  } else {
+    changed.proposal.title = "2028"
+  }
+
   expect not is_allowed("bo", :admin, db => db.budgets.put("open", closed(changed)))
 
   unasked = closed(open_budget(), Tally(100, 2, []), division_count: 0)
