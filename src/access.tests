@@ -79,14 +79,14 @@ test "a division that's set aside, replaced or withdrawn stays secret, even afte
   is_past_deadline = each(false, true)
   two_worlds.run(play, worlds => {
     ((tess, id), ann, bo, cy) =
-      (open_season(Clock.now() + 1h), member("ann"), member("bo"), member("cy"))
+      (open_season(Clock.now() + 49h), member("ann"), member("bo"), member("cy"))
     _ = worlds.secretly_either(
       owner: copy ann,
       outsiders: [member("di"), copy tess],
       () => hand_in_and_lose(id, [1000, 0, 0], tess, set_aside: ann, replaced: bo, withdrawn: cy),
       () => hand_in_and_lose(id, [1, 333, 666], tess, set_aside: ann, replaced: bo, withdrawn: cy),
     )
-    if is_past_deadline { wait(61m) }
+    if is_past_deadline { wait(49h + 1m) }
     expect (tess.send(Server.budgets.one(id)).outcome is not none) == is_past_deadline
     close_another(tess)
     delete_another(tess)

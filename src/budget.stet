@@ -4,6 +4,9 @@ import server/store
 import ../share/proposal { Dollars, Pot, Proposal }
 import ../share/tally { Tally }
 
+// How long members have to replace a division that has been set aside.
+pub const time_to_answer = 48h
+
 // `revision` goes up whenever the pot or the categories change, and `revised_at` is the last time
 // that they did. A budget is closed once it has an `outcome`, which is saved so that no query has
 // to read the divisions behind it.

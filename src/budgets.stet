@@ -6,12 +6,14 @@ import ./budget { Budget, Outcome }
 import ./roles { Role }
 import ./state { State }
 
-// `division_count` leaves out those that have been set aside.
+// `division_count` leaves out those that have been set aside. While there are any, it can't close
+// before `wait_end`.
 pub data ShownBudget {
   key id: Text,
   proposal: Proposal,
   revision: Int,
   division_count: Int,
+  wait_end: Moment?,
   mine: OwnDivision?,
   outcome: Outcome?,
 }
@@ -55,6 +57,7 @@ fn shown(db: State, user: User, id: Str, saved: Budget) -> ShownBudget {
     proposal: saved.proposal,
     revision: saved.revision,
     division_count: db.counted_divisions(id, saved).size,
+    wait_end: db.wait_end(id, saved),
     mine: own_division(db, user, id, saved),
     outcome: saved.outcome,
   }
@@ -80,6 +83,7 @@ spec fn is_as_saved(sent: ShownBudget, db: State, user: User) -> Bool {
     and sent.revision == saved.revision
     and sent.outcome == saved.outcome
     and sent.division_count == db.divisions_for(sent.id, saved.revision).size
+    and sent.wait_end == db.wait_end(sent.id, saved)
     and if db.divisions.row((sent.id, user.id)) is some(own) and own.amounts.owner == user.id {
       sent.mine is some(mine)
         and mine.amounts == own.unsealed()

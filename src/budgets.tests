@@ -1,5 +1,5 @@
 import test_tabs { BrowserTab, css }
-import server/scenarios { TestClient, anonymous, becomes_true }
+import server/scenarios { TestClient, anonymous, becomes_true, wait }
 import ../share/proposal { Category }
 import ./account { signed_in }
 import ./closing
@@ -73,6 +73,7 @@ test "a division that was set aside isn't charted" with scenarios, test_tabs {
     ann = divided(id, [[500, 300, 200]])
     revise(tess, id, it => { it.pot = 60 })
     tess.send(handing_in(id, [10, 20, 30], revision: 2))
+    wait(48h)
     tess.send(Server.closing.close(standing(tess, id)))
     tab = ann.open_tab("/budgets/{id}")
     expect tab.is_visible("Your division was written for an earlier pot, so it wasn't counted.")

@@ -3,6 +3,7 @@ import calls { Seen }
 import server/backend { Staff, Tx }
 import server/jobs
 import server/private_rows
+import ../share/closing_terms
 import ../share/tally { Tally }
 import ./access
 import ./announcements { announce }
@@ -13,10 +14,18 @@ import ./state { database, State }
 pub data Standing { key id: Text, revision: Int, division_count: Int }
 
 export mutation close(treasurer: Staff, edit db: State, edit tx: Tx, seen: Seen<Standing>) {
-  claim succeeds == (still_stands(seen.value, old db, old tx.now) and seen.value.division_count > 0)
+  claim succeeds
+    == (still_stands(seen.value, old db, old tx.now)
+      and seen.value.division_count > 0
+      and has_waited(old db, seen.value.id, old tx.now))
+
   claim if succeeds { has_closed(old db, db, seen.value.id, old tx.now) }
 
   budget = as_seen(db, treasurer, seen, tx.now)
+  if db.wait_end(seen.value.id, budget) is some(end) and tx.now < end {
+    fail calls.invalid(closing_terms.too_soon(end))
+  }
+
   if seen.value.division_count == 0 {
     fail calls.invalid("No division is in yet, so there's nothing to make a plan from.")
   }
@@ -90,6 +99,12 @@ spec fn still_stands(seen: Standing, db: State, now: Moment) -> Bool {
     and found.is_open(now)
     and seen.revision == found.revision
     and seen.division_count == db.divisions_for(seen.id, found.revision).size
+}
+
+spec fn has_waited(db: State, id: Str, now: Moment) -> Bool {
+  if db.budgets.row(id) is some(found) and found.revised_at is some(start) {
+    now >= start + 48h or not db.has_set_aside(id, found.revision)
+  }
 }
 
 // Whether this budget was closed with the result of its current divisions, and nothing else

@@ -26,6 +26,7 @@ test "a close counts the latest divisions of this budget, and no others" {
     ann.send(handing_in(id, [600, 300, 100], revision: 2))
     bo.send(handing_in(id, [200, 300, 500], revision: 2))
     tess.send(handing_in(id, [500, 450, 50], revision: 2))
+    wait(48h)
     tess.send(Server.closing.close(standing(tess, id)))
 
     outcome = outcome_of(cy, id)

@@ -135,7 +135,7 @@ test "a member whose division is set aside is told, and can scale it to the new 
     })
 
     tab = ann.open_tab("/budgets/{id}")
-    expect tab.has_text(css(".alert"), "You divided $1,000, and the pot is now $1,200.")
+    expect tab.has_text(css("form .alert"), "You divided $1,000, and the pot is now $1,200.")
     expect entered(tab) == ["500", "300", "200"]
     tab.click("Scale to fit the pot")
     tab.click("Hand in")

@@ -15,6 +15,8 @@ type Person = ann | bo | cy | di
 // A division is made by cutting the pot in two places.
 type Seventh = Int where 0 <= it <= 7
 
+type Days = Int where 1 <= it <= 4
+
 type Step =
   | hand_in(Person, Seventh, Seventh)
   | hand_in_stale(Person)
@@ -22,18 +24,32 @@ type Step =
   | switch_pot
   | retitle
   | close
+  | move_deadline(Days)
+  | pass_day
   | pass_deadline
   | crash
 
 type Steps = List<Step> where it.size <= 16
 
 // `latest` has each person's last division, and `counted` has the people whose division counts.
+// Time goes in whole days, and a deadline comes just before its day begins.
 data Model {
   pot: Pot = 1000,
   revision: Int = 1,
   latest: Map<Person, List<Dollars>> = Map(),
   counted: Set<Person> = Set(),
   is_closed: Bool = false,
+  day: Int = 0,
+  deadline_day: Int = 4,
+  revised_day: Int = 0,
+}
+
+fn Model.has_set_aside(self) -> Bool { @latest.size > @counted.size }
+
+fn Model.pass(edit self, days: Int) {
+  wait(24h * days)
+  @day += days
+  if @day >= @deadline_day { @is_closed = true }
 }
 
 // What the counted divisions give a category, from least to most.
@@ -62,7 +78,9 @@ fn Model.plan(self) -> List<Int> {
   plan
 }
 
-data Club { tess: TestClient, members: List<TestClient>, id: Text }
+data Club { tess: TestClient, members: List<TestClient>, id: Text, began: Moment }
+
+fn just_before(day: Int, began: Moment) -> Moment { began + 24h * day - 1h }
 
 fn Club.take_step(self, edit model: Model, step: Step) {
   match step {
@@ -87,25 +105,39 @@ fn Club.take_step(self, edit model: Model, step: Step) {
       _ = model.latest.swap_remove(person)
       model.counted.swap_remove(person)
     }
-    :switch_pot | :retitle | :close if model.is_closed => {
+    :switch_pot | :retitle | :move_deadline(_) | :close if model.is_closed => {
       expect revise(@tess, @id, it => { it.pot = 5 }) fails e and e.message.contains("has closed")
     }
+    :switch_pot if model.latest.size > 0 and model.deadline_day <= model.day + 2 => {
+      expect revise(@tess, @id, it => { it.pot = 5 }) fails e and e.message.contains("can't close")
+    }
     :switch_pot => {
+      model.revised_day = model.day
       model.pot = if model.pot == 1000 { 10 } else { 1000 }
       model.revision += 1
       model.counted = Set()
       revise(@tess, @id, it => { it.pot = model.pot })
     }
     :retitle => revise(@tess, @id, it => { it.title = "{it.title}!" })
+    :move_deadline(days) => {
+      deadline = just_before(model.day + days, @began)
+      if model.has_set_aside() and model.day + days <= model.revised_day + 2 {
+        expect revise(@tess, @id, it => { it.closes_at = deadline }) fails e
+          and e.message.contains("can't close")
+        return
+      }
+
+      revise(@tess, @id, it => { it.closes_at = deadline })
+      model.deadline_day = model.day + days
+    }
     :close => {
-      model.is_closed = model.counted.size > 0
+      is_waiting = model.has_set_aside() and model.day < model.revised_day + 2
+      model.is_closed = model.counted.size > 0 and not is_waiting
       reply = @tess.post_call(Server.closing.close(standing(@tess, @id)))
       expect (reply.status() == 200) == model.is_closed and reply.status() < 500
     }
-    :pass_deadline => {
-      wait(61m)
-      model.is_closed = true
-    }
+    :pass_day => model.pass(1)
+    :pass_deadline => model.pass(max(0, model.deadline_day - model.day))
     :crash => {
       kill()
       start([])
@@ -136,9 +168,11 @@ fn Club.expect_to_match(self, model: Model) {
 test "the server agrees with a plain model" (first_cuts: [(Seventh, Seventh); 4], steps: Steps) {
   set_time_limit(5m)
   play(() => {
-    tess = treasurer()
-    id = tess.send(Server.treasury.open(season(closes_at: Clock.now() + 1h)))
-    real = Club { tess, members: Person.all.map(person => member(person.name)), id }
+    (tess, began) = (treasurer(), Clock.now())
+    id = tess.send(
+      Server.treasury.open(season(closes_at: just_before(Model {}.deadline_day, began)))
+    )
+    real = Club { tess, members: Person.all.map(person => member(person.name)), id, began }
     opening = List.filled_by(4, i => Step.hand_in(Person.all[i], first_cuts[i].0, first_cuts[i].1))
     var model = Model {}
     for step in opening + steps + [Step.pass_deadline] {

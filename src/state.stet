@@ -5,7 +5,7 @@ import server/private_rows
 import server/saved_state
 import server/store
 import ../share/tally { Tally }
-import ./budget { Budget, BudgetIndexes, Division }
+import ./budget { Budget, BudgetIndexes, Division, time_to_answer }
 import ./change_rules
 import ./roles { Role }
 
@@ -168,6 +168,21 @@ pub fn State.counted_divisions(self, id: Str, budget: Budget) -> List<Division> 
   rows.map(row => row.1).filter(division => budget.counts(division))
 }
 
+// When the wait after the budget's latest revision ends, which may be past. There's no wait unless
+// a division is still set aside.
+pub fn State.wait_end(self, id: Str, budget: Budget) -> Moment? {
+  claim result
+    == if budget.revised_at is some(start) and @has_set_aside(id, budget.revision) {
+      some(start + 48h)
+    } else {
+      none
+    }
+
+  revised_at = try budget.revised_at
+  rows = @divisions.all().under(id).to_list()
+  if rows.all(row => budget.counts(row.1)) { none } else { revised_at + time_to_answer }
+}
+
 // ## What the claims mean
 
 // A division that counts is a whole division of the pot as it is now. Any other is for an earlier
@@ -193,6 +208,12 @@ pub proof fn new_state_is_valid() { claim State {}.is_valid() }
 // Each division that's saved for this revision of this budget, once.
 pub spec fn State.divisions_for(self, id: Str, revision: Int) -> [Division] {
   @rows_under(id).map(row => row.1).filter(division => division.revision == revision)
+}
+
+pub spec fn State.has_set_aside(self, id: Str, revision: Int) -> Bool {
+  any member: Text {
+    @divisions.row((id, member)) is some(theirs) and theirs.revision != revision
+  }
 }
 
 pub spec fn State.rows_under(self, id: Str) -> [((Text, Text), Division)] {

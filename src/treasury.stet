@@ -2,6 +2,7 @@
 import calls { Edit }
 import unicode
 import server/backend { Now, Staff, Tx, User }
+import ../share/closing_terms
 import ../share/proposal { Categories, Category, Proposal }
 import ./access
 import ./announcements { announce }
@@ -61,13 +62,21 @@ export mutation change(
   saved = access.budget_to_run(db, treasurer, id, tx.now)
   proposal = edited.over(saved.proposal)
   check_proposal(proposal, tx.now)
-  if proposal.asks_the_same(saved.proposal) {
-    db.budgets.put(id, Budget { ..saved, proposal })
+  is_revision = not proposal.asks_the_same(saved.proposal)
+  changed = if is_revision {
+    Budget { ..saved, proposal, revision: saved.revision + 1, revised_at: tx.now }
   } else {
-    db.budgets.put(id, Budget { ..saved, proposal, revision: saved.revision + 1 })
-    announce(db, edit tx, id, :set_aside)
+    Budget { ..saved, proposal }
   }
 
+  if db.wait_end(id, changed) is some(end)
+      and proposal.closes_at is some(deadline)
+      and deadline < end {
+    fail calls.invalid(closing_terms.too_soon(end), field: "closes_at")
+  }
+
+  db.budgets.put(id, changed)
+  if is_revision { announce(db, edit tx, id, :set_aside) }
   proposal
 }
 

@@ -9,6 +9,7 @@ import ./division_editor { DivisionEditor }
 import ./layout { Shell }
 import ./result { ClosedBudget }
 import ./treasurer_panel { TreasurerPanel }
+import ./wait_notice { WaitNotice }
 
 view BudgetScreen(id: Text) at "/budgets/{id}" in Shell {
   live budget = await Server.budgets.one(id)
@@ -44,6 +45,7 @@ view OpenBudget(budget: ShownBudget, is_treasurer: Bool) {
       }
     </div>
   </dl>
+  if budget.wait_end is some(end) { <WaitNotice key={end} end={end}/> }
   <div class="with-aside">
     <DivisionEditor key={budget.id} budget={budget}/>
     <aside class="stack">

@@ -7,6 +7,7 @@ import extra/sortable { Sortable }
 import ../../share/proposal { Category, Proposal, max_categories, min_categories }
 import ../../src/treasury
 import ./layout { Field, Shell }
+import ./wait_notice { in_local_time }
 
 view NewBudget() at "/budgets/new" in Shell {
   live suggested = await Server.treasury.suggested_categories()
@@ -57,14 +58,14 @@ view EditBudget(id: Text) at "/budgets/{id}/edit" in Shell {
       edits={edit @draft}
       key={id}
       on.submit={
-        await Server.treasury.change(id, form)
+        await Server.treasury.change(id, form) catch refusal { fail in_local_time(refusal) }
         router.push("/budgets/{id}")
       }
     >
       <ProposalFields draft={edit @draft}/>
       if @draft.value() is some(edited) and not edited.asks_the_same(@saved) {
         <p class="alert warning" role="status">
-          "This changes the pot or its categories, so any division that's already in will be set aside until its member hands in a new one."
+          "This changes the pot or its categories, so any division that's already in will be set aside until its member hands in a new one. They get up to 48 hours for that before the budget can close."
         </p>
       }
       <drafts.Autosave name="budget"/>

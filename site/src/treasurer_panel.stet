@@ -7,6 +7,7 @@ import ../../src/treasury
 import ../../src/budgets { ShownBudget }
 import ../../src/closing { Standing }
 import ../../src/turnout { Voter }
+import ./wait_notice { in_local_time }
 
 // With this many divisions or fewer, the lowest, middle and highest amounts are all of them.
 const revealing_count = 3
@@ -32,7 +33,7 @@ pub view TreasurerPanel(budget: ShownBudget) {
       detail: closing_warning(@count),
       accept: "Close it",
     ) {
-      await Server.closing.close(@decision.seen)
+      await Server.closing.close(@decision.seen) catch refusal { fail in_local_time(refusal) }
     }
   }
 
