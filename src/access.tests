@@ -3,7 +3,9 @@ import server/scenarios { Reply, TestClient, anonymous, wait }
 import server/two_worlds
 import ../share/proposal { Dollars, Proposal }
 import ./account { joined, signed_in }
-import ./club { handing_in, member, open_season, revise, season, standing, withdrawing }
+import ./club {
+  add_two_divisions, handing_in, member, open_season, revise, season, standing, withdrawing,
+}
 import ./main { play }
 import ./people { invited }
 import ./treasury
@@ -86,9 +88,10 @@ test "a division that's set aside, replaced or withdrawn stays secret, even afte
       () => hand_in_and_lose(id, [1000, 0, 0], tess, set_aside: ann, replaced: bo, withdrawn: cy),
       () => hand_in_and_lose(id, [1, 333, 666], tess, set_aside: ann, replaced: bo, withdrawn: cy),
     )
+    add_two_divisions(id, revision: 2)
     if is_past_deadline { wait(49h + 1m) }
     expect (tess.send(Server.budgets.one(id)).outcome is not none) == is_past_deadline
-    close_another(tess)
+    close_another(tess, [copy tess, bo, cy])
     delete_another(tess)
   })
 }
@@ -128,15 +131,16 @@ test "after the close, nobody can tell whose amounts were whose" with scenarios 
       },
     )
     for outsider in [copy cy, copy tess] { outsider.send(withdrawing(outsider, id)) }
+    add_two_divisions(id)
     tess.send(Server.closing.close(standing(tess, id)))
     delete_another(tess)
   })
 }
 
 // two_worlds can't make up the arguments for a close or a deletion, so the scenes make one for it.
-fn close_another(tess: TestClient) {
+fn close_another(tess: TestClient, voters: [TestClient]) {
   id = tess.send(Server.treasury.open(season()))
-  tess.send(handing_in(id, [500, 300, 200]))
+  for voter in voters { voter.send(handing_in(id, [500, 300, 200])) }
   tess.send(Server.closing.close(standing(tess, id)))
 }
 

@@ -2,7 +2,9 @@ import test_tabs
 import server/scenarios { Checkpoint, checkpoint, last_as_reply, wait }
 import ./account { joined }
 import ./closing
-import ./club { handing_in, member, open_season, revise, season, standing, treasurer }
+import ./club {
+  add_two_divisions, handing_in, member, open_season, revise, season, standing, treasurer,
+}
 import ./main { play }
 import ./treasury
 
@@ -33,6 +35,7 @@ test "members hear when a budget opens, when their division is set aside, and wh
     expect mail_to("ann", retitling) == ""
 
     ann.send(handing_in(id, [10, 20, 30], revision: 2))
+    add_two_divisions(id, [10, 20, 30], revision: 2)
     tess.send(Server.closing.close(standing(tess, id)))
     expect mail_to("bo", changing).contains("Spring has closed.") and mail_to("mal", opening) == ""
   })
@@ -40,7 +43,9 @@ test "members hear when a budget opens, when their division is set aside, and wh
 
 test "members hear when a deadline closes a budget" {
   play(() => {
-    (_, _, since) = (open_season(Clock.now() + 1h), member("ann"), checkpoint())
+    ((_, id), ann, since) = (open_season(Clock.now() + 1h), member("ann"), checkpoint())
+    ann.send(handing_in(id, [500, 300, 200]))
+    add_two_divisions(id)
     wait(1h)
     expect mail_to(each("ann", "tess"), since).contains("2027 season has closed.")
   })
@@ -84,6 +89,7 @@ test "no mail has a member's amounts in it" {
     revise(tess, id, it => { it.categories[0].name = "Cruises" })
     set_aside = mail_to("ann", since)
     ann.send(handing_in(id, [123_456_789, 876_543_210, 0], revision: 3))
+    add_two_divisions(id, [123_456_789, 876_543_210, 0], revision: 3)
     tess.send(Server.closing.close(standing(tess, id)))
     closed = mail_to("bo", since)
 

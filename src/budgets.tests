@@ -3,7 +3,9 @@ import server/scenarios { TestClient, anonymous, becomes_true, wait }
 import ../share/proposal { Category }
 import ./account { signed_in }
 import ./closing
-import ./club { handing_in, member, open_season, revise, season, standing, treasurer }
+import ./club {
+  add_two_divisions, handing_in, member, open_season, revise, season, standing, treasurer,
+}
 import ./main { play }
 import ./treasury
 
@@ -73,6 +75,7 @@ test "a division that was set aside isn't charted" with scenarios, test_tabs {
     ann = divided(id, [[500, 300, 200]])
     revise(tess, id, it => { it.pot = 60 })
     tess.send(handing_in(id, [10, 20, 30], revision: 2))
+    add_two_divisions(id, [10, 20, 30], revision: 2)
     wait(48h)
     tess.send(Server.closing.close(standing(tess, id)))
     tab = ann.open_tab("/budgets/{id}")
@@ -104,7 +107,8 @@ test "the first screen shows where a member stands with each budget" with scenar
   play(() => {
     ((tess, closed), ann) = (open_season(), member("ann"))
     ann.send(handing_in(closed, [500, 300, 200]))
-    tess.send(handing_in(closed, [700, 300, 0]))
+    tess.send(handing_in(closed, [500, 300, 200]))
+    add_two_divisions(closed, [700, 300, 0])
     tess.send(Server.closing.close(standing(tess, closed)))
     (changed, answered) =
       (tess.send(Server.treasury.open(season())), tess.send(Server.treasury.open(season(30))))
@@ -121,7 +125,7 @@ test "the first screen shows where a member stands with each budget" with scenar
       "0 divisions in · closes in 3 days",
       "1 division in",
       "0 divisions in",
-      "$1,000 · 2 divisions · Mar 1, 2027",
+      "$1,000 · 4 divisions · Mar 1, 2027",
     ]
     expect tab.texts(css(".legend li")) == ["Trips $600", "Equipment $300", "Parties $100"]
     expect not tab.is_visible("New budget")

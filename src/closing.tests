@@ -3,7 +3,7 @@ import test_tabs { css }
 import server/scenarios { TestClient, kill, start, stored_rows, wait }
 import ../share/tally { Spread }
 import ./budgets
-import ./club { handing_in, member, open_season, revise, standing, withdrawing }
+import ./club { add_two_divisions, handing_in, member, open_season, revise, standing, withdrawing }
 import ./main { play }
 import ./people
 import ./treasury
@@ -40,6 +40,7 @@ test "nothing changes a budget once it has closed" {
   play(() => {
     (tess, id) = open_season()
     tess.send(handing_in(id, [500, 300, 200]))
+    add_two_divisions(id)
     seen = standing(tess, id)
     tess.send(Server.closing.close(seen))
     expect tess.send(handing_in(id, [0, 0, 1000])) fails e and e.message.contains("has closed")
@@ -85,6 +86,7 @@ test "a deadline closes a budget, even if the server was down at the time" {
   play(() => {
     deadline = Clock.now() + 1h
     (tess, id) = open_season(deadline)
+    add_two_divisions(id)
     wait(59m)
     tess.send(handing_in(id, [500, 300, 200]))
     is_down = each(false, true)
@@ -98,9 +100,12 @@ test "a deadline closes a budget, even if the server was down at the time" {
   })
 }
 
-test "a deadline that's put back holds, and splits the pot equally if no division is in" {
+test "a deadline that's put back holds, and splits the pot equally if every middle is zero" {
   play(() => {
     (tess, id) = open_season(Clock.now() + 1h)
+    member("ann").send(handing_in(id, [1000, 0, 0]))
+    member("bo").send(handing_in(id, [0, 1000, 0]))
+    member("cy").send(handing_in(id, [0, 0, 1000]))
     revise(tess, id, it => { it.closes_at = Clock.now() + 3h })
     wait(2h)
     expect tess.send(Server.budgets.one(id)).outcome is none
@@ -114,8 +119,12 @@ test "odd deadlines hold: one that's between milliseconds, one that's shared, an
     soon = Moment.checked_from_micros((Clock.now() + 1h).ms() * 1000 + 500)
     (tess, distant) = open_season(Moment.from_seconds(253_402_300_799))
     ids = List.filled_by(2, _ => tess.send(Server.treasury.open(club.season(closes_at: soon))))
+    for voter in [copy tess, member("ann"), member("bo")] {
+      for id in ids { voter.send(handing_in(id, [500, 300, 200])) }
+    }
+
     wait(1h + 2s)
-    for id in ids { expect outcome_of(tess, id).tally.plan == [334, 333, 333] }
+    for id in ids { expect outcome_of(tess, id).tally.plan == [500, 300, 200] }
 
     kill()
     start([])
@@ -128,7 +137,8 @@ test "a division still counts once its member has been disabled" {
   play(() => {
     ((tess, id), (ann, ann_id)) = (open_season(), people.invited("ann"))
     ann.send(handing_in(id, [500, 300, 200]))
-    tess.send(handing_in(id, [700, 300, 0]))
+    tess.send(handing_in(id, [500, 300, 200]))
+    add_two_divisions(id, [700, 300, 0])
     tess.send(Server.people.set_disabled(ann_id, true))
     tess.send(Server.closing.close(standing(tess, id)))
     expect outcome_of(tess, id).tally.plan == [600, 300, 100]
@@ -139,12 +149,13 @@ test "a close that meets a crash or a failing disk is saved whole, or not at all
   play(() => {
     (tess, id) = open_season()
     tess.send(handing_in(id, [500, 300, 200]))
+    add_two_divisions(id)
     call = Server.closing.close(standing(tess, id))
     reply = simulate(() => tess.post_call(call))
     shown = tess.send(Server.budgets.one(id))
     expect shown.mine?.amounts == [500, 300, 200]
     if shown.outcome is some(outcome) {
-      expect outcome.tally.plan == [500, 300, 200] and outcome.division_count == 1
+      expect outcome.tally.plan == [500, 300, 200] and outcome.division_count == 3
     } else {
       expect reply.end is not :status(200)
     }
@@ -156,6 +167,7 @@ test "of the divisions that race with the deadline, just those that were accepte
     deadline = Clock.now() + 1m
     (tess, id) = open_season(deadline)
     voters = ["ann", "bo", "cy"].map(name => member(name))
+    add_two_divisions(id)
     wait(deadline - Clock.now() - 1s)
     replies = simulate(only: [], () => tasks.map_index(3, i => {
       wait(1s * i)
@@ -165,7 +177,7 @@ test "of the divisions that race with the deadline, just those that were accepte
     wait(5s)
     expect replies.all(it => it.status() == 200 or it.contains("has closed"))
     expect replies[0].status() == 200 and replies[2].status() != 200
-    expect outcome_of(tess, id).division_count == replies.count(it => it.status() == 200)
+    expect outcome_of(tess, id).division_count == 2 + replies.count(it => it.status() == 200)
   })
 }
 
@@ -173,6 +185,10 @@ test "a division that races with the close is either counted or refused" {
   play(() => {
     ((tess, id), ann) = (open_season(), member("ann"))
     ann.send(handing_in(id, [500, 300, 200]))
+
+    // Ann's division decides between these two.
+    tess.send(handing_in(id, [500, 300, 200]))
+    member("bo").send(handing_in(id, [0, 0, 1000]))
     racers = [
       (copy ann, handing_in(id, [0, 0, 1000])),
       (copy tess, Server.closing.close(standing(tess, id))),

@@ -38,6 +38,11 @@ pub fn handing_in(id: Str, amounts: List<Dollars>, revision: Int = 1) -> ExportC
   Server.divisions.hand_in(id, Seen.of(revision), amounts)
 }
 
+// Has two new members hand in these amounts, so that one more division makes enough for a close.
+pub fn add_two_divisions(id: Str, amounts: List<Dollars> = [500, 300, 200], revision: Int = 1) {
+  for name in ["yan", "zoe"] { member(name).send(handing_in(id, amounts, revision)) }
+}
+
 // Withdraws whichever division they have in now.
 pub fn withdrawing(owner: TestClient, id: Str) -> ExportCall<()> {
   receipt: Text = owner.send(Server.budgets.one(id)).mine?.receipt else ""

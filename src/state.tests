@@ -14,11 +14,11 @@ fn open_budget(closes_at: Moment? = none) -> Budget {
   Budget { proposal: Proposal { title: "2027", pot: 100, categories, closes_at }, revision: 2 }
 }
 
-// By default, this has the result of the one division that `is_allowed` starts with.
+// By default, this has the result of the three divisions in `usual_state`.
 fn closed(
   open: Budget,
-  tally: Tally = Tally(100, 2, [[60, 40]]),
-  division_count: Int = 1,
+  tally: Tally = Tally(100, 2, [[60, 40], [60, 40], [60, 40]]),
+  division_count: Int = 3,
 ) -> Budget {
   Budget { ..open, outcome: Outcome { closed_at: noon, division_count, tally } }
 }
@@ -29,16 +29,19 @@ fn division_by(owner: Str, amounts: List<Dollars> = [60, 40], revision: Int = 2)
 
 fn delete(edit db: State, id: Str) {
   db.budgets.remove(id)
-  db.divisions.remove((id, "ann"))
+  _ = db.divisions.remove_range(:under(id))
 }
 
-// The budgets are "open", "closed" and "overdue", whose deadline is noon, and Ann has divided each.
+// The budgets are "open", "closed" and "overdue", whose deadline is noon. Ann and two others have
+// divided each.
 fn usual_state() -> State {
   var before = State {}
   before.budgets.insert("open", open_budget())
   before.budgets.insert("closed", closed(open_budget()))
   before.budgets.insert("overdue", open_budget(noon))
-  for id in before.budgets.all().keys() { before.divisions.insert((id, "ann"), division_by("ann")) }
+  for id in before.budgets.all().keys() {
+    for name in ["ann", "yan", "zoe"] { before.divisions.insert((id, name), division_by(name)) }
+  }
 
   before
 }
@@ -181,7 +184,7 @@ test "a budget closes with the result of its members' divisions, and no other" {
     closed(open_budget(), Tally(100, 2, []), division_count: 0),
     closed(open_budget(), Tally { ..right, plan: [61, 39] }),
     closed(open_budget(), wider),
-    closed(open_budget(), right, division_count: 2),
+    closed(open_budget(), right, division_count: 4),
   ]
   for budget in wrong {
     expect not is_allowed("bo", :admin, db => db.budgets.put("open", budget))
