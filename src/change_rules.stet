@@ -27,6 +27,14 @@ pub fn plans_fit_their_budgets(before: State, after: State) -> Bool {
   })
 }
 
+// With fewer, the range gives their amounts away.
+pub fn results_have_three_divisions(before: State, after: State) -> Bool {
+  after.budgets.all_changes(before.budgets, (_, _, now) => {
+    outcome = now?.outcome else return true
+    outcome.division_count >= 3
+  })
+}
+
 pub fn new_pots_are_revisions(before: State, after: State) -> Bool {
   after.budgets.all_changes(before.budgets, (_, was, now) => {
     (some(earlier), some(later)) = (was, now) else return true

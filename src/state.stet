@@ -70,6 +70,12 @@ pub State is saved_state.Stored {
     )
     proved require plan_fits
 
+    has_three = tx.keeps_rule(
+      "no budget closes with fewer than three divisions",
+      change_rules.results_have_three_divisions(before, after),
+    )
+    proved require has_three
+
     is_revised = tx.keeps_rule(
       "a change to the pot or the categories sets earlier divisions aside",
       change_rules.new_pots_are_revisions(before, after),

@@ -103,6 +103,19 @@ test "a plan has a share for each category, and none is negative" {
   }
 }
 
+test "no budget closes with fewer than three divisions that count" {
+  count = each(0..=3)
+  var before = usual_state()
+  for name in ["ann", "yan", "zoe"][count..] {
+    before.divisions.put(("overdue", name), division_by(name, revision: 1))
+  }
+
+  counted: List<List<Dollars>> = [[60, 40], [60, 40], [60, 40]]
+  ended = closed(open_budget(noon), Tally(100, 2, counted[..count]), division_count: count)
+  role = each(Role.waiting, Role.admin)
+  expect is_allowed_from(before, "", role, db => db.budgets.put("overdue", ended)) == (count == 3)
+}
+
 test "a change to the pot or the categories needs a later revision" {
   var changed = open_budget()
   match each(0..4) {
