@@ -1,5 +1,9 @@
-// The refusal of a close or a deadline that comes before members have had time to answer again.
+// What a budget needs before it can close, in the words that the server and the page both use.
 import time
+
+pub const min_divisions = 3
+pub const too_few = "A budget needs at least three divisions that count before it can close."
+pub const lapsed = "This budget lapsed, because fewer than three divisions counted at its deadline."
 
 const until = "This budget can't close until "
 

@@ -3,6 +3,7 @@
 import calls
 import server/backend { Staff, User }
 import server/private_rows
+import ../share/closing_terms { min_divisions }
 import ../share/proposal { Dollars }
 import ./budget { Budget, Division }
 import ./roles
@@ -22,6 +23,7 @@ pub fn budget_to_see(db: State, user: User, id: Str) -> Budget {
 pub fn budget_to_divide(db: State, user: User, id: Str, now: Moment) -> Budget {
   found = budget_to_see(db, user, id)
   if not found.is_open(now) {
+    check_not_lapsed(db, id, found)
     fail calls.invalid("This budget has closed, so divisions can no longer be changed.")
   }
 
@@ -32,10 +34,24 @@ pub fn budget_to_divide(db: State, user: User, id: Str, now: Moment) -> Budget {
 pub fn budget_to_run(db: State, _treasurer: Staff, id: Str, now: Moment) -> Budget {
   found = existing(db, id)
   if not found.is_open(now) {
+    check_not_lapsed(db, id, found)
     fail calls.invalid("This budget has closed, and its result is final.")
   }
 
   found
+}
+
+pub fn budget_to_edit_or_delete(db: State, treasurer: Staff, id: Str, now: Moment) -> Budget {
+  found = existing(db, id)
+  if found.is_lapsed and found.outcome is none { return found }
+  budget_to_run(db, treasurer, id, now)
+}
+
+// This counts for itself, since `is_lapsed` is only set a moment after the deadline.
+fn check_not_lapsed(db: State, id: Str, ended: Budget) {
+  if ended.outcome is none and db.counted_divisions(id, ended).size < min_divisions {
+    fail calls.invalid(closing_terms.lapsed)
+  }
 }
 
 fn existing(db: State, id: Str) -> Budget {

@@ -75,6 +75,24 @@ test "even near the deadline, nobody can tell how another member divided the pot
   )
 }
 
+test "a lapsed budget gives away nobody's amounts" with scenarios {
+  set_time_limit(5m)
+  two_worlds.run(play, worlds => {
+    ((tess, id), ann, bo) = (open_season(Clock.now() + 1h), member("ann"), member("bo"))
+    bo.send(handing_in(id, [500, 300, 200]))
+    _ = worlds.secretly_either(
+      owner: copy ann,
+      outsiders: [copy bo, copy tess],
+      () => ann.post_call(handing_in(id, [1000, 0, 0])),
+      () => ann.post_call(handing_in(id, [1, 333, 666])),
+    )
+    wait(61m)
+    expect tess.send(Server.budgets.one(id)).is_lapsed
+    close_another(tess, [copy tess, ann, bo])
+    delete_another(tess)
+  })
+}
+
 test "a division that's set aside, replaced or withdrawn stays secret, even after the close"
     with scenarios {
   set_time_limit(10m)

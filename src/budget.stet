@@ -9,12 +9,13 @@ pub const time_to_answer = 48h
 
 // `revision` goes up whenever the pot or the categories change, and `revised_at` is the last time
 // that they did. A budget is closed once it has an `outcome`, which is saved so that no query has
-// to read the divisions behind it.
+// to read the divisions behind it. One that has lapsed has none, and an edit opens it again.
 pub data Budget {
   proposal: Proposal,
   revision: Int = 1,
   revised_at: Moment? = none,
   reminded_at: Moment? = none,
+  is_lapsed: Bool = false,
   outcome: Outcome? = none,
 } where if outcome is some(closed) { closed.tally.plan.sum() == proposal.pot } else { true }
 
@@ -24,7 +25,7 @@ pub data BudgetIndexes { deadline: store.Due }
 
 pub BudgetIndexes is store.Indexes<Text, Budget> {
   fn add_keys(edit self, _id: Text, budget: Budget) {
-    if budget.outcome is none { @deadline.add(budget.proposal.closes_at) }
+    if budget.outcome is none and not budget.is_lapsed { @deadline.add(budget.proposal.closes_at) }
   }
 }
 
@@ -41,9 +42,10 @@ pub data Division {
 
 // A deadline holds from its very moment, even if the server hasn't closed the budget yet.
 pub fn Budget.is_open(self, now: Moment) -> Bool {
-  claim result == (@outcome is none and if @proposal.closes_at is some(end) { now < end })
+  claim result
+    == (@outcome is none and not @is_lapsed and if @proposal.closes_at is some(end) { now < end })
 
-  @outcome is none and not @proposal.is_overdue(now)
+  @outcome is none and not @is_lapsed and not @proposal.is_overdue(now)
 }
 
 pub fn Budget.counts(self, division: Division) -> Bool { division.revision == @revision }
@@ -62,6 +64,8 @@ pub spec fn Budget.is_close_of(self, open: Budget, divisions: [Division], at: Mo
   identical(@proposal, asked)
     and @revision == open.revision
     and @reminded_at == open.reminded_at
+    and @revised_at == open.revised_at
+    and @is_lapsed == open.is_lapsed
     and outcome.closed_at == at
     and outcome.division_count == divisions.size
     and outcome.tally.is_of(asked.pot, asked.categories.size, divisions.map(it => it.unsealed()))

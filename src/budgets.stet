@@ -15,6 +15,7 @@ pub data ShownBudget {
   division_count: Int,
   wait_end: Moment?,
   mine: OwnDivision?,
+  is_lapsed: Bool,
   outcome: Outcome?,
 }
 
@@ -59,6 +60,7 @@ fn shown(db: State, user: User, id: Str, saved: Budget) -> ShownBudget {
     division_count: db.counted_divisions(id, saved).size,
     wait_end: db.wait_end(id, saved),
     mine: own_division(db, user, id, saved),
+    is_lapsed: saved.is_lapsed,
     outcome: saved.outcome,
   }
 }
@@ -81,6 +83,7 @@ spec fn is_as_saved(sent: ShownBudget, db: State, user: User) -> Bool {
   saved = db.budgets.row(sent.id) else return false
   sent.proposal == saved.proposal
     and sent.revision == saved.revision
+    and sent.is_lapsed == saved.is_lapsed
     and sent.outcome == saved.outcome
     and sent.division_count == db.divisions_for(sent.id, saved.revision).size
     and sent.wait_end == db.wait_end(sent.id, saved)

@@ -3,12 +3,12 @@ import server/saved_state { Tx }
 import ./roles { Role }
 import ./state { State }
 
-// The one change that needs no treasurer is the close of a budget whose deadline has passed.
+// Only the close or the lapse of a budget whose deadline has passed needs no treasurer.
 pub fn only_treasurers_run_budgets(before: State, after: State, tx: Tx) -> Bool {
   tx.role >= Role.treasurer.rank() or after.budgets.all_changes(before.budgets, (_, was, now) => {
     (some(earlier), some(later)) = (was, now) else return false
     earlier.proposal.is_overdue(tx.now)
-      and later.outcome is not none
+      and (later.outcome is not none or later.is_lapsed)
       and later.proposal == earlier.proposal
       and later.revision == earlier.revision
       and later.reminded_at == earlier.reminded_at
@@ -35,6 +35,16 @@ pub fn results_have_three_divisions(before: State, after: State) -> Bool {
   })
 }
 
+pub fn only_short_budgets_lapse(before: State, after: State, tx: Tx) -> Bool {
+  after.budgets.all_changes(before.budgets, (id, _, now) => {
+    later = now else return true
+    if not later.is_lapsed { return true }
+    later.outcome is none
+      and later.proposal.is_overdue(tx.now)
+      and before.counted_divisions(id, later).size < 3
+  })
+}
+
 pub fn new_pots_are_revisions(before: State, after: State) -> Bool {
   after.budgets.all_changes(before.budgets, (_, was, now) => {
     (some(earlier), some(later)) = (was, now) else return true
@@ -51,14 +61,14 @@ pub fn revisions_are_dated(before: State, after: State, tx: Tx) -> Bool {
   })
 }
 
-// This shares nothing with `State.wait_end`, so that a slip there can't let a close through.
+// This doesn't call `State.wait_end`, so that a slip there can't let a close through.
 pub fn closes_leave_time_to_answer(before: State, after: State, tx: Tx) -> Bool {
   after.budgets.all_changes(before.budgets, (id, _, now) => {
     later = now else return true
     revised_at = later.revised_at else return true
     later.outcome is none
       or tx.now >= revised_at + 48h
-      or before.divisions.all().under(id).to_list().all(row => row.1.revision == later.revision)
+      or before.divisions_of(id).all(division => division.revision == later.revision)
   })
 }
 

@@ -1,9 +1,9 @@
-// How a budget ends: a treasurer or its deadline closes it, or a treasurer deletes it.
+// How a budget ends: a treasurer or its deadline closes it, it lapses, or a treasurer deletes it.
 import calls { Seen }
 import server/backend { Staff, Tx }
 import server/jobs
 import server/private_rows
-import ../share/closing_terms
+import ../share/closing_terms { min_divisions }
 import ../share/tally { Tally }
 import ./access
 import ./announcements { announce }
@@ -15,44 +15,49 @@ pub data Standing { key id: Text, revision: Int, division_count: Int }
 
 export mutation close(treasurer: Staff, edit db: State, edit tx: Tx, seen: Seen<Standing>) {
   claim succeeds
-    == (still_stands(seen.value, old db, old tx.now)
-      and seen.value.division_count > 0
+    == (still_stands(seen.value, old db)
+      and (old db).budgets.row(seen.value.id) is some(found)
+      and found.is_open(old tx.now)
+      and seen.value.division_count >= 3
       and has_waited(old db, seen.value.id, old tx.now))
 
   claim if succeeds { has_closed(old db, db, seen.value.id, old tx.now) }
 
-  budget = as_seen(db, treasurer, seen, tx.now)
+  budget = access.budget_to_run(db, treasurer, seen.value.id, tx.now)
+  check_as_seen(db, budget, seen)
+  has_too_few = seen.value.division_count < min_divisions
   if db.wait_end(seen.value.id, budget) is some(end) and tx.now < end {
-    fail calls.invalid(closing_terms.too_soon(end))
+    reason = closing_terms.too_soon(end)
+    fail calls.invalid(if has_too_few { "{reason} {closing_terms.too_few}" } else { reason })
   }
 
-  if seen.value.division_count == 0 {
-    fail calls.invalid("No division is in yet, so there's nothing to make a plan from.")
-  }
-
+  if has_too_few { fail calls.invalid(closing_terms.too_few) }
   settle(edit db, seen.value.id, budget, tx.now)
   announce(db, edit tx, seen.value.id, :closed)
 }
 
 export mutation delete(treasurer: Staff, edit db: State, edit tx: Tx, seen: Seen<Standing>) {
-  claim succeeds == still_stands(seen.value, old db, tx.now)
+  claim succeeds
+    == (still_stands(seen.value, old db)
+      and (old db).budgets.row(seen.value.id) is some(found)
+      and found.outcome is none
+      and (found.is_open(tx.now) or found.is_lapsed))
+
   claim if succeeds {
     db.budgets.row(seen.value.id) is none
       and db.budgets.differs_only_at((old db).budgets, seen.value.id)
   }
 
-  _ = as_seen(db, treasurer, seen, tx.now)
   id = seen.value.id
+  check_as_seen(db, access.budget_to_edit_or_delete(db, treasurer, id, tx.now), seen)
   db.budgets.remove(id)
   _ = db.divisions.remove_range(:under(id))
 }
 
-fn as_seen(db: State, treasurer: Staff, seen: Seen<Standing>, now: Moment) -> Budget {
+fn check_as_seen(db: State, budget: Budget, seen: Seen<Standing>) {
   id = seen.value.id
-  budget = access.budget_to_run(db, treasurer, id, now)
   division_count = db.counted_divisions(id, budget).size
   seen.check_unchanged(Standing { id, revision: budget.revision, division_count })
-  budget
 }
 
 // Runs until the server stops.
@@ -63,16 +68,25 @@ pub fn close_at_deadlines() {
 fn close_overdue(edit db: State, edit tx: Tx, id: Str) {
   claim if (old db).budgets.row(id) is some(open)
       and open.outcome is none
+      and not open.is_lapsed
       and open.proposal.closes_at is some(end)
       and end <= old tx.now {
-    has_closed(old db, db, id, end)
+    if (old db).divisions_for(id, open.revision).size >= 3 {
+      has_closed(old db, db, id, end)
+    } else {
+      has_lapsed(old db, db, id)
+    }
   }
 
   budget = db.budgets.get(id) else panic("a budget that's due is there")
   deadline = budget.proposal.closes_at else panic("a budget that's due has a deadline")
-  if budget.outcome is not none or tx.now < deadline { return }
-  settle(edit db, id, budget, deadline)
-  announce(db, edit tx, id, :closed)
+  if budget.outcome is not none or budget.is_lapsed or tx.now < deadline { return }
+  if db.counted_divisions(id, budget).size < min_divisions {
+    db.budgets.put(id, Budget { ..budget, is_lapsed: true })
+  } else {
+    settle(edit db, id, budget, deadline)
+    announce(db, edit tx, id, :closed)
+  }
 }
 
 // This is the one place where everyone's amounts are read, and all that leaves it is a closed
@@ -93,10 +107,9 @@ pub fn settle(edit db: State, id: Str, budget: Budget, closed_at: Moment) {
 
 // ## What the claims mean
 
-// Whether the budget is open, and just as the treasurer saw it.
-spec fn still_stands(seen: Standing, db: State, now: Moment) -> Bool {
+// Whether the budget is just as the treasurer saw it.
+spec fn still_stands(seen: Standing, db: State) -> Bool {
   db.budgets.row(seen.id) is some(found)
-    and found.is_open(now)
     and seen.revision == found.revision
     and seen.division_count == db.divisions_for(seen.id, found.revision).size
 }
@@ -112,6 +125,14 @@ spec fn has_waited(db: State, id: Str, now: Moment) -> Bool {
 spec fn has_closed(before: State, after: State, id: Str, at: Moment) -> Bool {
   (some(open), some(closed)) = (before.budgets.row(id), after.budgets.row(id)) else return false
   closed.is_close_of(open, before.divisions_for(id, open.revision), at)
+    and after.budgets.differs_only_at(before.budgets, id)
+    and identical(after, State { ..before, budgets: after.budgets })
+}
+
+// Whether this budget was marked as lapsed, and nothing else changed.
+spec fn has_lapsed(before: State, after: State, id: Str) -> Bool {
+  (some(open), some(lapsed)) = (before.budgets.row(id), after.budgets.row(id)) else return false
+  identical(lapsed, Budget { ..open, is_lapsed: true })
     and after.budgets.differs_only_at(before.budgets, id)
     and identical(after, State { ..before, budgets: after.budgets })
 }

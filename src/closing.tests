@@ -56,7 +56,7 @@ test "a member can't close or delete a budget, and nor can a treasurer whose scr
     ((tess, id), ann) = (open_season(), member("ann"))
     behind = standing(tess, id)
     expect tess.send(Server.closing.close(behind)) fails e
-      and e.message.contains("No division is in")
+      and e.message.contains("needs at least three")
     ann.send(handing_in(id, [500, 300, 200]))
     expect tess.send(Server.closing.close(behind)) fails e and e.code == "changed_elsewhere"
     expect tess.send(Server.closing.delete(behind)) fails e and e.code == "changed_elsewhere"

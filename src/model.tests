@@ -39,17 +39,22 @@ data Model {
   latest: Map<Person, List<Dollars>> = Map(),
   counted: Set<Person> = Set(),
   is_closed: Bool = false,
+  is_lapsed: Bool = false,
   day: Int = 0,
   deadline_day: Int = 4,
   revised_day: Int = 0,
 }
+
+fn Model.is_open(self) -> Bool { not @is_closed and not @is_lapsed }
 
 fn Model.has_set_aside(self) -> Bool { @latest.size > @counted.size }
 
 fn Model.pass(edit self, days: Int) {
   wait(24h * days)
   @day += days
-  if @day >= @deadline_day { @is_closed = true }
+  if @day >= @deadline_day {
+    (@is_closed, @is_lapsed) = (@counted.size >= 3, @counted.size < 3)
+  }
 }
 
 // What the counted divisions give a category, from least to most.
@@ -88,25 +93,29 @@ fn Club.take_step(self, edit model: Model, step: Step) {
       (low, high) = (model.pot * min(one, other) / 7, model.pot * max(one, other) / 7)
       amounts = [low, high - low, model.pot - high].map(amount => Dollars(amount))
       reply = @members[Int(person)].post_call(handing_in(@id, amounts, model.revision))
-      expect (reply.status() == 200) == not model.is_closed and reply.status() < 500
-      if model.is_closed { return }
+      expect (reply.status() == 200) == model.is_open() and reply.status() < 500
+      if not model.is_open() { return }
       model.latest[person] = amounts
       model.counted.add(person)
     }
     :hand_in_stale(person) => {
       stale = handing_in(@id, [model.pot, 0, 0], model.revision - 1)
+      ending = if model.is_closed { "has closed" } else { "lapsed" }
       expect @members[Int(person)].send(stale) fails e
-        and e.message.contains(if model.is_closed { "has closed" } else { "an earlier pot" })
+        and e.message.contains(if model.is_open() { "an earlier pot" } else { ending })
     }
     :withdraw(person) => {
       reply = @members[Int(person)].post_call(withdrawing(@members[Int(person)], @id))
-      expect (reply.status() == 200) == not model.is_closed and reply.status() < 500
-      if model.is_closed { return }
+      expect (reply.status() == 200) == model.is_open() and reply.status() < 500
+      if not model.is_open() { return }
       _ = model.latest.swap_remove(person)
       model.counted.swap_remove(person)
     }
     :switch_pot | :retitle | :move_deadline(_) | :close if model.is_closed => {
       expect revise(@tess, @id, it => { it.pot = 5 }) fails e and e.message.contains("has closed")
+    }
+    :switch_pot | :retitle if model.is_lapsed => {
+      expect revise(@tess, @id, it => { it.pot = 5 }) fails e and e.message.contains("passed")
     }
     :switch_pot if model.latest.size > 0 and model.deadline_day <= model.day + 2 => {
       expect revise(@tess, @id, it => { it.pot = 5 }) fails e and e.message.contains("can't close")
@@ -128,11 +137,11 @@ fn Club.take_step(self, edit model: Model, step: Step) {
       }
 
       revise(@tess, @id, it => { it.closes_at = deadline })
-      model.deadline_day = model.day + days
+      (model.deadline_day, model.is_lapsed) = (model.day + days, false)
     }
     :close => {
       is_waiting = model.has_set_aside() and model.day < model.revised_day + 2
-      model.is_closed = model.counted.size > 0 and not is_waiting
+      model.is_closed = model.counted.size >= 3 and not is_waiting
       reply = @tess.post_call(Server.closing.close(standing(@tess, @id)))
       expect (reply.status() == 200) == model.is_closed and reply.status() < 500
     }
@@ -151,7 +160,8 @@ fn Club.expect_to_match(self, model: Model) {
     expect shown.proposal.pot == model.pot and shown.division_count == model.counted.size
     expect shown.mine?.amounts == model.latest.get(person)
     expect (shown.mine?.is_counted == true) == model.counted.has(person)
-    expect (shown.outcome is not none) == model.is_closed
+    expect (shown.outcome is not none) == model.is_closed and shown.is_lapsed == model.is_lapsed
+    expect (shown.wait_end is not none) == model.has_set_aside()
 
     outcome = shown.outcome else continue
     expect outcome.tally.plan == model.plan() and outcome.division_count == model.counted.size

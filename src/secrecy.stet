@@ -83,6 +83,7 @@ pub fn edit_form_keeps_secrets(
   proved require look_alike(one, other, staff.id)
   claim result
 
+  proof counts_alike(one, other, staff.id)
   first = reply(() => treasury.to_edit(staff, one, now, id))
   second = reply(() => treasury.to_edit(staff, other, now, id))
   proof_only(identical(first, second))
@@ -121,6 +122,7 @@ pub fn hand_in_keeps_secrets(
   proved require look_alike(one, other, viewer) and identical(tx, same_tx)
   claim result
 
+  proof counts_alike(one, other, viewer)
   first = reply(() => divisions.hand_in(user, edit one, edit tx, id, revision, amounts))
   second = reply(() => divisions.hand_in(user, edit other, edit same_tx, id, revision, amounts))
   proof_only(identical(first, second) and look_alike(one, other, viewer))
@@ -160,6 +162,7 @@ pub fn withdraw_keeps_secrets(
   proved require look_alike(one, other, viewer) and identical(tx, same_tx)
   claim result
 
+  proof counts_alike(one, other, viewer)
   first = reply(() => divisions.withdraw(user, edit one, edit tx, id, receipt))
   second = reply(() => divisions.withdraw(user, edit other, edit same_tx, id, receipt))
   proof_only(identical(first, second) and look_alike(one, other, viewer))
@@ -196,6 +199,7 @@ pub fn change_keeps_secrets(
   proved require look_alike(one, other, viewer) and identical(tx, same_tx)
   claim result
 
+  proof counts_alike(one, other, viewer)
   first = reply(() => treasury.change(staff, edit one, edit tx, id, edited))
   second = reply(() => treasury.change(staff, edit other, edit same_tx, id, edited))
   proof_only(identical(first, second) and look_alike(one, other, viewer))
@@ -218,6 +222,7 @@ pub fn remind_keeps_secrets(
     one.divisions.row(key)?.revision == other.divisions.row(key)?.revision
   }
 
+  proof counts_alike(one, other, viewer)
   first = reply(() => treasury.remind(staff, edit one, edit tx, id))
   second = reply(() => treasury.remind(staff, edit other, edit same_tx, id))
   prove identical(first, second)

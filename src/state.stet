@@ -76,6 +76,12 @@ pub State is saved_state.Stored {
     )
     proved require has_three
 
+    is_short = tx.keeps_rule(
+      "a budget only lapses at its deadline, with fewer than three divisions and no result",
+      change_rules.only_short_budgets_lapse(before, after, tx),
+    )
+    proved require is_short
+
     is_revised = tx.keeps_rule(
       "a change to the pot or the categories sets earlier divisions aside",
       change_rules.new_pots_are_revisions(before, after),
@@ -185,8 +191,23 @@ pub fn State.wait_end(self, id: Str, budget: Budget) -> Moment? {
     }
 
   revised_at = try budget.revised_at
+  if @divisions_of(id).all(division => budget.counts(division)) { return none }
+  revised_at + time_to_answer
+}
+
+// A budget's divisions, whether or not they count.
+pub fn State.divisions_of(self, id: Str) -> List<Division> {
+  claim every division in result {
+    any member: Text { @divisions.row((id, member))?.revision == division.revision }
+  }
+
+  claim every member: Text {
+    if @divisions.row((id, member)) is some(theirs) { result.has(theirs) }
+  }
+
   rows = @divisions.all().under(id).to_list()
-  if rows.all(row => budget.counts(row.1)) { none } else { revised_at + time_to_answer }
+  prove every row in rows { @divisions.row((id, row.0.1))?.revision == row.1.revision }
+  rows.map(row => row.1)
 }
 
 // ## What the claims mean

@@ -116,6 +116,17 @@ test "no budget closes with fewer than three divisions that count" {
   expect is_allowed_from(before, "", role, db => db.budgets.put("overdue", ended)) == (count == 3)
 }
 
+test "a budget only lapses at its deadline, with fewer than three divisions" {
+  (id, is_short) = (each("open", "overdue"), each(false, true))
+  var before = usual_state()
+  if is_short { before.divisions.remove((id, "ann")) }
+  is_accepted = is_allowed_from(before, "", each(Role.waiting, Role.admin), db => {
+    _ = db.budgets.update(id, it => { it.is_lapsed = true })
+  })
+
+  expect is_accepted == (id == "overdue" and is_short)
+}
+
 test "a change to the pot or the categories needs a later revision" {
   var changed = open_budget()
   match each(0..4) {

@@ -1,9 +1,11 @@
 // A budget that has fewer than three divisions.
-import server/scenarios { TestClient, wait }
+import tasks
+import server/scenarios { TestClient, kill, start, stored_rows, wait }
 import ./budgets
 import ./closing
-import ./club { handing_in, member, open_season, standing }
+import ./club { handing_in, member, open_season, revise, standing, withdrawing }
 import ./main { play }
+import ./treasury
 
 with scenarios
 
@@ -33,5 +35,72 @@ test "a deadline makes no result from two divisions" {
     (_, ann, id) = two_are_in()
     wait(61m)
     expect ann.send(Server.budgets.one(id)).outcome is none
+  })
+}
+
+test "nobody can hand in, withdraw, remind or close once a budget has lapsed" {
+  play(() => {
+    (tess, ann, id) = two_are_in()
+    is_down = each(false, true)
+    if is_down { kill() }
+    wait(61m)
+    if is_down { start([]) }
+    expect tess.send(handing_in(id, [400, 400, 200])) fails e and e.message.contains("lapsed")
+    expect ann.send(withdrawing(ann, id)) fails e and e.message.contains("lapsed")
+    expect tess.send(Server.treasury.remind(id)) fails e and e.message.contains("lapsed")
+    expect tess.send(Server.closing.close(standing(tess, id))) fails e
+      and e.message.contains("lapsed")
+
+    wait(5s)
+    shown = ann.send(Server.budgets.one(id))
+    expect shown.is_lapsed and shown.outcome is none
+    expect shown.division_count == 2 and shown.mine?.amounts == [500, 300, 200]
+  })
+}
+
+test "a future deadline, or none, opens a lapsed budget again with its divisions in" {
+  play(() => {
+    (tess, ann, id) = two_are_in()
+    wait(61m)
+    expect revise(tess, id, it => { it.title = "Spring" }) fails e and e.field == "closes_at"
+    expect ann.send(Server.budgets.one(id)).is_lapsed
+
+    deadline = each(some(Clock.now() + 24h), none)
+    revise(tess, id, it => { it.closes_at = deadline })
+    member("cy").send(handing_in(id, [400, 400, 200]))
+    wait(24h + 5s)
+    if deadline is none { tess.send(Server.closing.close(standing(tess, id))) }
+    expect ann.send(Server.budgets.one(id)).outcome?.tally.plan == [445, 333, 222]
+  })
+}
+
+test "a budget with no division lapses with no equal split, and can be deleted" {
+  play(() => {
+    (tess, id) = open_season(Clock.now() + 1h)
+    wait(61m)
+    shown = tess.send(Server.budgets.one(id))
+    expect shown.is_lapsed and shown.outcome is none
+    tess.send(Server.closing.delete(standing(tess, id)))
+    expect stored_rows("budgets").is_empty()
+  })
+}
+
+test "of a close and the withdrawal of a third division that race, just one is accepted" {
+  play(() => {
+    (tess, ann, id) = two_are_in()
+    tess.send(handing_in(id, [400, 400, 200]))
+    racers = [
+      (copy ann, withdrawing(ann, id)),
+      (copy tess, Server.closing.close(standing(tess, id))),
+    ]
+    first = each(0, 1)
+    replies = simulate(only: [], () => tasks.map_index(2, i => {
+      (caller, call) = racers[(first + i) % 2]
+      caller.post_call(call)
+    }))
+
+    shown = ann.send(Server.budgets.one(id))
+    expect replies.count(it => it.status() == 200) == 1
+    expect shown.outcome?.division_count == if shown.mine is none { none } else { some(3) }
   })
 }

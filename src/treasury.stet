@@ -21,7 +21,7 @@ export query suggested_categories(treasurer: Staff, db: State) -> Categories {
 }
 
 export query to_edit(treasurer: Staff, db: State, now: Now, id: Text) -> Proposal {
-  access.budget_to_run(db, treasurer, id, now).proposal
+  access.budget_to_edit_or_delete(db, treasurer, id, now).proposal
 }
 
 // Returns the new budget's id.
@@ -39,6 +39,7 @@ export mutation open(_: Staff, edit db: State, edit tx: Tx, proposal: Proposal) 
 }
 
 // A new pot or new categories make a new revision, which sets aside every division that's in.
+// Any edit opens a lapsed budget again.
 export mutation change(
   treasurer: Staff,
   edit db: State,
@@ -56,17 +57,18 @@ export mutation change(
     (old db).budgets.row(id) is some(earlier)
       and db.budgets.row(id) is some(later)
       and later.proposal == result
+      and later.is_open(old tx.now)
       and (later.revision == earlier.revision) == result.asks_the_same(earlier.proposal)
   }
 
-  saved = access.budget_to_run(db, treasurer, id, tx.now)
+  saved = access.budget_to_edit_or_delete(db, treasurer, id, tx.now)
   proposal = edited.over(saved.proposal)
   check_proposal(proposal, tx.now)
   is_revision = not proposal.asks_the_same(saved.proposal)
-  changed = if is_revision {
-    Budget { ..saved, proposal, revision: saved.revision + 1, revised_at: tx.now }
-  } else {
-    Budget { ..saved, proposal }
+  var changed = Budget { ..saved, proposal, is_lapsed: false }
+  if is_revision {
+    changed.revision += 1
+    changed.revised_at = tx.now
   }
 
   if db.wait_end(id, changed) is some(end)
