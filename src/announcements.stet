@@ -9,19 +9,20 @@ import ../share/money { dollars }
 import ../share/proposal { Proposal }
 import ./budget { Budget }
 import ./mail_settings { Mailer }
+import ./roles { Role }
 import ./state { database, State }
 import ./turnout { Progress }
 
-pub type News = opened | set_aside | reminder | closed
+pub type News = opened | set_aside | reminder | closed | lapsed | reopened
 
 // This is asked when a mail is queued, and again when it's sent, which may be much later.
-table concerns(news: News, progress: Progress, is_closed: Bool) -> Bool {
-  :closed    | _                      | _     => true
-  _          | _                      | true  => false
-  :opened    | :not_yet               | false => true
-  :set_aside | :set_aside             | false => true
-  :reminder  | :not_yet or :set_aside | false => true
-  _          | _                      | _     => false
+table concerns(news: News, progress: Progress, has_ended: Bool) -> Bool {
+  :closed or :lapsed     | _                      | _     => true
+  _                      | _                      | true  => false
+  :opened                | :not_yet               | false => true
+  :set_aside             | :set_aside             | false => true
+  :reminder or :reopened | :not_yet or :set_aside | false => true
+  _                      | _                      | _     => false
 }
 
 data Letter { news: News, budget_id: Text, member_id: Text }
@@ -38,7 +39,8 @@ Letters is jobs.Queue {
 // Queues a mail to each member whom the news concerns, apart from whoever made it. Returns how many
 // that is.
 pub fn announce(db: State, edit tx: Tx, budget_id: Str, news: News) -> ignorable Int {
-  told = others_with_a_say(tx).filter(member_id => {
+  audience = if news is :lapsed { treasurers(tx) } else { others_with_a_say(tx) }
+  told = audience.filter(member_id => {
     budget_to_tell_of(db, Letter { news, budget_id, member_id }) is not none
   })
 
@@ -56,11 +58,18 @@ pub fn others_with_a_say(tx: Tx) -> List<Text> {
     .map(member => member.id)
 }
 
+fn treasurers(tx: Tx) -> List<Text> {
+  tx.members.list().items
+    .filter(member => member.role >= Role.treasurer.rank() and turnout.has_a_say(member))
+    .map(member => member.id)
+}
+
 // The budget that a letter is about, or none if there's no reason to send it.
 fn budget_to_tell_of(db: State, letter: Letter) -> Budget? {
   budget = try db.budgets.get(letter.budget_id)
   progress = turnout.progress_of(db, letter.budget_id, budget, letter.member_id)
-  if concerns(letter.news, progress, budget.outcome is not none) { budget } else { none }
+  has_ended = budget.outcome is not none or budget.is_lapsed
+  if concerns(letter.news, progress, has_ended) { budget } else { none }
 }
 
 // Runs until the server stops. account_mail logs what's wrong with the settings.
@@ -93,7 +102,7 @@ fn send(mailer: Mailer, site_url: Href, letter: Letter) {
 fn wording(news: News, asked: Proposal) -> (Text, Text) {
   (title, pot) = (asked.title, dollars(asked.pot))
   match news {
-    :opened => ("A new budget is open", "{title} is open. How would you divide {pot}?")
+    :opened | :reopened => ("A new budget is open", "{title} is open. How would you divide {pot}?")
     :set_aside => (
       "Please hand in your division again",
       "{title} has changed, so your division of it no longer counts.\nThe pot is {pot}.",
@@ -101,5 +110,9 @@ fn wording(news: News, asked: Proposal) -> (Text, Text) {
     :reminder =>
       ("Your division isn't in yet", "{title} is still open. How would you divide {pot}?")
     :closed => ("The club's plan is ready", "{title} has closed. See how the club divided {pot}.")
+    :lapsed => (
+      "A budget has lapsed",
+      "{title} lapsed, because fewer than three divisions counted at its deadline.\nEdit it to open it again, or delete it.",
+    )
   }
 }

@@ -1,5 +1,5 @@
 import test_tabs
-import server/scenarios { Checkpoint, checkpoint, last_as_reply, wait }
+import server/scenarios { Checkpoint, checkpoint, kill, last_as_reply, start, wait }
 import ./account { joined }
 import ./closing
 import ./club {
@@ -48,6 +48,60 @@ test "members hear when a deadline closes a budget" {
     add_two_divisions(id)
     wait(1h)
     expect mail_to(each("ann", "tess"), since).contains("2027 season has closed.")
+  })
+}
+
+const everyone: List<Text> = ["admin", "tess", "ann", "bo", "cy"]
+
+// How many mails with these words each of `everyone` has had since the checkpoint.
+fn mail_counts(words: Str, since: Checkpoint) -> List<Int> {
+  wait(30s)
+  everyone.map(name => {
+    Int(since.outgoing_calls("MAIL {name}@example.com").count(mail => mail.body.contains(words)))
+  })
+}
+
+test "each treasurer hears once of each lapse, and a reopening is told to those with no division" {
+  play(() => {
+    (ann, bo, _) = (member("ann"), member("bo"), member("cy"))
+    (tess, id) = open_season(Clock.now() + 1h)
+    ann.send(handing_in(id, [500, 300, 200]))
+    bo.send(handing_in(id, [200, 300, 500]))
+    lapsing = checkpoint()
+    wait(61m)
+    kill()
+    start([])
+    expect mail_counts("2027 season lapsed", lapsing) == [1, 1, 0, 0, 0]
+    expect mail_to("tess", lapsing).lines() == [
+      "2027 season lapsed, because fewer than three divisions counted at its deadline.",
+      "Edit it to open it again, or delete it.",
+      "",
+      "https://app.example/budgets/{id}",
+    ]
+
+    reopening = checkpoint()
+    revise(tess, id, it => { it.closes_at = Clock.now() + 24h })
+    expect mail_counts("2027 season", reopening) == [1, 0, 0, 0, 1]
+    expect mail_to("cy", reopening).contains("2027 season is open. How would you divide $1,000?")
+    wait(24h)
+    expect mail_counts("2027 season lapsed", lapsing) == [2, 2, 0, 0, 0]
+  })
+}
+
+test "a reopening is told to a member whose division is set aside, before it or by it" {
+  play(() => {
+    (ann, (tess, id)) = (member("ann"), open_season(Clock.now() + 49h))
+    ann.send(handing_in(id, [500, 300, 200]))
+    is_before = each(false, true)
+    if is_before {
+      revise(tess, id, it => { it.pot = 1200 })
+    }
+
+    wait(50h)
+    since = checkpoint()
+    revise(tess, id, it => { (it.pot, it.closes_at) = (1200, none) })
+    expect mail_counts("is open", since) == [1, 0, 1, 0, 0]
+    expect mail_counts("no longer counts", since).sum() == if is_before { 0 } else { 1 }
   })
 }
 

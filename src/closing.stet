@@ -83,6 +83,7 @@ fn close_overdue(edit db: State, edit tx: Tx, id: Str) {
   if budget.outcome is not none or budget.is_lapsed or tx.now < deadline { return }
   if db.counted_divisions(id, budget).size < min_divisions {
     db.budgets.put(id, Budget { ..budget, is_lapsed: true })
+    announce(db, edit tx, id, :lapsed)
   } else {
     settle(edit db, id, budget, deadline)
     announce(db, edit tx, id, :closed)

@@ -79,6 +79,7 @@ export mutation change(
 
   db.budgets.put(id, changed)
   if is_revision { announce(db, edit tx, id, :set_aside) }
+  if saved.is_lapsed { announce(db, edit tx, id, :reopened) }
   proposal
 }
 
