@@ -1,5 +1,6 @@
 // A budget that has fewer than three divisions.
 import tasks
+import test_tabs { css }
 import server/scenarios { TestClient, kill, start, stored_rows, wait }
 import ./budgets
 import ./closing
@@ -102,5 +103,41 @@ test "of a close and the withdrawal of a third division that race, just one is a
     shown = ann.send(Server.budgets.one(id))
     expect replies.count(it => it.status() == 200) == 1
     expect shown.outcome?.division_count == if shown.mine is none { none } else { some(3) }
+  })
+}
+
+// ## Through the page
+
+test "a budget's screen says that it needs three divisions, until it has them" with test_tabs {
+  play(() => {
+    (tess, ann, id) = two_are_in()
+    (desk, tab) = (tess.open_tab("/budgets/{id}"), ann.open_tab("/budgets/{id}"))
+    notice = "A budget needs at least three divisions that count before it can close."
+    expect tab.is_visible(notice) and desk.is_disabled("Close and show the result")
+    member("cy").send(handing_in(id, [400, 400, 200]))
+    wait(5s)
+    expect not tab.is_visible(notice) and not desk.is_disabled("Close and show the result")
+  })
+}
+
+test "the list and the screen say why a budget lapsed, and a treasurer opens it again"
+    with test_tabs {
+  play(() => {
+    (tess, ann, id) = two_are_in()
+    wait(61m)
+    reason = "This budget lapsed, because fewer than three divisions counted at its deadline."
+    tab = ann.open_tab("/")
+    expect tab.is_visible(reason) and tab.texts(css(".facts")) == ["2 divisions in"]
+    tab.click("See the budget")
+    expect tab.is_visible(reason) and tab.texts(css(".stats dd")) == ["$1,000", "2", "Mar 1, 2027"]
+    expect tab.texts(css("main h2")) == ["No plan was made"] and tab.count(css("main button")) == 0
+
+    desk = tess.open_tab("/budgets/{id}")
+    expect desk.texts(css("main button")) == ["Delete budget"]
+    desk.click("Edit budget")
+    desk.type("Deadline (optional)", "2027-03-02T10:00")
+    desk.click("Save changes")
+    wait(5s)
+    expect tab.is_visible("Handed in") and not tab.is_visible(reason)
   })
 }

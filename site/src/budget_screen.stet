@@ -2,6 +2,7 @@
 import icons { Icon }
 import locale
 import widgets/relative_time { RelativeTime }
+import ../../share/closing_terms { min_divisions }
 import ../../share/money { dollars }
 import ../../src/account
 import ../../src/budgets { ShownBudget }
@@ -24,6 +25,8 @@ view BudgetScreen(id: Text) at "/budgets/{id}" in Shell {
     </hgroup>
     if @budget.outcome is some(outcome) {
       <ClosedBudget budget={@budget} outcome={outcome}/>
+    } else if @budget.is_lapsed {
+      <LapsedBudget budget={@budget} is_treasurer={@me.is_treasurer}/>
     } else {
       <OpenBudget budget={@budget} is_treasurer={@me.is_treasurer}/>
     }
@@ -45,6 +48,7 @@ view OpenBudget(budget: ShownBudget, is_treasurer: Bool) {
       }
     </div>
   </dl>
+  if budget.division_count < min_divisions { <p class="alert">{closing_terms.too_few}</p> }
   if budget.wait_end is some(end) { <WaitNotice key={end} end={end}/> }
   <div class="with-aside">
     <DivisionEditor key={budget.id} budget={budget}/>
@@ -60,5 +64,25 @@ view OpenBudget(budget: ShownBudget, is_treasurer: Bool) {
         </p>
       </section>
     </aside>
+  </div>
+}
+
+view LapsedBudget(budget: ShownBudget, is_treasurer: Bool) {
+  <dl class="stats">
+    <div><dt>"The pot"</dt><dd>{dollars(budget.proposal.pot)}</dd></div>
+    <div><dt>"Divisions in"</dt><dd>"{budget.division_count}"</dd></div>
+    if budget.proposal.closes_at is some(end) {
+      <div><dt>"Lapsed"</dt><dd>{locale.moment_date(end)}</dd></div>
+    }
+  </dl>
+  <div class.with-aside={is_treasurer}>
+    <section class="card stack">
+      <h2>"No plan was made"</h2>
+      <p class="alert warning">{closing_terms.lapsed}</p>
+      <p>
+        "{closing_terms.too_few} Any that were handed in stay in, and stay secret. A treasurer can open it again by giving it a later deadline, or none."
+      </p>
+    </section>
+    if is_treasurer { <aside><TreasurerPanel budget={budget}/></aside> }
   </div>
 }

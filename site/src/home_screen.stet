@@ -1,7 +1,8 @@
-// The first screen has the budgets that are open, and then the plans of those that have closed.
+// The first screen has the budgets that are open or have lapsed, and then the plans of those that have closed.
 import icons { Icon }
 import locale
 import widgets/relative_time { RelativeTime }
+import ../../share/closing_terms
 import ../../share/money { dollars }
 import ../../src/account
 import ../../src/budget { Outcome }
@@ -59,19 +60,20 @@ view OpenCard(budget: ShownBudget) {
       <p>"For {locale.list(@asked.categories.map(category => Text(category.name)))}"</p>
       <p class="muted facts">
         "{budget.division_count.with_noun("division", "divisions")} in"
-        if @asked.closes_at is some(end) { " · closes " <RelativeTime at={end}/> }
+        if not budget.is_lapsed and @asked.closes_at is some(end) { " · closes " <RelativeTime at={end}/> }
       </p>
+      if budget.is_lapsed { <p class="alert warning">{closing_terms.lapsed}</p> }
     </div>
     <div class="next">
       if @is_in {
         <span class="status success">"Your division is in"</span>
       } else if budget.mine is not none {
         <span class="status warning">"The budget changed, so yours was set aside"</span>
-      } else {
+      } else if not budget.is_lapsed {
         <span class="status">"Yours isn't in yet"</span>
       }
-      <a class="button" class.primary={not @is_in} href="/budgets/{budget.id}">
-        if @is_in { "Review your division" } else { "Divide the pot" }
+      <a class="button" class.primary={not @is_in and not budget.is_lapsed} href="/budgets/{budget.id}">
+        if budget.is_lapsed { "See the budget" } else if @is_in { "Review your division" } else { "Divide the pot" }
         <Icon name={icons.arrow_right}/>
       </a>
     </div>

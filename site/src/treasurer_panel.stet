@@ -1,8 +1,9 @@
-// What a treasurer sees beside an open budget: who has handed in, and the ways to end it.
+// What a treasurer sees beside an open or lapsed budget: who has handed in, and the ways to end it.
 import calls
 import router
 import widgets/dialog
 import widgets/toasts
+import ../../share/closing_terms { min_divisions }
 import ../../src/treasury
 import ../../src/budgets { ShownBudget }
 import ../../src/closing { Standing }
@@ -53,8 +54,10 @@ pub view TreasurerPanel(budget: ShownBudget) {
   <section class="card stack">
     <h2>"Treasurer's desk"</h2>
     if @voters is some(voters) { <Turnout voters={voters}/> }
-    <button on.click={await remind()}>"Remind the others"</button>
-    <button disabled={@count == 0} on.click={await close()}>"Close and show the result"</button>
+    if not budget.is_lapsed {
+      <button on.click={await remind()}>"Remind the others"</button>
+      <button disabled={@count < min_divisions} on.click={await close()}>"Close and show the result"</button>
+    }
     <div class="row">
       <a class="button ghost small" href="/budgets/{budget.id}/edit">"Edit budget"</a>
       <button class="ghost small end" on.click={await delete()}>"Delete budget"</button>
