@@ -25,8 +25,38 @@ export query me(user: User, db: State) -> Me {
   }
 }
 
-export mutation rename(user: User, edit db: State, name: Edit<UserName>) -> UserName {
-  new_name = name.over(own_name(db, user))
+const max_waiting_renames = 5
+
+// If this took `edit db`, the server would keep a key for each call for a day, even a refused one,
+// and a newcomer could fill its memory with those.
+export mutation rename(user: User, name: Edit<UserName>) -> UserName {
+  safe to repeat
+
+  database.change(user, (db, _) => save_name(edit db, user, name))
+}
+
+fn save_name(edit db: State, user: User, name: Edit<UserName>) -> UserName {
+  // Each change by a newcomer uses up one of their five.
+  claim if user.role < Role.member.rank() and db.names.row(user.id) != (old db).names.row(user.id) {
+    db.waiting_renames.row(user.id) is some(count)
+      and count == ((old db).waiting_renames.row(user.id) else 0) + 1
+      and count <= 5
+  }
+
+  old_name = own_name(db, user)
+  if name.stand_in().now == old_name { return old_name }  // as when a call is repeated
+  new_name = name.over(old_name)
+  if user.role < Role.member.rank() {
+    count = db.waiting_renames.get(user.id) else 0
+    if count >= max_waiting_renames {
+      fail calls.invalid(
+        "You've changed your name five times, and can't again until a treasurer lets you in."
+      )
+    }
+
+    db.waiting_renames.put(user.id, count + 1)
+  }
+
   db.names.put(user.id, new_name)
   new_name
 }

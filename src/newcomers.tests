@@ -1,5 +1,7 @@
 // What someone who's waiting to be let in can make the server keep.
 import calls { Edit, Seen }
+import tasks
+import test_tabs { css }
 import server/scenarios { TestClient, kill, served_routes, start, stored_rows, wait }
 import ./account { UserName, joined, signed_in }
 import ./budgets
@@ -31,6 +33,54 @@ test "a newcomer may change their name five times, and no more until they're let
     admin.send(Server.people.let_in(id_of(admin, "mal")))
     for i in 6..=12 { rename(mal, "Mal {i}") }
     expect name_of(mal) == "Mal 12"
+  })
+}
+
+test "of two renames that race to be the fifth, just one is accepted" {
+  play(() => {
+    mal = joined("mal")
+    for i in 1..=4 { rename(mal, "Mal {i}") }
+    simulate(only: [], () => {
+      _ = tasks.map_index(2, i => {
+        mal.post_call(Server.account.rename(Edit.of("Mal {4 + i}", "Mal {5 + i}")))
+      })
+    })
+
+    expect name_of(mal) == "Mal 5"
+  })
+}
+
+test "a rename that's sent twice counts once, and the page says why the sixth is refused"
+    with test_tabs {
+  play(() => {
+    tab = joined("mal").open_tab("/account")
+    is_lost = each(false, true)
+    for i in 1..=6 {
+      tab.type("Your name", "Mal {i}")
+      tab.set_network(if is_lost { :lost_reply(1) } else { :repeat(5s) }, only: "rename")
+      tab.click("Change name")
+      wait(45s)
+      expect tab.has_text(css(".account-link"), "Mal {min(i, 5)}")
+      expect tab.count(css(".form-error")) == if i == 6 { 1 } else { 0 }
+    }
+
+    expect tab.has_text(css(".form-error"), "can't again until a treasurer lets you in.")
+  })
+}
+
+test "a newcomer can't reach a division's route by spelling it another way" {
+  play(() => {
+    (call, mal) = (handing_in("any", [1, 2]), joined("mal"))
+    path = each(
+      "/_calls/%64ivisions/hand_in",
+      "/_calls//divisions/hand_in",
+      "//_calls/divisions/hand_in",
+      "/_calls/Divisions/hand_in",
+      "/_calls/account/../divisions/hand_in",
+    )
+    row_count = stored_rows().size
+    _ = mal.with_header("idempotency-key", "a-key-of-its-own").post(path, call.body)
+    expect stored_rows().size == row_count
   })
 }
 

@@ -24,6 +24,10 @@ pub fn check_at_least(rank: Int, least: Role) {
   match least {
     :admin => fail calls.forbidden("Only an admin can do that.")
     :treasurer => fail calls.forbidden("Only a treasurer can do that.")
-    else => fail calls.forbidden("A treasurer has to let you in first.").with_code("waiting")
+    else => fail not_let_in()
   }
+}
+
+pub fn not_let_in() -> calls.CallError {
+  calls.forbidden("A treasurer has to let you in first.").with_code("waiting")
 }

@@ -1,4 +1,8 @@
 // The server's routes.
+import calls
+import error
+import json
+import server/auth
 import server/backend
 import server/http
 import ./account
@@ -9,6 +13,7 @@ import ./closing
 import ./divisions
 import ./people
 import ./reset
+import ./roles { Role }
 import ./state { database }
 import ./treasury
 import ./turnout
@@ -37,7 +42,23 @@ pub fn add(edit router: backend.Router) {
   router.background(() => announcements.send_queued())
 }
 
-// Says who sent each request.
+// Says who sent each request. It also stops a newcomer short of the mutations that take `edit db`,
+// since the server keeps a key for each call of one, even if it's refused. `Staff` does that for
+// those that aren't in divisions.stet.
 pub fn identify(request: backend.Credentials) -> backend.Identity {
-  backend.identify(request, database.members())
+  identity = backend.identify(request, database.members())
+  if identity is :known(caller)
+      and caller.role < Role.member.rank()
+      and request.without_body().path.starts_with("/_calls/divisions/") {
+    return auth.bad_with_reason("waiting")
+  }
+
+  identity
+}
+
+// Without this, a newcomer whom `identify` stops would be told that they're signed out.
+pub fn error_response(request: backend.Request, failure: error.Error) -> http.Response {
+  if failure.cause is not :sign_in_refused("waiting") { return backend.error_response(request, failure) }
+  calls.CallError { kind, message, code, .. } = roles.not_let_in()
+  http.json(403, json.encode(calls.RefusalBody { kind: kind.name, message, code }))
 }

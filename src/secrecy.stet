@@ -17,6 +17,7 @@ import ./turnout
 // any number of them, in any budget, whether they count or have been set aside.
 spec fn look_alike(one: State, other: State, viewer: Str) -> Bool {
   identical(one.names, other.names)
+    and identical(one.waiting_renames, other.waiting_renames)
     and identical(one.budgets, other.budgets)
     and every key: (Text, Text) {
       match (one.divisions.row(key), other.divisions.row(key)) {

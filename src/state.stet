@@ -16,6 +16,7 @@ pub type UserName = Text
 pub type State {
   // By user id. Show these to others, and not email addresses.
   pub names: store.Table<Text, UserName> = store.Table(),
+  pub waiting_renames: store.Table<Text, Int> = store.Table(),  // how many each user has made
   pub budgets: store.Table<Text, Budget, store.InMemory, BudgetIndexes> = store.Table(),
   pub divisions: store.Table<(Text, Text), Division> = store.Table(),  // by budget and member
 }
@@ -44,13 +45,21 @@ pub State is saved_state.Stored {
   // nothing is saved. Each `proved require` has `stet prove` show that no change breaks its rule.
   fn rules(before: State, after: State, edit tx: saved_state.Tx) {
     // A new table won't compile until it's listed here. Give it a rule, or write `name: _`.
-    State { names, budgets, divisions } = after
+    State { names, waiting_renames, budgets, divisions } = after
 
     only_own_name = names.all_changes(before.names, (member_id, _, _) => member_id == tx.user_id)
     tx.guard_rule(
       "only a treasurer can set someone else's name",
       only_own_name or tx.role >= Role.treasurer.rank(),
     )
+
+    is_counted = waiting_renames.all_changes(before.waiting_renames, (_, was, now) => {
+      now is some(count) and (was else 0) < count <= 5
+    })
+
+    within_five =
+      tx.keeps_rule("a newcomer's count of renames only rises, to at most five", is_counted)
+    proved require within_five
 
     only_treasurers = tx.keeps_rule(
       "only a treasurer opens, changes, closes or deletes a budget",

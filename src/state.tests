@@ -64,6 +64,15 @@ test "only a treasurer can set someone else's name" {
   expect is_allowed("bo", :treasurer, db => db.names.put("ann", "Ann"))
 }
 
+test "a newcomer's count of renames only rises, to at most five" {
+  var before = usual_state()
+  before.waiting_renames.put("mal", 4)
+  count = each(3, 5, 6)
+  expect is_allowed_from(before, "mal", :waiting, db => db.waiting_renames.put("mal", count))
+    == (count == 5)
+  expect not is_allowed_from(before, "mal", :waiting, db => db.waiting_renames.remove("mal"))
+}
+
 test "only a treasurer opens, changes, closes or deletes a budget" {
   role = each(Role.member, Role.treasurer)
   may = role is :treasurer
