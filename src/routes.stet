@@ -58,7 +58,10 @@ pub fn identify(request: backend.Credentials) -> backend.Identity {
 
 // Without this, a newcomer whom `identify` stops would be told that they're signed out.
 pub fn error_response(request: backend.Request, failure: error.Error) -> http.Response {
-  if failure.cause is not :sign_in_refused("waiting") { return backend.error_response(request, failure) }
+  if failure.cause is not :sign_in_refused("waiting") {
+    return backend.error_response(request, failure)
+  }
+
   calls.CallError { kind, message, code, .. } = roles.not_let_in()
   http.json(403, json.encode(calls.RefusalBody { kind: kind.name, message, code }))
 }

@@ -1,4 +1,5 @@
-// The first screen has the budgets that are open or have lapsed, and then the plans of those that have closed.
+// The first screen has the budgets that are open or have lapsed, and then the plans of those that
+// have closed.
 import icons { Icon }
 import locale
 import widgets/relative_time { RelativeTime }
@@ -60,7 +61,9 @@ view OpenCard(budget: ShownBudget) {
       <p>"For {locale.list(@asked.categories.map(category => Text(category.name)))}"</p>
       <p class="muted facts">
         "{budget.division_count.with_noun("division", "divisions")} in"
-        if not budget.is_lapsed and @asked.closes_at is some(end) { " · closes " <RelativeTime at={end}/> }
+        if not budget.is_lapsed and @asked.closes_at is some(end) {
+          " · closes " <RelativeTime at={end}/>
+        }
       </p>
       if budget.is_lapsed { <p class="alert warning">{closing_terms.lapsed}</p> }
     </div>
@@ -72,8 +75,18 @@ view OpenCard(budget: ShownBudget) {
       } else if not budget.is_lapsed {
         <span class="status">"Yours isn't in yet"</span>
       }
-      <a class="button" class.primary={not @is_in and not budget.is_lapsed} href="/budgets/{budget.id}">
-        if budget.is_lapsed { "See the budget" } else if @is_in { "Review your division" } else { "Divide the pot" }
+      <a
+        class="button"
+        class.primary={not @is_in and not budget.is_lapsed}
+        href="/budgets/{budget.id}"
+      >
+        if budget.is_lapsed {
+          "See the budget"
+        } else if @is_in {
+          "Review your division"
+        } else {
+          "Divide the pot"
+        }
         <Icon name={icons.arrow_right}/>
       </a>
     </div>

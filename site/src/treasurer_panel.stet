@@ -56,7 +56,9 @@ pub view TreasurerPanel(budget: ShownBudget) {
     if @voters is some(voters) { <Turnout voters={voters}/> }
     if not budget.is_lapsed {
       <button on.click={await remind()}>"Remind the others"</button>
-      <button disabled={@count < min_divisions} on.click={await close()}>"Close and show the result"</button>
+      <button disabled={@count < min_divisions} on.click={await close()}>
+        "Close and show the result"
+      </button>
     }
     <div class="row">
       <a class="button ghost small" href="/budgets/{budget.id}/edit">"Edit budget"</a>
