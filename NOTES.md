@@ -43,7 +43,7 @@ Results:
 - A new title, note or deadline sets nothing aside, and mails nobody unless it opens a lapsed budget again.
 - Treasurers may close early, bring a deadline forward, and let people in while a budget is open. They're warned before a close with just three divisions.
 - A budget's screen says while it has fewer than three divisions. It and each refusal say when a wait ends, in the reader's time zone, rounded up to the second. A deadline may be exactly at the wait's end.
-- A disabled member's division that's set aside keeps the wait going for its full 48 hours.
+- A member can withdraw a division that's set aside. One that a disabled member left keeps the wait going for its full 48 hours.
 - A budget that closed before three were needed keeps its result. A change of pot or categories from before there were waits starts none.
 - A division still counts if its member is later disabled, so a treasurer can't strike one out that way.
 - If a member hands in from two devices, the division that reaches the server last is the one that counts. A withdrawal is refused if they've handed in again since they saw it.

@@ -162,6 +162,16 @@ test "a member sees when the budget can close, in their own time, until the wait
   })
 }
 
+test "a member can withdraw a division that's set aside, which ends the wait" with test_tabs {
+  play(() => {
+    (tess, di, id) = waiting_for_di()
+    tab = di.open_tab("/budgets/{id}")
+    tab.click("Withdraw my division")
+    expect tab.value("Travel in dollars") == "500" and tab.count(css(".alert")) == 0
+    close(tess, id)
+  })
+}
+
 test "a treasurer's refusals say when the budget can close, in their own time" with test_tabs {
   play(() => {
     tab = open_in_tokyo("tess", waiting_for_di().2)

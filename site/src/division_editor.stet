@@ -111,7 +111,7 @@ pub view DivisionEditor(budget: ShownBudget) {
         may_scale={@is_readable and @left != 0 and @left != @pot}
         on.fill={keep(value.map(amount => "{amount}"))}
       />
-      if @is_in {
+      if budget.mine is not none {
         <button type="button" class="ghost small end" on.click={await withdraw()}>
           "Withdraw my division"
         </button>
