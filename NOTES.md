@@ -9,6 +9,12 @@ Who may see and do what:
 - An admin is a treasurer who can also give out roles.
 - Someone who's waiting to be let in may change their name five times in all, and no other call of theirs keeps adding to what the server holds. Members aren't limited.
 
+Limits:
+
+- A category may have a least, a most, both or neither. No least means 0, and if the two are equal it's a fixed cost.
+- A budget is refused if a least is above its most, if the leasts total more than the pot, or if every category has a most and those total less than the pot. So one that's accepted can always be divided, and any three or more divisions that count give it a plan.
+- Every division that counts, and every plan, keeps each category within its limits.
+
 Divisions:
 
 - Nobody sees anything of another member's amounts before the close, not even a treasurer or an admin. A lapsed budget shows nothing of them either.
@@ -29,17 +35,24 @@ Closing:
 Results:
 
 - The result is made from every division of the budget's current pot and categories, once each, and from no other.
-- The result is each category's middle amount, scaled to total the pot exactly. No share is negative.
-- Spare dollars go to the largest remainders, one each.
-- If every middle amount is zero, the pot is split equally.
+- The result is each category's middle amount, multiplied by one common factor so that the shares total the pot exactly. A category that would pass one of its limits is held there instead. No share is negative.
+- If money is left even with every category whose middle is above zero at its most, those are held there. The others share the rest in the same way, as if their middles were equal.
+- Spare dollars go to the largest remainders, one each, and never to an exact share with no remainder.
+- With no limits, that's plain scaling of the middles, or an equal split if they're all zero.
 - A closed budget is never changed, reopened or deleted.
 
 ## Other rules that a user would notice
 - Amounts are whole dollars. A pot is from $1 to $1,000,000,000, and has 2 to 24 categories with different names.
 - The middle of an even number of amounts is halfway between the two middle ones. A half dollar is kept until the scaling is done.
 - When remainders tie, the spare dollar goes to the category that's listed first.
-- Scaling can give a category more than anyone gave it, or less, and nothing caps that.
-- A new pot sets aside every division that's in, until its member hands in a new one. So does adding, removing, renaming or reordering a category. Going back to an earlier figure doesn't bring them back.
+- Scaling can give a category more than anyone gave it, or less, and only its limits cap that.
+- A limit is from $0 to $1,000,000,000, and a most may exceed the pot. A most of $0 is a fixed cost of $0.
+- A least of $0 is the same as none. Adding or removing one sets nothing aside, and only the form and the download show it.
+- The working always marks a fixed cost as held. Any other category whose share lands exactly on a limit, without passing it, isn't marked.
+- A division with an amount outside its limits is refused, naming the first such category and its limit.
+- The editor starts each category that has no figure at its least, and fills in a fixed cost whatever the member had there. Any other figure outside its limits stays, is marked, and stops Hand in.
+- The sliders and "Give it the rest" stop at the limits. "Scale to fit the pot" and "Split equally" follow the plan's rule, with the member's figures or with equal ones as the middles.
+- A new pot sets aside every division that's in, until its member hands in a new one. So does adding, removing, renaming or reordering a category, or adding, changing or removing a limit, even one that every division keeps to. Going back to an earlier figure doesn't bring them back.
 - A new title, note or deadline sets nothing aside, and mails nobody unless it opens a lapsed budget again.
 - Treasurers may close early, bring a deadline forward, and let people in while a budget is open. They're warned before a close with just three divisions.
 - A budget's screen says while it has fewer than three divisions. It and each refusal say when a wait ends, in the reader's time zone, rounded up to the second. A deadline may be exactly at the wait's end.
@@ -51,5 +64,5 @@ Results:
 - Each treasurer, including each admin, is mailed once for each lapse. When a budget opens again, the other members with no division that counts are mailed as at an opening. If that edit sets their division aside, they're mailed about that too.
 - Saving a name as it already is doesn't count toward a newcomer's five changes.
 - If one treasurer lets a newcomer in and another turns them away, the first to reach the server stands.
-- A new budget's form starts from the newest budget's categories. A half-written budget or edit stays on its device, for that account alone, until it's saved or canceled.
+- A new budget's form starts from the newest budget's categories and their limits. It only shows the fields for limits if there are any, or once a treasurer asks for them. A half-written budget or edit stays on its device, for that account alone, until it's saved or canceled.
 - A division that hasn't been handed in, or has been withdrawn, is kept in its browser tab, until that's closed or its member signs out. If the pot or the categories change meanwhile, it's refused once, so that its member checks it.
