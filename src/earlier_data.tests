@@ -15,12 +15,16 @@ const first_file: [u8] = embed "../test/earlier_data/state.0"
 const second_file: [u8] = embed "../test/earlier_data/state.1"
 const end_file: [u8] = embed "../test/earlier_data/state.end"
 
-// The scene gets the admin, and the id of the budget with this title.
 fn play_on_earlier_data(title: Str, scene: fn(TestClient, Str)) {
+  play_on_store([first_file, second_file, end_file], title, scene)
+}
+
+// The scene gets the admin, and the id of the budget with this title.
+pub fn play_on_store(contents: [[u8]], title: Str, scene: fn(TestClient, Str)) {
   files: [(Str, [u8])] = [
-    ("data/state.0", first_file),
-    ("data/state.1", second_file),
-    ("data/state.end", end_file),
+    ("data/state.0", contents[0]),
+    ("data/state.1", contents[1]),
+    ("data/state.end", contents[2]),
   ]
   play(files: files, () => {
     // A scene's quick hashes can't match the real one that's saved.
