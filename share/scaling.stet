@@ -1,79 +1,95 @@
-// Scaling amounts so that they total a pot exactly, by the method of largest remainders.
-import ./proposal { Pot, max_categories, max_pot }
+// Scaling amounts so that they total a pot exactly, each within its limits.
+import ./factor { Factor, Part, Weight, most_factor }
+import ./limits { Limits, can_divide }
+import ./proposal { Pot, max_categories }
 
-// Only the proportions between weights matter. The largest is a whole pot in half dollars.
-pub type Weight = Int where 0 <= it <= 2 * max_pot
-
-// Divides the pot in proportion to the weights, or equally if they're all zero.
-pub fn scale(pot: Pot, weights: [Weight]) -> List<Int> {
-  require 1 <= weights.size <= max_categories
+// Divides the pot in proportion to the weights, as far as the limits allow.
+pub fn scale(pot: Pot, weights: [Weight], all_limits: [Limits]) -> List<Int> {
+  require 1 <= weights.size <= max_categories and all_limits.size == weights.size
+  require can_divide(pot, all_limits)
+  claim never panics
+  claim terminates
   claim result.size == weights.size and result.sum() == pot
-  claim if weights.sum() > 0 {
-    is_scaled(pot, weights, result)
-  } else {
-    is_equal_split(pot, result)
+  claim follows_rule(pot, weights, all_limits, result)
+  claim every i, share in result { all_limits[i].allows(share) }
+
+  // With no limits, it's plain scaling, or an equal split if every weight is zero.
+  claim if every it in all_limits { it.least == 0 and it.most is none } {
+    if weights.sum() > 0 { is_scaled(pot, weights, result) } else { is_equal_split(pot, result) }
   }
 
-  // No category is left in debt, or gets money that has no support while another has some.
+  // No category is left in debt, or gets money that has no support while another could take it.
   claim every share in result { share >= 0 }
   claim every i, weight in weights {
-    if weight == 0 and weights.sum() > 0 { result[i] == 0 }
+    every j, other in weights {
+      if weight == 0 and other > 0 and result[j] != all_limits[j].most {
+        result[i] == all_limits[i].least
+      }
+    }
   }
 
-  if weights.sum() > 0 {
-    by_largest_remainders(pot, weights)
-  } else {
-    split_equally(pot, weights.size)
-  }
+  exact = ExactShares(pot, weights, all_limits)
+  by_largest_remainders(pot, exact.numerators(), exact.factor.bottom)
 }
 
-// The first categories get the dollars that don't divide evenly.
-pub fn split_equally(pot: Pot, count: Size) -> List<Int> {
-  require count >= 1
-  claim result.size == count and result.sum() == pot and is_equal_split(pot, result)
+// A category's exact share is its part's at the factor. `is_left_over` says that money was left
+// with every weight above zero at its most, so that the parts are those of `for_leftovers`.
+pub data ExactShares { parts: List<Part>, factor: Factor, is_left_over: Bool }
 
-  var shares = List<Int>()
-  for i in 0..count {
-    invariant shares.sum() == i * (pot / count) + min(i, pot % count)
+pub fn ExactShares.new(pot: Pot, weights: [Weight], all_limits: [Limits]) -> ExactShares {
+  require 1 <= weights.size <= max_categories and all_limits.size == weights.size
+  require can_divide(pot, all_limits)
 
-    shares.push(pot / count + if i < pot % count { 1 } else { 0 })
-  }
-
-  shares
+  given = List.filled_by(weights.size, i => Part { weight: weights[i], limits: all_limits[i] })
+  is_left_over = most_factor.falls_short(pot, given)
+  parts = if is_left_over { given.map(for_leftovers) } else { given }
+  ExactShares { factor: factor.find(pot, parts), parts, is_left_over }
 }
 
-// A category's exact share is pot * weight / total. To stay in whole numbers, `owed` has what each
-// is still short of that, times the total.
-fn by_largest_remainders(pot: Pot, weights: [Weight]) -> List<Int> {
-  require weights.size <= max_categories and weights.sum() > 0
-  claim result.size == weights.size and result.sum() == pot and is_scaled(pot, weights, result)
+// Each exact share, times the factor's bottom.
+pub fn ExactShares.numerators(self) -> List<i128> { @parts.map(part => part.share_at(@factor)) }
 
-  total = weights.sum()
+// The weights of zero count as equal, and any other stays at its most.
+fn for_leftovers(part: Part) -> Part {
+  if part.weight == 0 { return Part { ..part, weight: 1 } }
+  most = part.limits.most else panic("a category with no most leaves no money")
+  Part { weight: 0, limits: Limits { least: most, most } }
+}
+
+// A category's exact share is its numerator over `bottom`. To stay in whole numbers, `owed` has
+// what each is still short of that, times `bottom`.
+fn by_largest_remainders(pot: Pot, numerators: [i128], bottom: Int) -> List<Int> {
+  require numerators.size <= max_categories and bottom > 0
+  require numerators.all(it => it >= 0) and numerators.sum() == i128(pot) * bottom
+  claim result.sum() == pot and is_rounded(numerators.map(it => Int(it)), bottom, result)
+
   var shares = List<Int>(), owed = List<Int>()
-  for at, weight in weights {
-    invariant shares.sum() * total + owed.sum() == pot * weights[..at].sum()
+  for at, numerator in numerators {
+    invariant shares.sum() * bottom + owed.sum() == numerators[..at].sum()
 
-    shares.push(pot * weight / total)
-    owed.push(pot * weight % total)
+    shares.push(Int(numerator / bottom))
+    owed.push(Int(numerator % bottom))
   }
 
   while shares.sum() < pot {
-    invariant shares.sum() <= pot and shares.sum() * total + owed.sum() == pot * total
-    invariant every i in 0..weights.size {
-      shares[i] == rounded_down(pot, weights, i) and owed[i] == remainder(pot, weights, i)
-        or shares[i] == rounded_down(pot, weights, i) + 1 and owed[i] < 0
+    invariant shares.sum() <= pot and shares.sum() * bottom + owed.sum() == pot * bottom
+    invariant every i, numerator in numerators {
+      shares[i] == numerator / bottom and owed[i] == numerator % bottom
+        or shares[i] == numerator / bottom + 1 and owed[i] < 0 and numerator % bottom > 0
     }
 
     // Each category that has had its spare dollar had a better right to it than any that hasn't.
-    invariant every i in 0..weights.size {
-      every j in 0..weights.size {
-        if owed[i] < 0 and owed[j] >= 0 { comes_first(pot, weights, i, j) }
+    invariant every i, one in numerators {
+      every j, other in numerators {
+        if owed[i] < 0 and owed[j] >= 0 {
+          one % bottom > other % bottom or one % bottom == other % bottom and i < j
+        }
       }
     }
 
     next = most_owed(owed)
     shares[next] += 1
-    owed[next] -= total
+    owed[next] -= bottom
   }
 
   shares
@@ -96,6 +112,55 @@ fn most_owed(owed: [Int]) -> Size {
 }
 
 // ## What the claims mean
+
+// There's one factor at which the exact shares total the pot, and these are those shares, rounded.
+pub spec fn follows_rule(pot: Int, weights: [Weight], all_limits: [Limits], shares: [Int]) -> Bool {
+  any common: Factor {
+    exact_at(common, pot, weights, all_limits).sum() == pot * common.bottom
+      and is_rounded(exact_at(common, pot, weights, all_limits), common.bottom, shares)
+  }
+}
+
+// Each category's exact share at this factor, times the factor's bottom.
+spec fn exact_at(common: Factor, pot: Int, weights: [Weight], all_limits: [Limits]) -> [Int] {
+  range_list(0, weights.size).map(i => {
+    if not leaves_money(pot, weights, all_limits) {
+      held_within(all_limits[i], weights[i] * common.top, common.bottom)
+    } else if weights[i] > 0 {
+      (all_limits[i].most else 0) * common.bottom
+    } else {
+      held_within(all_limits[i], common.top, common.bottom)
+    }
+  })
+}
+
+spec fn held_within(own: Limits, numerator: Int, bottom: Int) -> Int {
+  if numerator < own.least * bottom { return own.least * bottom }
+  if own.most is some(most) and numerator > most * bottom { return most * bottom }
+  numerator
+}
+
+// Whether money is left even with every weight above zero at its most.
+spec fn leaves_money(pot: Int, weights: [Weight], all_limits: [Limits]) -> Bool {
+  range_list(0, weights.size)
+      .sum(i => if weights[i] > 0 { all_limits[i].most else pot } else { all_limits[i].least })
+    < pot
+}
+
+// Each share is its numerator over `bottom`, rounded down, plus at most one spare dollar. One with
+// no remainder gets none, and no category gets one ahead of another with a better right to it.
+spec fn is_rounded(numerators: [Int], bottom: Int, shares: [Int]) -> Bool {
+  shares.size == numerators.size and every i, one in numerators {
+    shares[i] == one / bottom
+      or shares[i] == one / bottom + 1 and one % bottom > 0 and every j, other in numerators {
+        shares[j] > other / bottom
+          or one % bottom > other % bottom
+          or one % bottom == other % bottom and i < j
+      }
+  }
+}
+
+// ## The rule from before there were limits
 
 // Each share is its exact figure rounded down, plus at most one spare dollar. No category gets a
 // spare dollar ahead of one with a better right to it.

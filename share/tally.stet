@@ -1,6 +1,8 @@
 // From everyone's divisions to the shared plan. The server does this when a budget closes.
+import ./factor { Weight }
+import ./limits { no_limits }
 import ./proposal { Dollars, Pot, Proposal, max_categories }
-import ./scaling { Weight }
+import ./scaling
 
 // What the members gave one category. The middle of an even number of amounts can end in half a
 // dollar, so it's kept doubled.
@@ -30,7 +32,7 @@ pub fn Tally.new(pot: Pot, category_count: Size, divisions: [List<Dollars>]) -> 
   claim every share in result.plan { 0 <= share <= pot }
 
   spreads = List.filled_by(category_count, i => Spread(divisions.map(division => division[i])))
-  plan = scaling.scale(pot, spreads.map(spread => spread.twice_middle))
+  plan = scaling.scale(pot, spreads.map(spread => spread.twice_middle), no_limits(category_count))
   Tally { spreads, plan }
 }
 

@@ -4,9 +4,11 @@ import icons { Icon }
 import json { Json }
 import storage
 import widgets/toasts
+import ../../share/factor { Weight }
+import ../../share/limits { no_limits }
 import ../../share/money { dollars, percent, read_dollars }
 import ../../share/proposal { Category, Dollars, Pot }
-import ../../share/scaling { Weight }
+import ../../share/scaling
 import ../../share/tally
 import ../../src/budgets { OwnDivision, ShownBudget }
 import ../../src/divisions
@@ -137,14 +139,20 @@ fn saved_text(mine: OwnDivision?, category_id: Int) -> Text {
 }
 
 view Shortcuts(amounts: [Dollars], pot: Pot, may_scale: Bool, on.fill: List<Int>) {
-  <button type="button" class="small" on.click={on.fill(scaling.split_equally(pot, amounts.size))}>
+  <button
+    type="button"
+    class="small"
+    on.click={on.fill(scaling.scale(pot, amounts.map(_ => Weight(1)), no_limits(amounts.size)))}
+  >
     "Split equally"
   </button>
   <button
     type="button"
     class="small"
     disabled={not may_scale}
-    on.click={on.fill(scaling.scale(pot, amounts.map(amount => Weight(amount))))}
+    on.click={on.fill(
+      scaling.scale(pot, amounts.map(amount => Weight(amount)), no_limits(amounts.size))
+    )}
   >
     "Scale to fit the pot"
   </button>

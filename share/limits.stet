@@ -1,0 +1,26 @@
+// The least and the most that a category may get.
+import ./proposal { Dollars, Pot }
+
+pub data Limits { least: Dollars = 0, most: Dollars? = none }
+
+pub fn no_limits(category_count: Size) -> List<Limits> { List.filled(category_count, Limits {}) }
+
+pub fn Limits.is_fixed(self) -> Bool { @most == @least }
+
+pub fn Limits.allows(self, amount: Int) -> Bool {
+  claim result == (amount >= @least and if @most is some(most) { amount <= most })
+
+  @least <= amount <= (@most else amount)
+}
+
+// The mosts' total, or none if a category has no most.
+pub fn total_of_mosts(all: [Limits]) -> Int? {
+  if all.any(it => it.most is none) { none } else { all.sum(it => Int(it.most else 0)) }
+}
+
+// Whether there's any way to divide the whole pot within these limits.
+pub fn can_divide(pot: Pot, all: [Limits]) -> Bool {
+  all.all(it => it.allows(it.least))
+    and all.sum(it => Int(it.least)) <= pot
+    and pot <= (total_of_mosts(all) else pot)
+}
