@@ -7,9 +7,10 @@ import ../share/tally { Tally }
 // How long members have to replace a division that has been set aside.
 pub const time_to_answer = 48h
 
-// `revision` goes up whenever the pot or the categories change, and `revised_at` is the last time
-// that they did. A budget is closed once it has an `outcome`, which is saved so that no query has
-// to read the divisions behind it. One that has lapsed has none, and an edit opens it again.
+// `revision` goes up whenever the pot, the categories or their limits change, and `revised_at` is
+// the last time that they did. A budget is closed once it has an `outcome`, which is saved so that
+// no query has to read the divisions behind it. One that has lapsed has none, and an edit opens it
+// again.
 pub data Budget {
   proposal: Proposal,
   revision: Int = 1,

@@ -1,5 +1,6 @@
 // The tests behind `State.rules`. Each compares the State before a change with the State after it.
 import server/saved_state { Tx }
+import ../share/limits
 import ./roles { Role }
 import ./state { State }
 
@@ -17,6 +18,13 @@ pub fn only_treasurers_run_budgets(before: State, after: State, tx: Tx) -> Bool 
 
 pub fn closed_budgets_stay(before: State, after: State) -> Bool {
   after.budgets.all_old_rows(before.budgets, earlier => earlier.outcome is none)
+}
+
+pub fn budgets_can_be_divided(before: State, after: State) -> Bool {
+  after.budgets.all_changes(before.budgets, (_, _, now) => {
+    asked = now?.proposal else return true
+    limits.can_divide(asked.pot, asked.all_limits())
+  })
 }
 
 pub fn plans_fit_their_budgets(before: State, after: State) -> Bool {

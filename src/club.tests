@@ -1,7 +1,7 @@
 // The people and the budget that the scenes share.
 import calls { Edit, ExportCall, Seen }
 import server/scenarios { TestClient }
-import ../share/proposal { Category, Dollars, Pot, Proposal }
+import ../share/proposal { Category, Dollars, Limit, LimitEntry, Pot, Proposal }
 import ./budgets
 import ./closing { Standing }
 import ./divisions
@@ -19,6 +19,21 @@ pub fn season(pot: Pot = 1000, closes_at: Moment? = none) -> Proposal {
   ]
   Proposal { title: "2027 season", pot, categories, closes_at }
 }
+
+// Categories are given by their position, as in `season`, whose ids start at 11.
+pub fn at_least(position: Int, least: Limit) -> LimitEntry {
+  LimitEntry { category_id: 11 + position, least }
+}
+
+pub fn at_most(position: Int, most: Limit) -> LimitEntry {
+  LimitEntry { category_id: 11 + position, most }
+}
+
+pub fn between(position: Int, least: Limit, most: Limit) -> LimitEntry {
+  LimitEntry { category_id: 11 + position, least, most }
+}
+
+pub fn limited(limits: List<LimitEntry>) -> Proposal { Proposal { ..season(), limits } }
 
 // Has Tess, a treasurer, open a budget of $1,000. Returns her and its id.
 pub fn open_season(closes_at: Moment? = none) -> (TestClient, Text) {

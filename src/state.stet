@@ -73,6 +73,12 @@ pub State is saved_state.Stored {
     )
     proved require stays_closed
 
+    is_divisible = tx.keeps_rule(
+      "a budget's pot can be divided within its limits",
+      change_rules.budgets_can_be_divided(before, after),
+    )
+    proved require is_divisible
+
     plan_fits = tx.keeps_rule(
       "a plan has a share for each category, none negative, and totals the pot",
       change_rules.plans_fit_their_budgets(before, after),
@@ -92,7 +98,7 @@ pub State is saved_state.Stored {
     proved require is_short
 
     is_revised = tx.keeps_rule(
-      "a change to the pot or the categories sets earlier divisions aside",
+      "a change to the pot, the categories or their limits sets earlier divisions aside",
       change_rules.new_pots_are_revisions(before, after),
     )
     proved require is_revised

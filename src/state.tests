@@ -1,7 +1,7 @@
 // These tests break each rule in `State.rules` on purpose. The mutations never do, so nothing else
 // would notice if a rule were weakened or removed.
 import server/private_rows { Private }
-import ../share/proposal { Category, Dollars, Proposal }
+import ../share/proposal { Category, Dollars, LimitEntry, Proposal, max_pot }
 import ./budget { Outcome }
 
 const noon = Moment.epoch() + 12h
@@ -101,6 +101,24 @@ test "a closed budget is never changed, reopened or deleted" {
   expect not is_allowed("bo", :admin, db => delete(edit db, "closed"))
 }
 
+test "a budget's pot can be divided within its limits" {
+  excess = each(0, 1)
+  var budget = open_budget()
+  budget.proposal.limits = match each(0..3) {
+    0 => [LimitEntry { category_id: 1, least: 30 + excess, most: 30 }]
+    1 => [
+      LimitEntry { category_id: 1, least: 60 },
+      LimitEntry { category_id: 2, least: 40 + excess },
+    ]
+    else => [
+      LimitEntry { category_id: 1, most: 60 },
+      LimitEntry { category_id: 2, most: 40 - excess },
+    ]
+  }
+
+  expect is_allowed("bo", :treasurer, db => db.budgets.put("new", budget)) == (excess == 0)
+}
+
 // The rule on a close's result refuses these too, so this asks the one rule by itself.
 test "a plan has a share for each category, and none is negative" {
   plans: List<List<Int>> = [[100, 0], [101, -1], [100], [60, 40, 0]]
@@ -136,12 +154,14 @@ test "a budget only lapses at its deadline, with fewer than three divisions" {
   expect is_accepted == (id == "overdue" and is_short)
 }
 
-test "a change to the pot or the categories needs a later revision" {
+test "a change to the pot, the categories or their limits needs a later revision" {
   var changed = open_budget()
-  match each(0..4) {
+  match each(0..6) {
     0 => changed.proposal.pot = 101
     1 => changed.proposal.categories[0].name = "Cruises"
     2 => changed.proposal.categories.swap(0, 1)
+    3 => changed.proposal.limits.push(LimitEntry { category_id: 1, least: 1 })
+    4 => changed.proposal.limits.push(LimitEntry { category_id: 2, most: max_pot })
     else => changed.proposal.categories.push(Category { id: 3, name: "Boats" })
   }
 

@@ -3,6 +3,8 @@ import calls { Edit }
 import unicode
 import server/backend { Now, Staff, Tx, User }
 import ../share/closing_terms
+import ../share/limits
+import ../share/money { dollars }
 import ../share/proposal { Categories, Category, Proposal }
 import ./access
 import ./announcements { announce }
@@ -38,8 +40,8 @@ export mutation open(_: Staff, edit db: State, edit tx: Tx, proposal: Proposal) 
   id
 }
 
-// A new pot or new categories make a new revision, which sets aside every division that's in.
-// Any edit opens a lapsed budget again.
+// A new pot, new categories or new limits make a new revision, which sets aside every division
+// that's in. Any edit opens a lapsed budget again.
 export mutation change(
   treasurer: Staff,
   edit db: State,
@@ -120,6 +122,48 @@ fn check_proposal(proposal: Proposal, now: Moment) {
     if earlier.any(it => it.id == category.id or is_same_name(it.name, category.name)) {
       fail calls.invalid("That category is already listed.", field: "categories[{i}].name")
     }
+  }
+
+  check_limits(proposal)
+}
+
+fn check_limits(proposal: Proposal) {
+  claim succeeds
+    == (limits.can_divide(proposal.pot, proposal.all_limits())
+      and every i, entry in proposal.limits {
+        every earlier in proposal.limits[..i] { earlier.category_id != entry.category_id }
+      })
+
+  for i, entry in proposal.limits {
+    if proposal.limits[..i].any(it => it.category_id == entry.category_id) {
+      fail calls.invalid("A category's limits are given twice.", field: "categories")
+    }
+  }
+
+  (all, pot) = (proposal.all_limits(), dollars(proposal.pot))
+  for i, own in all {
+    if own.most is some(most) and own.least > most {
+      name = proposal.categories[i].name
+      fail calls.invalid(
+        "The least for {name}, {dollars(own.least)}, is above its most, {dollars(most)}.",
+        field: "categories",
+      )
+    }
+  }
+
+  leasts = all.sum(it => Int(it.least))
+  if leasts > proposal.pot {
+    fail calls.invalid(
+      "The leasts total {dollars(leasts)}, which is more than the pot of {pot}.",
+      field: "categories",
+    )
+  }
+
+  if limits.total_of_mosts(all) is some(mosts) and mosts < proposal.pot {
+    fail calls.invalid(
+      "Every category has a most, and those total {dollars(mosts)}, which is less than the pot of {pot}.",
+      field: "categories",
+    )
   }
 }
 

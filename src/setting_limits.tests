@@ -1,0 +1,105 @@
+// A treasurer gives categories a least, a most or a fixed cost.
+import server/scenarios { checkpoint, stored_rows, wait }
+import ../share/proposal { LimitEntry }
+import ./budgets
+import ./club {
+  add_two_divisions, at_least, at_most, between, handing_in, limited, member, open_season, revise,
+  treasurer,
+}
+import ./main { play }
+import ./treasury
+
+with scenarios
+
+test "a budget that can't be divided is refused with the figures, and nothing is saved or mailed" {
+  play(() => {
+    (tess, _, since) = (treasurer(), member("ann"), checkpoint())
+    refusals: List<(List<LimitEntry>, Text)> = [
+      ([between(1, 301, 300)], "The least for Equipment, $301, is above its most, $300."),
+      (
+        [at_least(0, 600), at_least(1, 401)],
+        "The leasts total $1,001, which is more than the pot of $1,000.",
+      ),
+      (
+        [at_most(0, 300), at_most(1, 300), at_most(2, 399)],
+        "Every category has a most, and those total $999, which is less than the pot of $1,000.",
+      ),
+      ([at_least(0, 1), at_most(0, 2)], "A category's limits are given twice."),
+    ]
+    for (entries, reason) in refusals {
+      expect tess.send(Server.treasury.open(limited(entries))) fails e and e.message == reason
+    }
+
+    wait(1m)
+    expect stored_rows("budgets").is_empty()
+    expect since.outgoing_calls("MAIL ann@example.com").is_empty()
+  })
+}
+
+test "a budget is accepted if there's even one way to divide it" {
+  play(() => {
+    tess = treasurer()
+    accepted: List<List<LimitEntry>> = [
+      [at_least(0, 600), at_least(1, 400)],
+      [at_most(0, 300), at_most(1, 300), at_most(2, 400)],
+      [at_most(0, 0), at_most(1, 300)],
+      [at_most(2, 5000)],
+    ]
+    for entries in accepted {
+      id = tess.send(Server.treasury.open(limited(entries)))
+      expect tess.send(Server.budgets.one(id)).proposal.limits == entries
+    }
+  })
+}
+
+test "a pot can't be cut below the leasts, and the divisions still count" {
+  play(() => {
+    tess = treasurer()
+    id = tess.send(Server.treasury.open(limited([at_least(0, 600), at_least(1, 400)])))
+    add_two_divisions(id, [600, 400, 0])
+    expect revise(tess, id, it => { it.pot = 999 }) fails e
+      and e.message == "The leasts total $1,000, which is more than the pot of $999."
+    shown = tess.send(Server.budgets.one(id))
+    expect shown.proposal.pot == 1000 and shown.division_count == 2
+  })
+}
+
+test "adding, changing or removing a limit makes a new revision, but a least of 0 doesn't" {
+  play(() => {
+    (tess, id) = open_season()
+    edits: List<(List<LimitEntry>, Int)> = [
+      ([at_least(0, 0)], 1),
+      ([at_least(0, 1)], 2),
+      ([at_least(0, 1), at_most(1, 1_000_000_000)], 3),
+      ([between(1, 0, 1_000_000_000), at_least(0, 1)], 3),
+      ([at_least(0, 1), at_most(1, 999)], 4),
+      ([at_least(0, 1)], 5),
+      ([], 6),
+    ]
+    for (entries, revision) in edits {
+      revise(tess, id, it => { it.limits = entries })
+      expect tess.send(Server.budgets.one(id)).revision == revision
+    }
+  })
+}
+
+test "a new limit sets every division aside, mails their members and starts the wait" {
+  play(() => {
+    ((tess, id), ann) = (open_season(), member("ann"))
+    ann.send(handing_in(id, [500, 300, 200]))
+    add_two_divisions(id)
+    wait(1m)
+    since = checkpoint()
+    revise(tess, id, it => { it.limits = [at_most(0, 400)] })
+    shown = ann.send(Server.budgets.one(id))
+    expect shown.division_count == 0 and shown.wait_end is some(end) and end > Clock.now() + 47h
+    expect ann.send(handing_in(id, [400, 400, 200])) fails e and e.code == "changed_elsewhere"
+
+    wait(1m)
+    for name in ["ann", "yan", "zoe"] {
+      expect since.outgoing_calls("MAIL {name}@example.com")
+          .count(it => it.body.contains("no longer counts"))
+        == 1
+    }
+  })
+}
