@@ -1,4 +1,5 @@
 // The least and the most that a category may get.
+import ./money { dollars }
 import ./proposal { Dollars, Pot }
 
 pub data Limits { least: Dollars = 0, most: Dollars? = none }
@@ -11,6 +12,31 @@ pub fn Limits.allows(self, amount: Int) -> Bool {
   claim result == (amount >= @least and if @most is some(most) { amount <= most })
 
   @least <= amount <= (@most else amount)
+}
+
+// The limit in words, such as "at least $500", if the amount is outside it.
+pub fn Limits.broken_by(self, amount: Int) -> Text? {
+  claim (result is none) == @allows(amount)
+
+  if @allows(amount) { return none }
+  if @is_fixed() { return "exactly {dollars(@least)}" }
+  if @most is some(most) and amount > most {
+    "at most {dollars(most)}"
+  } else {
+    "at least {dollars(@least)}"
+  }
+}
+
+// Whether there's an amount for each category, and it's within that category's limits.
+pub fn are_kept(all: [Limits], amounts: [Int]) -> Bool {
+  claim result == (amounts.size == all.size and every i, own in all { own.allows(amounts[i]) })
+
+  if amounts.size != all.size { return false }
+  for i, own in all {
+    if not own.allows(amounts[i]) { return false }
+  }
+
+  true
 }
 
 // The mosts' total, or none if a category has no most.

@@ -82,3 +82,10 @@ pub fn Proposal.asks_the_same(self, other: Proposal) -> Bool {
     and @categories.map(it => it.name) == other.categories.map(it => it.name)
     and @all_limits() == other.all_limits()
 }
+
+// ## What the claims mean
+
+// Whether each category has an amount that's within its limits.
+pub spec fn Proposal.allows(self, amounts: [Dollars]) -> Bool {
+  amounts.size == @categories.size and every i, own in @all_limits() { own.allows(amounts[i]) }
+}

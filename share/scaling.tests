@@ -89,7 +89,7 @@ test "the largest figures don't overflow" {
 // ## A plain model
 // It tries every way of holding the categories, and keeps one that bears itself out.
 
-fn plain_shares(pot: Int, weights: [Int], all_limits: [Limits]) -> List<Int> {
+pub fn plain_shares(pot: Int, weights: [Int], all_limits: [Limits]) -> List<Int> {
   count = weights.size
   most = all_limits.map(it => Int(it.most else (2 * pot)))
   reach = List.filled_by(count, i => if weights[i] > 0 { most[i] } else { all_limits[i].least })

@@ -1,6 +1,6 @@
 // From everyone's divisions to the shared plan. The server does this when a budget closes.
 import ./factor { Weight }
-import ./limits { no_limits }
+import ./limits { Limits, can_divide }
 import ./proposal { Dollars, Pot, Proposal, max_categories }
 import ./scaling
 
@@ -11,28 +11,32 @@ pub data Spread { lowest: Dollars, twice_middle: Weight, highest: Dollars }
 // Both lists have an item for each category, in order.
 pub data Tally { spreads: List<Spread>, plan: List<Int> }
 
-// Whether this could be the proposal's result: a share for each category, with none below zero,
+// Whether this could be the proposal's result: a share for each category, within its limits,
 // that together spend the pot.
 pub fn Tally.fits(self, asked: Proposal) -> Bool {
   @spreads.size == asked.categories.size
     and @plan.size == asked.categories.size
     and @plan.all(share => 0 <= share <= asked.pot)
     and @plan.sum() == asked.pot
+    and limits.are_kept(asked.all_limits(), @plan)
 }
 
-// A division is complete if it gives every category an amount, and those total the pot.
-pub fn is_complete(amounts: [Dollars], pot: Pot, category_count: Size) -> Bool {
-  amounts.size == category_count and amounts.sum() == pot
+// A division is complete if it gives every category an amount within its limits, and those total
+// the pot.
+pub fn is_complete(amounts: [Dollars], pot: Pot, all_limits: [Limits]) -> Bool {
+  limits.are_kept(all_limits, amounts.map(amount => Int(amount))) and amounts.sum() == pot
 }
 
-pub fn Tally.new(pot: Pot, category_count: Size, divisions: [List<Dollars>]) -> Tally {
-  require 1 <= category_count <= max_categories
-  require every division in divisions { division.size == category_count }
-  claim result.is_of(pot, category_count, divisions)
+pub fn Tally.new(pot: Pot, all_limits: [Limits], divisions: [List<Dollars>]) -> Tally {
+  require 1 <= all_limits.size <= max_categories and can_divide(pot, all_limits)
+  require every division in divisions { division.size == all_limits.size }
+  claim never panics
+  claim terminates
+  claim result.is_of(pot, all_limits, divisions)
   claim every share in result.plan { 0 <= share <= pot }
 
-  spreads = List.filled_by(category_count, i => Spread(divisions.map(division => division[i])))
-  plan = scaling.scale(pot, spreads.map(spread => spread.twice_middle), no_limits(category_count))
+  spreads = List.filled_by(all_limits.size, i => Spread(divisions.map(division => division[i])))
+  plan = scaling.scale(pot, spreads.map(spread => spread.twice_middle), all_limits)
   Tally { spreads, plan }
 }
 
@@ -53,11 +57,12 @@ pub fn Spread.new(amounts: [Dollars]) -> Spread {
 // ## What the claims mean
 
 // Whether each range and middle is that of these divisions, and the plan follows from the middles.
-pub spec fn Tally.is_of(self, pot: Int, category_count: Int, divisions: [List<Dollars>]) -> Bool {
-  @spreads.size == category_count
-    and @plan.size == category_count
+pub spec fn Tally.is_of(self, pot: Int, all_limits: [Limits], divisions: [List<Dollars>]) -> Bool {
+  @spreads.size == all_limits.size
+    and @plan.size == all_limits.size
     and @plan.sum() == pot
-    and follows_middles(pot, @spreads.map(spread => spread.twice_middle), @plan)
+    and (every i, share in @plan { all_limits[i].allows(share) })
+    and follows_middles(pot, @spreads.map(spread => spread.twice_middle), all_limits, @plan)
     and every i, spread in @spreads { is_spread_of(spread, divisions.map(division => division[i])) }
 }
 
@@ -73,10 +78,18 @@ pub spec fn is_spread_of(spread: Spread, amounts: [Dollars]) -> Bool {
     and spread.highest == sorted[count - 1]
 }
 
-pub spec fn follows_middles(pot: Int, middles: [Weight], plan: [Int]) -> Bool {
-  if every middle in middles { middle == 0 } {
-    scaling.is_equal_split(pot, plan)
-  } else {
-    scaling.is_scaled(pot, middles, plan)
-  }
+pub spec fn follows_middles(
+  pot: Int,
+  middles: [Weight],
+  all_limits: [Limits],
+  plan: [Int],
+) -> Bool {
+  scaling.follows_rule(pot, middles, all_limits, plan)
+    and if every it in all_limits { it.least == 0 and it.most is none } {
+      if every middle in middles { middle == 0 } {
+        scaling.is_equal_split(pot, plan)
+      } else {
+        scaling.is_scaled(pot, middles, plan)
+      }
+    }
 }

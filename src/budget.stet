@@ -69,5 +69,5 @@ pub spec fn Budget.is_close_of(self, open: Budget, divisions: [Division], at: Mo
     and @is_lapsed == open.is_lapsed
     and outcome.closed_at == at
     and outcome.division_count == divisions.size
-    and outcome.tally.is_of(asked.pot, asked.categories.size, divisions.map(it => it.unsealed()))
+    and outcome.tally.is_of(asked.pot, asked.all_limits(), divisions.map(it => it.unsealed()))
 }

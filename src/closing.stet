@@ -101,7 +101,7 @@ pub fn settle(edit db: State, id: Str, budget: Budget, closed_at: Moment) {
     copy (division.amounts.read(reader) else panic("its owner can read it"))
   })
 
-  counted = Tally(budget.proposal.pot, budget.proposal.categories.size, divisions)
+  counted = Tally(budget.proposal.pot, budget.proposal.all_limits(), divisions)
   outcome = Outcome { closed_at, division_count: divisions.size, tally: counted }
   db.budgets.put(id, Budget { ..budget, outcome })
 }

@@ -42,6 +42,18 @@ pub fn open_season(closes_at: Moment? = none) -> (TestClient, Text) {
   (tess, id)
 }
 
+// The same with these limits, and with other categories and another pot if they're given.
+pub fn open_limited(
+  limits: List<LimitEntry>,
+  names: [Str] = ["Trips", "Equipment", "Parties"],
+  pot: Pot = 1000,
+) -> (TestClient, Text) {
+  tess = treasurer()
+  categories = List.filled_by(names.size, i => Category { id: 11 + i, name: names[i] })
+  id = tess.send(Server.treasury.open(Proposal { ..season(pot), categories, limits }))
+  (tess, id)
+}
+
 pub fn revise(tess: TestClient, id: Str, make_edit: fn(edit Proposal)) {
   seen = tess.send(Server.budgets.one(id)).proposal
   var changed = copy seen

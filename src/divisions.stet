@@ -24,7 +24,8 @@ export mutation hand_in(
       and (old db).budgets.row(id) is some(open)
       and revision.value == open.revision
       and amounts.size == open.proposal.categories.size
-      and amounts.sum() == open.proposal.pot)
+      and amounts.sum() == open.proposal.pot
+      and open.proposal.allows(amounts))
 
   // What's saved is what was sent. It counts, only its member can open it, and it displaces nobody.
   claim if succeeds {
@@ -74,12 +75,20 @@ export mutation withdraw(user: User, edit db: State, edit tx: Tx, id: Text, rece
 }
 
 fn check_complete(amounts: [Dollars], asked: Proposal) {
-  claim succeeds == (amounts.size == asked.categories.size and amounts.sum() == asked.pot)
+  claim succeeds
+    == (amounts.size == asked.categories.size
+      and amounts.sum() == asked.pot
+      and asked.allows(amounts))
 
   if amounts.size != asked.categories.size {
     fail calls.invalid(
       "Give each of the {asked.categories.size} categories an amount, even if it's $0."
     )
+  }
+
+  for i, own in asked.all_limits() {
+    limit = own.broken_by(amounts[i]) else continue
+    fail calls.invalid("{asked.categories[i].name} has to get {limit}.")
   }
 
   if amounts.sum() != asked.pot {

@@ -3,7 +3,9 @@ import test_tabs { BrowserTab, css }
 import server/scenarios { TestClient, anonymous, becomes_true, kill, start, wait }
 import ./account { joined }
 import ./budgets
-import ./club { handing_in, member, open_season, revise, withdrawing }
+import ./club {
+  at_least, at_most, between, handing_in, member, open_limited, open_season, revise, withdrawing,
+}
 import ./main { play }
 
 with scenarios
@@ -40,6 +42,24 @@ test "a division that isn't complete is refused, with the reason" {
   })
 }
 
+test "a division that's outside a limit is refused, and the one that was in stays" {
+  play(() => {
+    (tess, id) = open_limited([at_least(0, 500), at_most(1, 200)])
+    tess.send(handing_in(id, [900, 0, 100]))
+    expect tess.send(handing_in(id, [499, 200, 301])) fails e
+      and e.message == "Trips has to get at least $500."
+    expect tess.send(handing_in(id, [500, 201, 299])) fails e
+      and e.message == "Equipment has to get at most $200."
+    expect saved_amounts(tess, id) == [900, 0, 100]
+    tess.send(handing_in(id, [500, 200, 300]))
+    expect saved_amounts(tess, id) == [500, 200, 300]
+
+    revise(tess, id, it => { it.limits = [between(2, 300, 300)] })
+    expect tess.send(handing_in(id, [500, 199, 301], revision: 2)) fails e
+      and e.message == "Parties has to get exactly $300."
+  })
+}
+
 test "a visitor or a newcomer can't hand in a division" {
   play(() => {
     call = handing_in(open_season().1, [500, 300, 200])
@@ -60,14 +80,19 @@ test "a division for an earlier pot is refused, even once the pot is back at tha
   })
 }
 
-test "divisions that race with a change of pot are refused or set aside, and never counted" {
+test "divisions that race with a change of pot or limits are refused or set aside, and never counted" {
   play(() => {
     (tess, id) = open_season()
+    is_of_pot = each(true, false)
     voters = ["ann", "bo", "cy"].map(name => member(name))
     simulate(only: [], () => {
       _ = tasks.map_index(4, i => {
         if i == 1 {
-          revise(tess, id, it => { it.pot = 1200 })
+          revise(tess, id, it => if is_of_pot {
+            it.pot = 1200
+          } else {
+            it.limits = [at_most(0, 400)]
+          })
         } else {
           _ = voters[max(0, i - 1)].post_call(handing_in(id, [500, 300, 200]))
         }

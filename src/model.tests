@@ -1,10 +1,14 @@
 // Plays generated seasons on the real server and on a plain model of NOTES.md, which shares no code
 // with it, and compares what each member is shown after every step.
 import server/scenarios { TestClient, kill, start, wait }
-import ../share/proposal { Dollars, Pot }
+import ../share/limits { Limits }
+import ../share/proposal { Dollars, LimitEntry, Pot }
+import ../share/scaling { plain_shares }
 import ./budgets
 import ./closing
-import ./club { handing_in, member, revise, season, standing, treasurer, withdrawing }
+import ./club {
+  at_least, at_most, handing_in, member, revise, season, standing, treasurer, withdrawing,
+}
 import ./main { play }
 import ./treasury
 
@@ -22,6 +26,7 @@ type Step =
   | hand_in_stale(Person)
   | withdraw(Person)
   | switch_pot
+  | switch_limits
   | retitle
   | close
   | move_deadline(Days)
@@ -35,6 +40,7 @@ type Steps = List<Step> where it.size <= 16
 // Time goes in whole days, and a deadline comes just before its day begins.
 data Model {
   pot: Pot = 1000,
+  is_limited: Bool = false,
   revision: Int = 1,
   latest: Map<Person, List<Dollars>> = Map(),
   counted: Set<Person> = Set(),
@@ -48,6 +54,22 @@ data Model {
 fn Model.is_open(self) -> Bool { not @is_closed and not @is_lapsed }
 
 fn Model.has_set_aside(self) -> Bool { @latest.size > @counted.size }
+
+// With limits, Trips gets at least a fifth of the pot, and Equipment at most three tenths.
+fn Model.least(self) -> Dollars { @pot / 5 }
+fn Model.most(self) -> Dollars { @pot * 3 / 10 }
+
+fn Model.entries(self) -> List<LimitEntry> {
+  if @is_limited { [at_least(0, @least()), at_most(1, @most())] } else { [] }
+}
+
+// The amounts as they are if they keep to the limits, and otherwise some that do.
+fn Model.mended(self, amounts: List<Dollars>) -> List<Dollars> {
+  if not @is_limited { return amounts }
+  trips = max(amounts[0], @least())
+  equipment = min(amounts[1], @most())
+  [trips, equipment, @pot - trips - equipment]
+}
 
 fn Model.pass(edit self, days: Int) {
   wait(24h * days)
@@ -74,6 +96,14 @@ fn twice_middle(sorted: [Int]) -> Int {
 
 fn Model.plan(self) -> List<Int> {
   var middles = List.filled_by(3, category => twice_middle(@answers(category)))
+  if @is_limited {
+    return plain_shares(@pot, middles, [
+      Limits { least: @least() },
+      Limits { most: @most() },
+      Limits {},
+    ])
+  }
+
   if middles.sum() == 0 { middles = [1, 1, 1] }
   total = middles.sum()
   var plan = middles.map(middle => @pot * middle / total)
@@ -91,7 +121,13 @@ fn Club.take_step(self, edit model: Model, step: Step) {
   match step {
     :hand_in(person, one, other) => {
       (low, high) = (model.pot * min(one, other) / 7, model.pot * max(one, other) / 7)
-      amounts = [low, high - low, model.pot - high].map(amount => Dollars(amount))
+      wanted = [low, high - low, model.pot - high].map(amount => Dollars(amount))
+      amounts = model.mended(wanted)
+      if amounts != wanted and model.is_open() {
+        expect @members[Int(person)].send(handing_in(@id, wanted, model.revision)) fails e
+          and e.message.contains("has to get")
+      }
+
       reply = @members[Int(person)].post_call(handing_in(@id, amounts, model.revision))
       expect (reply.status() == 200) == model.is_open() and reply.status() < 500
       if not model.is_open() { return }
@@ -111,21 +147,31 @@ fn Club.take_step(self, edit model: Model, step: Step) {
       _ = model.latest.swap_remove(person)
       model.counted.swap_remove(person)
     }
-    :switch_pot | :retitle | :move_deadline(_) | :close if model.is_closed => {
+    :switch_pot | :switch_limits | :retitle | :move_deadline(_) | :close if model.is_closed => {
       expect revise(@tess, @id, it => { it.pot = 5 }) fails e and e.message.contains("has closed")
     }
-    :switch_pot | :retitle if model.is_lapsed => {
+    :switch_pot | :switch_limits | :retitle if model.is_lapsed => {
       expect revise(@tess, @id, it => { it.pot = 5 }) fails e and e.message.contains("passed")
     }
-    :switch_pot if model.latest.size > 0 and model.deadline_day <= model.day + 2 => {
-      expect revise(@tess, @id, it => { it.pot = 5 }) fails e and e.message.contains("can't close")
+    :switch_pot | :switch_limits
+        if model.latest.size > 0 and model.deadline_day <= model.day + 2 => {
+      expect revise(@tess, @id, it => if step is :switch_pot {
+        it.pot += 5
+      } else {
+        it.limits = [at_most(2, 5)]
+      }) fails e and e.message.contains("can't close")
     }
-    :switch_pot => {
+    :switch_pot | :switch_limits => {
       model.revised_day = model.day
-      model.pot = if model.pot == 1000 { 10 } else { 1000 }
+      if step is :switch_limits {
+        model.is_limited = not model.is_limited
+      } else {
+        model.pot = if model.pot == 1000 { 10 } else { 1000 }
+      }
+
       model.revision += 1
       model.counted = Set()
-      revise(@tess, @id, it => { it.pot = model.pot })
+      revise(@tess, @id, it => { (it.pot, it.limits) = (model.pot, model.entries()) })
     }
     :retitle => revise(@tess, @id, it => { it.title = "{it.title}!" })
     :move_deadline(days) => {
@@ -175,16 +221,20 @@ fn Club.expect_to_match(self, model: Model) {
 
 // Everyone hands in first and the deadline comes last, or most seasons would end with no result
 // worth comparing.
-test "the server agrees with a plain model" (first_cuts: [(Seventh, Seventh); 4], steps: Steps) {
+test "the server agrees with a plain model" (
+  first_cuts: [(Seventh, Seventh); 4],
+  is_limited: Bool,
+  steps: Steps,
+) {
   set_time_limit(5m)
   play(() => {
     (tess, began) = (treasurer(), Clock.now())
-    id = tess.send(
-      Server.treasury.open(season(closes_at: just_before(Model {}.deadline_day, began)))
-    )
+    var model = Model { is_limited }
+    var asked = season(closes_at: just_before(Model {}.deadline_day, began))
+    asked.limits = model.entries()
+    id = tess.send(Server.treasury.open(asked))
     real = Club { tess, members: Person.all.map(person => member(person.name)), id, began }
     opening = List.filled_by(4, i => Step.hand_in(Person.all[i], first_cuts[i].0, first_cuts[i].1))
-    var model = Model {}
     for step in opening + steps + [Step.pass_deadline] {
       real.take_step(edit model, step)
       real.expect_to_match(model)

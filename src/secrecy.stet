@@ -129,7 +129,8 @@ pub fn hand_in_keeps_secrets(
   proof_only(identical(first, second) and look_alike(one, other, viewer))
 }
 
-// Others can tell that a member has handed in a division, but not which of any two it was.
+// Others can tell that a member has handed in a division, but not which of any two it was. One
+// that's outside the limits is refused, so both have to be on the same side of those.
 pub fn hand_in_seals_its_amounts(
   edit one: State,
   edit other: State,
@@ -143,6 +144,10 @@ pub fn hand_in_seals_its_amounts(
 ) -> ProofOnly<Bool> fails nothing {
   proved require look_alike(one, other, viewer) and identical(tx, same_tx) and viewer != user.id
   proved require either.0.size == either.1.size and either.0.sum() == either.1.sum()
+  proved require if one.budgets.row(id) is some(found) {
+    found.proposal.allows(either.0) == found.proposal.allows(either.1)
+  }
+
   claim result
 
   _ = reply(() => divisions.hand_in(user, edit one, edit tx, id, revision, either.0))

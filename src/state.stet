@@ -4,6 +4,7 @@ import server/members
 import server/private_rows
 import server/saved_state
 import server/store
+import ../share/limits
 import ../share/tally { Tally }
 import ./budget { Budget, BudgetIndexes, Division, time_to_answer }
 import ./change_rules
@@ -80,7 +81,7 @@ pub State is saved_state.Stored {
     proved require is_divisible
 
     plan_fits = tx.keeps_rule(
-      "a plan has a share for each category, none negative, and totals the pot",
+      "a plan has a share for each category, within its limits, none negative, and totals the pot",
       change_rules.plans_fit_their_budgets(before, after),
     )
     proved require plan_fits
@@ -144,10 +145,13 @@ pub State is saved_state.Stored {
       division = now else return true
       asked = budgets.get(budget_id)?.proposal else return false
       amounts = division.amounts.read(private_rows.read_as(member_id)) else return false
-      tally.is_complete(amounts, asked.pot, asked.categories.size)
+      tally.is_complete(amounts, asked.pot, asked.all_limits())
     })
 
-    is_complete = tx.keeps_rule("a division covers every category and totals the pot", all_complete)
+    is_complete = tx.keeps_rule(
+      "a division covers every category, within its limits, and totals the pot",
+      all_complete,
+    )
     proved require is_complete
 
     all_tallied = budgets.all_changes(before.budgets, (id, was, now) => {
@@ -162,7 +166,7 @@ pub State is saved_state.Stored {
       later.proposal == asked
         and later.revision == earlier.revision
         and outcome.division_count == counted.size
-        and outcome.tally == Tally(asked.pot, asked.categories.size, counted)
+        and outcome.tally == Tally(asked.pot, asked.all_limits(), counted)
     })
 
     is_tallied =
@@ -227,8 +231,10 @@ pub fn State.divisions_of(self, id: Str) -> List<Division> {
 
 // ## What the claims mean
 
-// A division that counts is a whole division of the pot as it is now. Any other is for an earlier
-// revision, so it can never come to count, and the deadline leaves its member time to replace it.
+// A division that counts is a whole division of the pot, within the limits as they are now. Any
+// other is for an earlier revision, so it can never come to count, and the deadline leaves its
+// member time to replace it. Every budget can be divided, which with that is all that `Tally` needs
+// to make a plan.
 spec fn State.is_valid(self) -> Bool {
   every key: (Text, Text) {
     if @divisions.row(key) is some(division) {
@@ -238,11 +244,17 @@ spec fn State.is_valid(self) -> Bool {
         and if division.revision == current.revision {
           division.unsealed().size == current.proposal.categories.size
             and division.unsealed().sum() == current.proposal.pot
+            and current.proposal.allows(division.unsealed())
         } else if current.revised_at is some(start) and current.proposal.closes_at is some(end) {
           end >= start + 48h
         }
     }
   }
+    and every id: Text {
+      if @budgets.row(id) is some(saved) {
+        limits.can_divide(saved.proposal.pot, saved.proposal.all_limits())
+      }
+    }
 }
 
 pub proof fn new_state_is_valid() { claim State {}.is_valid() }

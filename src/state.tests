@@ -1,6 +1,7 @@
 // These tests break each rule in `State.rules` on purpose. The mutations never do, so nothing else
 // would notice if a rule were weakened or removed.
 import server/private_rows { Private }
+import ../share/limits { no_limits }
 import ../share/proposal { Category, Dollars, LimitEntry, Proposal, max_pot }
 import ./budget { Outcome }
 
@@ -17,7 +18,7 @@ fn open_budget(closes_at: Moment? = none) -> Budget {
 // By default, this has the result of the three divisions in `usual_state`.
 fn closed(
   open: Budget,
-  tally: Tally = Tally(100, 2, [[60, 40], [60, 40], [60, 40]]),
+  tally: Tally = Tally(100, no_limits(2), [[60, 40], [60, 40], [60, 40]]),
   division_count: Int = 3,
 ) -> Budget {
   Budget { ..open, outcome: Outcome { closed_at: noon, division_count, tally } }
@@ -125,7 +126,7 @@ test "a plan has a share for each category, and none is negative" {
   for i, plan in plans {
     before = State {}
     var after = copy before
-    after.budgets.put("new", closed(open_budget(), Tally { ..Tally(100, 2, []), plan }))
+    after.budgets.put("new", closed(open_budget(), Tally { ..Tally(100, no_limits(2), []), plan }))
     expect change_rules.plans_fit_their_budgets(before, after) == (i == 0)
   }
 }
@@ -138,7 +139,8 @@ test "no budget closes with fewer than three divisions that count" {
   }
 
   counted: List<List<Dollars>> = [[60, 40], [60, 40], [60, 40]]
-  ended = closed(open_budget(noon), Tally(100, 2, counted[..count]), division_count: count)
+  ended =
+    closed(open_budget(noon), Tally(100, no_limits(2), counted[..count]), division_count: count)
   role = each(Role.waiting, Role.admin)
   expect is_allowed_from(before, "", role, db => db.budgets.put("overdue", ended)) == (count == 3)
 }
@@ -227,14 +229,24 @@ test "a division covers every category and totals the pot" {
   }
 }
 
+test "a division keeps each category within its limits" {
+  var before = usual_state(), budget = open_budget()
+  budget.proposal.limits = [LimitEntry { category_id: 1, least: 50, most: 60 }]
+  before.budgets.put("open", budget)
+  trips = each(49, 50, 60, 61)
+  division = division_by("bo", [trips, 100 - trips])
+  expect is_allowed_from(before, "bo", :member, db => db.divisions.put(("open", "bo"), division))
+    == (50 <= trips <= 60)
+}
+
 test "a budget closes with the result of its members' divisions, and no other" {
-  right = Tally(100, 2, [[60, 40]])
+  right = Tally(100, no_limits(2), [[60, 40]])
   expect is_allowed("bo", :admin, db => db.budgets.put("open", closed(open_budget(), right)))
 
   var wider = copy right
   wider.spreads[0].highest = 61
   wrong = [
-    closed(open_budget(), Tally(100, 2, []), division_count: 0),
+    closed(open_budget(), Tally(100, no_limits(2), []), division_count: 0),
     closed(open_budget(), Tally { ..right, plan: [61, 39] }),
     closed(open_budget(), wider),
     closed(open_budget(), right, division_count: 4),
@@ -254,6 +266,6 @@ test "a close can't also change what was asked, and no budget starts out closed"
 
   expect not is_allowed("bo", :admin, db => db.budgets.put("open", closed(changed)))
 
-  unasked = closed(open_budget(), Tally(100, 2, []), division_count: 0)
+  unasked = closed(open_budget(), Tally(100, no_limits(2), []), division_count: 0)
   expect not is_allowed("bo", :admin, db => db.budgets.put("new", unasked))
 }

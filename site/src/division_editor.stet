@@ -33,7 +33,8 @@ pub view DivisionEditor(budget: ShownBudget) {
   live amounts: List<Dollars> = @texts.map(text => read_dollars(text) else 0)
   live left = @pot - @amounts.sum()
   live is_readable = @texts.all(text => read_dollars(text) is not none)
-  live is_complete = @is_readable and tally.is_complete(@amounts, @pot, @categories.size)
+  live is_complete =
+    @is_readable and tally.is_complete(@amounts, @pot, budget.proposal.all_limits())
   live is_in = budget.mine?.is_counted == true
   live is_saved = @is_in and @is_readable and budget.mine?.amounts == @amounts
 

@@ -1,4 +1,5 @@
 // Explains the method with a made-up club, whose plan comes from the code that closes real budgets.
+import ../../share/limits { no_limits }
 import ../../share/money { dollars }
 import ../../share/proposal { Category, Dollars }
 import ../../share/tally { Tally }
@@ -29,7 +30,7 @@ view MethodScreen() at "/method" in Shell {
       <Working
         categories={categories}
         pot={pot}
-        tally={Tally(pot, categories.size, divisions(@cleos_trips))}
+        tally={Tally(pot, no_limits(categories.size), divisions(@cleos_trips))}
       />
       <small class="muted">
         "With an even number of members, the middle is halfway between the two middle amounts. Of two equal remainders, the category that's listed first gets the spare dollar. If every middle is $0, the pot is split equally."
@@ -55,7 +56,7 @@ pub view Steps() {
 
 pub view Example(edit cleos_trips: Dollars) {
   live all = divisions(@cleos_trips)
-  live plan = Tally(pot, categories.size, @all).plan
+  live plan = Tally(pot, no_limits(categories.size), @all).plan
 
   <section class="card stack">
     <h2>"Three members divide {dollars(pot)}"</h2>
