@@ -5,7 +5,7 @@ import test_tabs { BrowserTab, css }
 import server/scenarios { TestClient }
 import ./budgets
 import ./closing
-import ./club { open_season, standing }
+import ./club { at_most, open_limited, open_season, standing }
 import ./earlier_data { play_on_store }
 import ./main { play }
 
@@ -31,10 +31,15 @@ test "a budget that closed before limits shows the same plan and working" {
   })
 }
 
-test "the divisions of a budget that was open before limits still count after a new title" {
+test "the divisions of a budget that was open before limits still count after a new title, or a least of 0" {
   play_on_store([first_file, second_file, end_file], "Open", (admin, id) => {
     tab = admin.open_tab("/budgets/{id}/edit")
     tab.type("Title", "Spring")
+    if each(false, true) {
+      tab.click("Set limits for category 1")
+      tab.type("Least for category 1", "0")
+    }
+
     expect not tab.has_text(css("form"), "will be set aside")
     tab.click("Save changes")
     admin.send(Server.closing.close(standing(admin, id)))
@@ -54,12 +59,23 @@ fn expect_kept_form_was_saved(tess: TestClient) {
   saved = copy tess.send(Server.budgets.list())[0].proposal
   expect saved.title == "Spring" and saved.pot == 2500
   expect saved.categories.map(it => it.name) == ["Trips", "Parties", "Coaching"]
+  expect saved.limits.is_empty()
 }
 
 test "a new budget that was half written before limits comes back, and can be opened" {
   play(() => {
     tess = open_season().0
     open_with_kept_form(tess, "/budgets/new", new_form.utf8_lossy()).click("Open the budget")
+    expect_kept_form_was_saved(tess)
+  })
+}
+
+test "a new budget that was half written before limits doesn't get a later budget's" {
+  play(() => {
+    tess = open_limited([at_most(0, 400)]).0
+    tab = open_with_kept_form(tess, "/budgets/new", new_form.utf8_lossy())
+    tab.click("Continue here")
+    tab.click("Open the budget")
     expect_kept_form_was_saved(tess)
   })
 }

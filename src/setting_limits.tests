@@ -1,10 +1,11 @@
 // A treasurer gives categories a least, a most or a fixed cost.
+import test_tabs { css }
 import server/scenarios { checkpoint, stored_rows, wait }
 import ../share/proposal { LimitEntry }
 import ./budgets
 import ./club {
-  add_two_divisions, at_least, at_most, between, handing_in, limited, member, open_season, revise,
-  treasurer,
+  add_two_divisions, at_least, at_most, between, handing_in, limited, member, open_limited,
+  open_season, revise, treasurer,
 }
 import ./main { play }
 import ./treasury
@@ -101,5 +102,103 @@ test "a new limit sets every division aside, mails their members and starts the 
           .count(it => it.body.contains("no longer counts"))
         == 1
     }
+  })
+}
+
+// ## Through the page
+
+test "a treasurer sets limits in the form, and is told what's wrong with them" with test_tabs {
+  play(() => {
+    tess = treasurer()
+    tab = tess.open_tab("/budgets/new")
+    tab.type("Title", "Spring")
+    tab.type("Pot in dollars", "1000")
+    expect not tab.is_visible("Least for category 2")
+    tab.click("Set limits for category 2")
+    tab.type("Least for category 2", "301")
+    tab.type("Most for category 2", "1000000001")
+    tab.click("Open the budget")
+    expect tab.is_visible("Enter whole dollars, from 0 to 1,000,000,000.")
+
+    tab.type("Most for category 2", "300")
+    tab.click("Open the budget")
+    expect tab.is_visible("The least for Equipment, $301, is above its most, $300.")
+
+    tab.type("Least for category 2", "300")
+    expect tab.is_visible("A fixed cost")
+    tab.click("Set limits for category 3")
+    tab.type("Most for category 3", "50")
+    tab.reload()
+    tab.click("Open the budget")
+    expect tess.send(Server.budgets.list())[0].proposal.all_limits().map(it => (it.least, it.most))
+      == [(0, none), (300, some(300)), (0, some(50))]
+  })
+}
+
+test "a treasurer who adds, changes or removes a limit is warned" with test_tabs {
+  play(() => {
+    (tess, id) = open_limited([at_most(0, 400)])
+    tab = tess.open_tab("/budgets/{id}/edit")
+    tab.click("Set limits for category 2")
+    expect not tab.has_text(css("form"), "will be set aside")
+    match each(0..4) {
+      0 => tab.type("Least for category 2", "1")
+      1 => tab.type("Most for category 1", "401")
+      2 => tab.type("Most for category 1", "")
+      else => tab.click("Remove limits for category 1")
+    }
+
+    expect tab.has_text(css("form"), "will be set aside")
+    tab.click("Save changes")
+    expect tess.send(Server.budgets.one(id)).revision == 2
+  })
+}
+
+test "limits follow their category when it's moved, and go when it's removed" with test_tabs {
+  play(() => {
+    (tess, id) = open_limited([at_most(0, 400), at_least(2, 100)])
+    tab = tess.open_tab("/budgets/{id}/edit")
+    tab.click("Move Trips")
+    tab.press("ArrowDown")
+    tab.press("enter")
+    expect tab.value("Most for category 2") == "400"
+    tab.click("Remove category 3")
+    tab.click("Save changes")
+    saved = tess.send(Server.budgets.one(id)).proposal
+    expect saved.limits == [at_most(0, 400)]
+    expect saved.all_limits().map(it => it.most) == [none, some(400)]
+  })
+}
+
+test "a limit that another treasurer saves meanwhile is kept, unless this one overrules it"
+    with test_tabs {
+  play(() => {
+    (tess, id) = open_season()
+    tab = tess.open_tab("/budgets/{id}/edit")
+    tab.click("Set limits for category 1")
+    tab.type("Least for category 1", "100")
+    position = each(0, 1)
+    revise(treasurer("tom"), id, it => { it.limits = [at_most(position, 400)] })
+    wait(5s)
+    tab.click("Save changes")
+    expect tab.is_visible("Keep mine") == (position == 0)
+    if position == 0 { tab.click("Keep mine") }
+    tab.click("Save changes")
+    expect tess.send(Server.budgets.one(id)).proposal.limits
+      == if position == 0 { [at_least(0, 100)] } else { [at_most(1, 400), at_least(0, 100)] }
+  })
+}
+
+test "a new budget's form starts with the newest budget's limits" with test_tabs {
+  play(() => {
+    tess = open_limited([at_most(0, 400), LimitEntry { category_id: 12 }]).0
+    tab = tess.open_tab("/budgets/new")
+    expect tab.value("Most for category 1") == "400" and tab.value("Least for category 1") == ""
+    expect not tab.is_visible("Most for category 2")
+    tab.type("Title", "Spring")
+    tab.type("Pot in dollars", "2000")
+    tab.click("Open the budget")
+    newest = copy tess.send(Server.budgets.list())[0].proposal
+    expect newest.title == "Spring" and newest.limits == [at_most(0, 400)]
   })
 }

@@ -5,21 +5,33 @@ import server/backend { Now, Staff, Tx, User }
 import ../share/closing_terms
 import ../share/limits
 import ../share/money { dollars }
-import ../share/proposal { Categories, Category, Proposal }
+import ../share/proposal { Categories, Category, LimitEntry, Proposal }
 import ./access
 import ./announcements { announce }
 import ./budget { Budget }
 import ./state { State }
 
-// A new budget starts from the last one's categories, since a club's seldom change much.
-export query suggested_categories(treasurer: Staff, db: State) -> Categories {
+pub data Suggestion { categories: Categories, limits: List<LimitEntry> = [] }
+
+// A new budget starts from the last one's categories and limits, since a club's seldom change much.
+export query suggested_categories(treasurer: Staff, db: State) -> Suggestion {
   all = access.budgets(db, User.of_staff(treasurer))
-  if all.first() is some((_, newest)) { return newest.proposal.categories }
-  [
-    Category { id: 1, name: "Trips" },
-    Category { id: 2, name: "Equipment" },
-    Category { id: 3, name: "Parties" },
-  ]
+  if all.first() is some((_, newest)) {
+    categories = newest.proposal.categories
+    entries = categories.map(category => newest.proposal.entry_for(category))
+    return Suggestion {
+      categories,
+      limits: entries.filter(it => it.least is not none or it.most is not none),
+    }
+  }
+
+  Suggestion {
+    categories: [
+      Category { id: 1, name: "Trips" },
+      Category { id: 2, name: "Equipment" },
+      Category { id: 3, name: "Parties" },
+    ],
+  }
 }
 
 export query to_edit(treasurer: Staff, db: State, now: Now, id: Text) -> Proposal {

@@ -4,14 +4,17 @@ import editing { Draft }
 import icons { Icon }
 import router
 import extra/sortable { Sortable }
-import ../../share/proposal { Category, Proposal, max_categories, min_categories }
+import ../../share/proposal { Category, LimitEntry, Proposal, max_categories, min_categories }
 import ../../src/treasury
 import ./layout { Field, Shell }
 import ./wait_notice { in_local_time }
 
 view NewBudget() at "/budgets/new" in Shell {
   live suggested = await Server.treasury.suggested_categories()
-  var draft = Draft<Proposal>.blank().preset((edit new) => new.categories.set(@suggested))
+  var draft = Draft<Proposal>.blank().preset((edit new) => {
+    new.categories.set(@suggested.categories)
+    new.limits.set(@suggested.limits)
+  })
 
   <title>"New budget"</title>
   <main class="flow medium">
@@ -106,6 +109,10 @@ view CategoryFields(edit draft: Draft<Proposal>) {
     @draft.categories.insert(move.to.index, moved)
   }
 
+  fn remove_limits(id: Int) {
+    @draft.limits.retain(entry => entry.category_id.value() != id)
+  }
+
   <Sortable
     items={@ids}
     id={id => id}
@@ -116,12 +123,34 @@ view CategoryFields(edit draft: Draft<Proposal>) {
   >
     view row(id) {
       if @ids.find(id) is some(i) {
+        entry = @draft.limits.find_where(it => it.category_id.value() == id)
         <CategoryRow
           category={edit @draft.categories[i]}
           number={i + 1}
           may_remove={@ids.size > min_categories}
-          on.remove={_ = @draft.categories.remove(i)}
-        />
+          on.remove={
+            remove_limits(id)
+            _ = @draft.categories.remove(i)
+          }
+        >
+          <button
+            type="button"
+            class="link small limits-switch"
+            aria-label="{if entry is none { "Set" } else { "Remove" }} limits for category {i + 1}"
+            on.click={
+              if entry is none {
+                @draft.limits.add().category_id.set(id)
+              } else {
+                remove_limits(id)
+              }
+            }
+          >
+            if entry is none { "Set limits" } else { "Remove limits" }
+          </button>
+          if entry is some(at) {
+            <LimitFields entry={edit @draft.limits[at]} number={i + 1}/>
+          }
+        </CategoryRow>
       }
     }
   </Sortable>
@@ -140,7 +169,13 @@ view CategoryFields(edit draft: Draft<Proposal>) {
   </div>
 }
 
-view CategoryRow(edit category: Draft<Category>, number: Int, may_remove: Bool, on.remove) {
+view CategoryRow(
+  edit category: Draft<Category>,
+  number: Int,
+  may_remove: Bool,
+  on.remove,
+  children: view(),
+) {
   <div class="category-fields">
     <div>
       <input
@@ -157,14 +192,41 @@ view CategoryRow(edit category: Draft<Category>, number: Int, may_remove: Bool, 
         value={edit @category.note}
       />
     </div>
+    children()
     <button
       type="button"
-      class="ghost icon"
+      class="ghost icon remove"
       aria-label="Remove category {number}"
       disabled={not may_remove}
       on.click={on.remove()}
     >
       <Icon name={icons.x}/>
     </button>
+  </div>
+}
+
+view LimitFields(edit entry: Draft<LimitEntry>, number: Int) {
+  <div class="limit-fields">
+    <Field
+      label="Least in dollars"
+      aria-label="Least for category {number}"
+      inputmode="numeric"
+      placeholder="None"
+      value={edit @entry.least}
+    />
+    <Field
+      label="Most in dollars"
+      aria-label="Most for category {number}"
+      inputmode="numeric"
+      placeholder="None"
+      value={edit @entry.most}
+    />
+    <small class="muted">
+      if @entry.most.value() is some(most) and (@entry.least.value() else 0) == most {
+        "A fixed cost"
+      } else {
+        "Make them equal for a fixed cost."
+      }
+    </small>
   </div>
 }
