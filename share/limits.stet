@@ -14,17 +14,27 @@ pub fn Limits.allows(self, amount: Int) -> Bool {
   @least <= amount <= (@most else amount)
 }
 
-// The limit in words, such as "at least $500", if the amount is outside it.
-pub fn Limits.broken_by(self, amount: Int) -> Text? {
+// The nearest amount that's allowed.
+pub fn Limits.nearest_to(self, amount: Int) -> Int { max(@least, min(amount, @most else amount)) }
+
+// A label for the limits, unless there are none.
+pub fn Limits.in_words(self) -> Text? {
+  if @is_fixed() { return "Fixed at {dollars(@least)}" }
+  most = @most else return if @least > 0 { "At least {dollars(@least)}" } else { none }
+  if @least > 0 { "From {dollars(@least)} to {dollars(most)}" } else { "At most {dollars(most)}" }
+}
+
+expect Limits { least: 5, most: 1200 }.in_words() == "From $5 to $1,200"
+expect Limits { most: 0 }.in_words() == "Fixed at $0" and Limits {}.in_words() is none
+
+// What's wrong with the amount, in the same words on the page and from the server.
+pub fn Limits.complaint(self, name: Str, amount: Int) -> Text? {
   claim (result is none) == @allows(amount)
 
   if @allows(amount) { return none }
-  if @is_fixed() { return "exactly {dollars(@least)}" }
-  if @most is some(most) and amount > most {
-    "at most {dollars(most)}"
-  } else {
-    "at least {dollars(@least)}"
-  }
+  if @is_fixed() { return "{name} has to get exactly {dollars(@least)}." }
+  if @most is some(most) and amount > most { return "{name} can get at most {dollars(most)}." }
+  "{name} has to get at least {dollars(@least)}."
 }
 
 // Whether there's an amount for each category, and it's within that category's limits.

@@ -87,8 +87,7 @@ fn check_complete(amounts: [Dollars], asked: Proposal) {
   }
 
   for i, own in asked.all_limits() {
-    limit = own.broken_by(amounts[i]) else continue
-    fail calls.invalid("{asked.categories[i].name} has to get {limit}.")
+    if own.complaint(asked.categories[i].name, amounts[i]) is some(why) { fail calls.invalid(why) }
   }
 
   if amounts.sum() != asked.pot {

@@ -49,7 +49,7 @@ test "a division that's outside a limit is refused, and the one that was in stay
     expect tess.send(handing_in(id, [499, 200, 301])) fails e
       and e.message == "Trips has to get at least $500."
     expect tess.send(handing_in(id, [500, 201, 299])) fails e
-      and e.message == "Equipment has to get at most $200."
+      and e.message == "Equipment can get at most $200."
     expect saved_amounts(tess, id) == [900, 0, 100]
     tess.send(handing_in(id, [500, 200, 300]))
     expect saved_amounts(tess, id) == [500, 200, 300]
@@ -117,11 +117,11 @@ test "a division that was accepted survives a crash or a failing disk" {
 
 const amount_fields: List<Text> = ["Trips in dollars", "Equipment in dollars", "Parties in dollars"]
 
-fn enter(tab: BrowserTab, amounts: [Str]) {
+pub fn enter(tab: BrowserTab, amounts: [Str]) {
   for i, amount in amounts { tab.type(amount_fields[i], amount) }
 }
 
-fn entered(tab: BrowserTab) -> List<Text> { amount_fields.map(field => tab.value(field)) }
+pub fn entered(tab: BrowserTab) -> List<Text> { amount_fields.map(field => tab.value(field)) }
 
 test "the editor shows what's left, and only hands in a whole pot" with test_tabs {
   play(() => {

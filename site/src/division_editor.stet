@@ -5,7 +5,7 @@ import json { Json }
 import storage
 import widgets/toasts
 import ../../share/factor { Weight }
-import ../../share/limits { no_limits }
+import ../../share/limits { Limits }
 import ../../share/money { dollars, percent, read_dollars }
 import ../../share/proposal { Category, Dollars, Pot }
 import ../../share/scaling
@@ -28,13 +28,16 @@ pub view DivisionEditor(budget: ShownBudget) {
 
   live pot = budget.proposal.pot
   live categories = budget.proposal.categories
-  live texts =
-    @categories.map(it => @typed.value.texts.get(it.id) else saved_text(budget.mine, it.id))
+  live all_limits = budget.proposal.all_limits()
+  live texts = List.filled_by(@categories.size, i => {
+    figure_for(@categories[i].id, @all_limits[i], @typed.value, budget.mine)
+  })
+
   live amounts: List<Dollars> = @texts.map(text => read_dollars(text) else 0)
   live left = @pot - @amounts.sum()
   live is_readable = @texts.all(text => read_dollars(text) is not none)
-  live is_complete =
-    @is_readable and tally.is_complete(@amounts, @pot, budget.proposal.all_limits())
+  live is_within = limits.are_kept(@all_limits, @amounts.map(amount => Int(amount)))
+  live is_complete = @is_readable and tally.is_complete(@amounts, @pot, @all_limits)
   live is_in = budget.mine?.is_counted == true
   live is_saved = @is_in and @is_readable and budget.mine?.amounts == @amounts
 
@@ -99,6 +102,7 @@ pub view DivisionEditor(budget: ShownBudget) {
       for i, category in @categories {
         <AmountRow
           category={category}
+          own={@all_limits[i]}
           position={i}
           text={@texts[i]}
           pot={@pot}
@@ -111,7 +115,8 @@ pub view DivisionEditor(budget: ShownBudget) {
       <Shortcuts
         amounts={@amounts}
         pot={@pot}
-        may_scale={@is_readable and @left != 0 and @left != @pot}
+        all_limits={@all_limits}
+        may_scale={@is_readable and (not @is_within or (@left != 0 and @left != @pot))}
         on.fill={keep(value.map(amount => "{amount}"))}
       />
       if budget.mine is not none {
@@ -133,17 +138,27 @@ pub view DivisionEditor(budget: ShownBudget) {
   </form>
 }
 
-fn saved_text(mine: OwnDivision?, category_id: Int) -> Text {
-  division = mine else return ""
-  position = division.category_ids.find(category_id) else return ""
-  "{division.amounts[position]}"
+fn figure_for(category_id: Int, own: Limits, typed: Typed, mine: OwnDivision?) -> Text {
+  if own.is_fixed() { return "{own.least}" }
+  if typed.texts.get(category_id) is some(text) { return text }
+  if mine is some(division) and division.category_ids.find(category_id) is some(position) {
+    return "{division.amounts[position]}"
+  }
+
+  if own.least > 0 { "{own.least}" } else { "" }
 }
 
-view Shortcuts(amounts: [Dollars], pot: Pot, may_scale: Bool, on.fill: List<Int>) {
+view Shortcuts(
+  amounts: [Dollars],
+  pot: Pot,
+  all_limits: [Limits],
+  may_scale: Bool,
+  on.fill: List<Int>,
+) {
   <button
     type="button"
     class="small"
-    on.click={on.fill(scaling.scale(pot, amounts.map(_ => Weight(1)), no_limits(amounts.size)))}
+    on.click={on.fill(scaling.scale(pot, amounts.map(_ => Weight(1)), all_limits))}
   >
     "Split equally"
   </button>
@@ -151,9 +166,7 @@ view Shortcuts(amounts: [Dollars], pot: Pot, may_scale: Bool, on.fill: List<Int>
     type="button"
     class="small"
     disabled={not may_scale}
-    on.click={on.fill(
-      scaling.scale(pot, amounts.map(amount => Weight(amount)), no_limits(amounts.size))
-    )}
+    on.click={on.fill(scaling.scale(pot, amounts.map(amount => Weight(amount)), all_limits))}
   >
     "Scale to fit the pot"
   </button>
@@ -183,13 +196,27 @@ view Balance(left: Int, pot: Pot) {
 }
 
 // `left` is what the whole division has yet to place, which is negative if it's over the pot.
-view AmountRow(category: Category, position: Int, text: Text, pot: Pot, left: Int, on.enter: Text) {
+view AmountRow(
+  category: Category,
+  own: Limits,
+  position: Int,
+  text: Text,
+  pot: Pot,
+  left: Int,
+  on.enter: Text,
+) {
   live amount: Int = read_dollars(text) else 0
-  live is_unreadable = read_dollars(text) is none
+  live with_rest = own.nearest_to(@amount + left)
+  live mistake: Text? = if read_dollars(text) is none {
+    "Enter whole dollars, such as 250."
+  } else {
+    own.complaint(category.name, @amount)
+  }
 
   <div class="amount {series(position)}">
     <div class="name">
       <strong><Swatch position={position}/>{category.name}</strong>
+      if own.in_words() is some(words) { <small class="limits">{words}</small> }
       <small class="muted">{category.note}</small>
     </div>
     <span class="percent muted number">{percent(@amount, pot)}</span>
@@ -197,7 +224,8 @@ view AmountRow(category: Category, position: Int, text: Text, pot: Pot, left: In
       <span>"$"</span>
       <input
         aria-label="{category.name} in dollars"
-        aria-invalid={@is_unreadable}
+        aria-invalid={@mistake is not none}
+        disabled={own.is_fixed()}
         inputmode="numeric"
         autocomplete="off"
         placeholder="0"
@@ -205,34 +233,48 @@ view AmountRow(category: Category, position: Int, text: Text, pot: Pot, left: In
         on.input={on.enter(value)}
       />
     </span>
-    <input
-      type="range"
-      aria-label="{category.name} slider"
-      aria-valuetext={dollars(@amount)}
-      min="0"
-      max={pot}
-      step={slider_step(pot)}
-      value={@amount}
-      on.input={on.enter("{value}")}
-    />
-    <button
-      type="button"
-      class="link small"
-      aria-label="Give {category.name} the rest"
-      disabled={left == 0 or @amount + left < 0}
-      on.click={on.enter("{@amount + left}")}
-    >
-      "Give it the rest"
-    </button>
-    if @is_unreadable {
-      <small class="danger" role="alert">"Enter whole dollars, such as 250."</small>
+    if not own.is_fixed() {
+      <Slider
+        name={category.name}
+        amount={@amount}
+        pot={pot}
+        own={own}
+        on.slide={on.enter("{value}")}
+      />
+      <button
+        type="button"
+        class="link small"
+        aria-label="Give {category.name} the rest"
+        disabled={left == 0 or @with_rest == @amount or (@amount + left < 0 and own.least == 0)}
+        on.click={on.enter("{@with_rest}")}
+      >
+        "Give it the rest"
+      </button>
     }
+    if @mistake is some(mistake) { <small class="danger" role="alert">{mistake}</small> }
   </div>
 }
 
-// Dragging lands on round numbers, with at least a hundred stops where the pot allows.
-fn slider_step(pot: Pot) -> Int {
+// Its ends are rounded outward to a step, so that dragging can reach limits that aren't round.
+view Slider(name: Str, amount: Int, pot: Pot, own: Limits, on.slide: Int) {
+  live highest = own.nearest_to(pot)
+  live step = slider_step(@highest - own.least)
+
+  <input
+    type="range"
+    aria-label="{name} slider"
+    aria-valuetext={dollars(amount)}
+    min={own.least / @step * @step}
+    max={if own.most == @highest { @highest.ceil_div(@step) * @step } else { pot }}
+    step={@step}
+    value={amount}
+    on.input={on.slide(own.nearest_to(value))}
+  />
+}
+
+// Dragging lands on round numbers, with at least a hundred stops where the span allows.
+fn slider_step(span: Int) -> Int {
   var step = 1
-  while step * 1000 <= pot { step *= 10 }
+  while step * 1000 <= span { step *= 10 }
   step
 }
