@@ -49,6 +49,15 @@ pub fn ExactShares.new(pot: Pot, weights: [Weight], all_limits: [Limits]) -> Exa
 // Each exact share, times the factor's bottom.
 pub fn ExactShares.numerators(self) -> List<i128> { @parts.map(part => part.share_at(@factor)) }
 
+// The limit that a category's share is held at, if it would otherwise pass one. A fixed cost always
+// is.
+pub fn ExactShares.held_at(self, position: Size) -> Int? {
+  part = @parts[position]
+  share = part.share_at(@factor)
+  is_held = part.limits.is_fixed() or share != i128(part.weight) * @factor.top
+  if is_held { Int(share / @factor.bottom) } else { none }
+}
+
 // The weights of zero count as equal, and any other stays at its most.
 fn for_leftovers(part: Part) -> Part {
   if part.weight == 0 { return Part { ..part, weight: 1 } }

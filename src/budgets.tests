@@ -98,8 +98,9 @@ test "a member can check the arithmetic, and download the plan" with scenarios, 
     expect cells[10..] == ["Parties", "$199.50", "$210.00", "–", "$210"]
 
     tab.click("Download CSV")
-    expect tab.downloads()[0].text().lines()[1..]
-      == ["Trips,474,200,450.50,800", "Equipment,316,100,300.00,450", "Parties,210,50,199.50,500"]
+    expect tab.downloads()[0].text().lines()[1..] == [
+      "Trips,474,200,450.50,800,,", "Equipment,316,100,300.00,450,,", "Parties,210,50,199.50,500,,",
+    ]
   })
 }
 

@@ -30,6 +30,7 @@ view MethodScreen() at "/method" in Shell {
       <Working
         categories={categories}
         pot={pot}
+        all_limits={no_limits(categories.size)}
         tally={Tally(pot, no_limits(categories.size), divisions(@cleos_trips))}
       />
       <small class="muted">

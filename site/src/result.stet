@@ -2,6 +2,7 @@
 import browser
 import icons { Icon }
 import locale
+import ../../share/limits { no_limits }
 import ../../share/money { dollars, percent }
 import ../../src/budget { Outcome }
 import ../../src/budgets { ShownBudget }
@@ -12,6 +13,8 @@ import ./working { Working }
 pub view ClosedBudget(budget: ShownBudget, outcome: Outcome) {
   live pot = budget.proposal.pot
   live categories = budget.proposal.categories
+  live all_limits = budget.proposal.all_limits()
+  live has_limits = @all_limits != no_limits(@categories.size)
   live mine = counted_amounts(budget)
 
   <dl class="stats">
@@ -22,7 +25,9 @@ pub view ClosedBudget(budget: ShownBudget, outcome: Outcome) {
   if outcome.division_count == 0 {
     <p class="alert warning">"No division was in by the deadline, so the pot is split equally."</p>
   } else if outcome.tally.spreads.all(it => it.twice_middle == 0) {
-    <p class="alert">"Every category's middle amount was $0, so the pot is split equally."</p>
+    <p class="alert">
+      "Every category's middle amount was $0, so the pot is split {if @has_limits { "as equally as the limits allow" } else { "equally" }}."
+    </p>
   }
   <section class="card stack">
     <hgroup>
@@ -45,9 +50,16 @@ pub view ClosedBudget(budget: ShownBudget, outcome: Outcome) {
         <PotBar label="Your division" categories={@categories} amounts={@mine} pot={@pot}/>
       }
     </div>
-    <ResultChart categories={@categories} pot={@pot} tally={outcome.tally} mine={@mine}/>
+    <ResultChart
+      categories={@categories}
+      pot={@pot}
+      all_limits={@all_limits}
+      tally={outcome.tally}
+      mine={@mine}
+    />
     <small class="muted">
       "Each range runs from the lowest answer to the highest, and its ring marks the middle one."
+      if @has_limits { " A tick on the plan's line marks a limit." }
     </small>
   </section>
   <section class="card stack">
@@ -55,13 +67,15 @@ pub view ClosedBudget(budget: ShownBudget, outcome: Outcome) {
       <h2>"How it was worked out"</h2>
       <button
         class="end"
-        on.click={Files.download(File([working.as_csv(@categories, outcome.tally)], "plan.csv"))}
+        on.click={Files.download(
+          File([working.as_csv(budget.proposal, outcome.tally)], "plan.csv")
+        )}
       >
         <Icon name={icons.download}/>
         "Download CSV"
       </button>
     </header>
-    <Working categories={@categories} pot={@pot} tally={outcome.tally}/>
+    <Working categories={@categories} pot={@pot} all_limits={@all_limits} tally={outcome.tally}/>
   </section>
 }
 

@@ -31,12 +31,13 @@
   border-inline-end: 1px solid var(--border);
   background: linear-gradient(90deg, var(--border) 1px, transparent 0) 0 0 / 25% 100%;
 }
-.bar, .middle { position: absolute; inset-block: 0; margin-block: auto }
+.bar, .middle, .tick { position: absolute; inset-block: 0; margin-block: auto }
 .bar { border-radius: 0.2rem }
 
 .plan { color: var(--foreground); font-weight: 600 }
 .plan .figure { font-size: 1.05rem }
 .plan .bar { height: 1.15rem; background: var(--series) }
+.tick { width: 2px; margin-inline-start: -1px; background: var(--foreground) }
 .own .bar { height: 0.45rem; background: var(--foreground); opacity: 0.75 }
 .range .bar { height: 0.6rem; border-radius: 1rem; background: color-mix(in srgb, var(--series) 35%, var(--card)) }
 .middle {

@@ -1,11 +1,18 @@
 // For each category, the plan beside the member's own amount and the range of everyone's answers.
+import ../../share/limits { Limits }
 import ../../share/money { dollars, half_dollars, percent }
 import ../../share/proposal { Category, Pot }
 import ../../share/tally { Spread, Tally }
 import ./pot_bar { Swatch, series }
 
 // `mine` is empty for a member who had no division counted.
-pub view ResultChart(categories: [Category], pot: Pot, tally: Tally, mine: [Int]) {
+pub view ResultChart(
+  categories: [Category],
+  pot: Pot,
+  all_limits: [Limits],
+  tally: Tally,
+  mine: [Int],
+) {
   // Scaling can lift a category's share above its highest answer, so the axis has to fit both.
   live top =
     axis_top(max(tally.plan.max() else 0, tally.spreads.map(it => it.highest).max() else 0))
@@ -23,12 +30,19 @@ pub view ResultChart(categories: [Category], pot: Pot, tally: Tally, mine: [Int]
         <div class="name">
           <h3><Swatch position={i}/>{category.name}</h3>
           <small class="muted">"{percent(tally.plan[i], pot)} of the pot"</small>
+          if all_limits[i].in_words() is some(words) { <small class="limits">{words}</small> }
           if mine.get(i) is some(own) {
             <small class="muted gap">{compared(tally.plan[i], own)}</small>
           }
         </div>
         <div class="lines">
-          <Bar class="plan" label="Plan" amount={tally.plan[i]} top={@top}/>
+          <Bar
+            class="plan"
+            label="Plan"
+            amount={tally.plan[i]}
+            top={@top}
+            ticks={ticks(all_limits[i], @top)}
+          />
           if mine.get(i) is some(own) { <Bar class="own" label="Yours" amount={own} top={@top}/> }
           <Range spread={tally.spreads[i]} top={@top}/>
         </div>
@@ -37,10 +51,15 @@ pub view ResultChart(categories: [Category], pot: Pot, tally: Tally, mine: [Int]
   </div>
 }
 
-view Bar(label: Str, amount: Int, top: Int, ...div) {
+view Bar(label: Str, amount: Int, top: Int, ticks: List<Int> = [], ...div) {
   <div class="line" ...>
     <span>{label}</span>
-    <div class="track"><div class="bar" style.width="{along(amount, top)}%"></div></div>
+    <div class="track">
+      <div class="bar" style.width="{along(amount, top)}%"></div>
+      for tick in ticks {
+        <div class="tick" style.inset-inline-start="{along(tick, top)}%"></div>
+      }
+    </div>
     <span class="figure">{dollars(amount)}</span>
   </div>
 }
@@ -65,6 +84,14 @@ view Range(spread: Spread, top: Int) {
     </div>
     <span class="figure">"{dollars(spread.lowest)} – {dollars(spread.highest)}"</span>
   </div>
+}
+
+// A most may be far beyond any amount, so the axis isn't stretched to fit it.
+fn ticks(own: Limits, top: Int) -> List<Int> {
+  var found = List<Int>()
+  if own.least > 0 { found.push(own.least) }
+  if own.most is some(most) and most <= top and not found.has(most) { found.push(most) }
+  found
 }
 
 // How far along the axis an amount is, in percent.
