@@ -41,6 +41,7 @@ test "at the close, a member's screen turns into a chart of the plan, their divi
     expect tab.texts(css(".plan .figure")) == ["$474", "$316", "$210"]
     expect tab.texts(css(".own .figure")) == ["$800", "$100", "$100"]
     expect tab.texts(css(".range .figure")) == ["$200 – $800", "$100 – $450", "$50 – $500"]
+    expect tab.texts(css(".middle-amount .figure")) == ["$450.50", "$300", "$199.50"]
     expect tab.texts(css(".gap"))
       == ["$326 less than yours", "$216 more than yours", "$110 more than yours"]
     expect tab.is_visible("It spends 67% of the pot just as you would have.")

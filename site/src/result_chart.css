@@ -22,6 +22,7 @@
 .axis span:first-child { text-align: start }
 .axis span:last-child { text-align: end }
 .figure { text-align: end }
+.middle-amount .figure { grid-column: 2 / -1 }
 
 /* The background draws a grid line at each quarter of the axis. */
 .track {

@@ -84,6 +84,10 @@ view Range(spread: Spread, top: Int) {
     </div>
     <span class="figure">"{dollars(spread.lowest)} – {dollars(spread.highest)}"</span>
   </div>
+  <div class="line middle-amount">
+    <span>"Middle"</span>
+    <span class="figure">{half_dollars(spread.twice_middle)}</span>
+  </div>
 }
 
 // A most may be far beyond any amount, so the axis isn't stretched to fit it.
