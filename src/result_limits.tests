@@ -135,3 +135,11 @@ test "the working is true when the limits leave no choice" {
     expect summary(result_of(entries, [[600, 400], [600, 400], [600, 400]])) == words
   })
 }
+
+test "How it works explains limits" {
+  play(() => {
+    tab = member("ann").open_tab("/method")
+    expect tab.is_visible("Limits and fixed costs")
+    expect tab.has_text(css("main"), "is held at that limit")
+  })
+}

@@ -37,7 +37,24 @@ view MethodScreen() at "/method" in Shell {
         "With an even number of members, the middle is halfway between the two middle amounts. Of two equal remainders, the category that's listed first gets the spare dollar. If every middle is $0, the pot is split equally."
       </small>
     </section>
+    <AboutLimits/>
   </main>
+}
+
+view AboutLimits() {
+  <section class="card stack">
+    <h2>"Limits and fixed costs"</h2>
+    <p>
+      "A treasurer can give a category a least, a most or both. If they're equal it's a fixed cost, such as the rent, and is paid to the dollar. Every division has to keep to the limits, and so does the plan."
+    </p>
+    <p>
+      "The middles are all multiplied by the same factor. A category that would then fall below its least, or rise above its most, is held at that limit, and the others share what's left in proportion to their middles."
+    </p>
+    <p>
+      "If money is left even when every category with a middle above $0 is at its most, those with a middle of $0 share it as equally as their own limits allow."
+    </p>
+    <p>"Changing a limit sets every division aside, just as a new pot does."</p>
+  </section>
 }
 
 pub view Steps() {
