@@ -118,3 +118,19 @@ test "a division that a new limit set aside is marked, and can be scaled to fit"
     expect tess.send(Server.budgets.one(id)).outcome?.tally.plan == [400, 360, 240]
   })
 }
+
+test "on a phone, no row shows beneath the balance" {
+  play(() => {
+    names: [Str] = ["Trips", "Equipment", "Parties", "Hall rent", "Junior coaching", "Insurance"]
+    (tess, id) =
+      open_limited([between(1, 100_000_000, 900_000_000)], names: names, pot: 1_000_000_000)
+    tab = tess.open_tab("/")
+    tab.resize(each(320, 390), 700)
+    tab.visit("/budgets/{id}")
+    (balance, rows) = (tab.bounding_box(css(".balance")), tab.bounding_box(css(".amounts")))
+    expect rows.y + rows.height > 700.0
+    expect balance.y + balance.height >= tab.bounding_box(css("nav")).y
+    expect balance.x < rows.x and balance.x + balance.width > rows.x + rows.width
+    expect not tab.overflows_horizontally(css("html"))
+  })
+}
