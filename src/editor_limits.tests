@@ -62,6 +62,7 @@ test "a figure outside its limits is marked and stops Hand in, and the shortcuts
     expect entered(tab) == ["500", "200", "300"] and not tab.is_disabled("Hand in")
     enter(tab, ["500", "201", "299"])
     expect marks(tab) == ["Equipment can get at most $200."] and tab.is_disabled("Hand in")
+    expect tab.texts(css("output")) == ["Outside a limit"]
     enter(tab, ["100", "100", "300"])
     expect marks(tab) == ["Trips has to get at least $500."]
     expect tab.attribute("Trips in dollars", "aria-invalid") == "true"

@@ -123,15 +123,21 @@ test "a treasurer sets limits in the form, and is told what's wrong with them" w
     tab.type("Most for category 2", "300")
     tab.click("Open the budget")
     expect tab.is_visible("The least for Equipment, $301, is above its most, $300.")
+    expect tab.is_focused("Least for category 2")
 
-    tab.type("Least for category 2", "300")
+    tab.type("Most for category 2", "301")
     expect tab.is_visible("A fixed cost")
+    tab.type("Pot in dollars", "299")
+    tab.click("Open the budget")
+    expect tab.is_visible("The leasts total $301, which is more than the pot of $299.")
+
+    tab.type("Pot in dollars", "1000")
     tab.click("Set limits for category 3")
     tab.type("Most for category 3", "50")
     tab.reload()
     tab.click("Open the budget")
     expect tess.send(Server.budgets.list())[0].proposal.all_limits().map(it => (it.least, it.most))
-      == [(0, none), (300, some(300)), (0, some(50))]
+      == [(0, none), (301, some(301)), (0, some(50))]
   })
 }
 

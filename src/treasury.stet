@@ -148,33 +148,31 @@ fn check_limits(proposal: Proposal) {
 
   for i, entry in proposal.limits {
     if proposal.limits[..i].any(it => it.category_id == entry.category_id) {
-      fail calls.invalid("A category's limits are given twice.", field: "categories")
+      fail calls.invalid("A category's limits are given twice.")
     }
   }
 
   (all, pot) = (proposal.all_limits(), dollars(proposal.pot))
   for i, own in all {
     if own.most is some(most) and own.least > most {
-      name = proposal.categories[i].name
+      category = proposal.categories[i]
+      at = proposal.limits.find_where(it => it.category_id == category.id)
+        else panic("a most comes from an entry")
       fail calls.invalid(
-        "The least for {name}, {dollars(own.least)}, is above its most, {dollars(most)}.",
-        field: "categories",
+        "The least for {category.name}, {dollars(own.least)}, is above its most, {dollars(most)}.",
+        field: "limits[{at}].least",
       )
     }
   }
 
   leasts = all.sum(it => Int(it.least))
   if leasts > proposal.pot {
-    fail calls.invalid(
-      "The leasts total {dollars(leasts)}, which is more than the pot of {pot}.",
-      field: "categories",
-    )
+    fail calls.invalid("The leasts total {dollars(leasts)}, which is more than the pot of {pot}.")
   }
 
   if limits.total_of_mosts(all) is some(mosts) and mosts < proposal.pot {
     fail calls.invalid(
-      "Every category has a most, and those total {dollars(mosts)}, which is less than the pot of {pot}.",
-      field: "categories",
+      "Every category has a most, and those total {dollars(mosts)}, which is less than the pot of {pot}."
     )
   }
 }

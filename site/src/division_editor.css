@@ -10,6 +10,9 @@
 .percent { grid-area: percent; line-height: 2rem; text-align: end }
 .amount > .input { grid-area: field }
 .amount > .input input { min-width: 0; text-align: end; font-weight: 600; font-variant-numeric: tabular-nums }
+.amount > .input input:disabled { color: var(--foreground); opacity: 1 }
+.amount > .input:has(:disabled) { border-color: transparent; background: var(--secondary) }
+.amount > .input:has([aria-invalid=true]) { border-color: var(--destructive) }
 .amount > [type=range] { grid-area: slider; width: 100%; height: 2rem; margin: 0; accent-color: var(--series) }
 .amount > button { grid-area: rest; justify-self: end; margin-top: 0.2rem }
 .amount > button:disabled { visibility: hidden }

@@ -132,7 +132,7 @@ pub view DivisionEditor(budget: ShownBudget) {
         amounts={@amounts.map(amount => Int(amount))}
         pot={@pot}
       />
-      <Balance left={@left} pot={@pot}/>
+      <Balance left={@left} pot={@pot} is_within={@is_within}/>
       <button class="primary" disabled={not @is_complete or @is_saved}>"Hand in"</button>
     </div>
   </form>
@@ -183,12 +183,15 @@ view SetAside(earlier_pot: Pot, pot: Pot) {
   </p>
 }
 
-view Balance(left: Int, pot: Pot) {
-  <output class.danger={left < 0} class.success={left == 0}>
+// The figure that's marked may be off the screen, so this says why a whole pot can't be handed in.
+view Balance(left: Int, pot: Pot, is_within: Bool) {
+  <output class.danger={left < 0 or (left == 0 and not is_within)} class.success={left == 0 and is_within}>
     if left > 0 {
       "{dollars(left)} left to place"
     } else if left < 0 {
       "{dollars(-left)} over the pot"
+    } else if not is_within {
+      "Outside a limit"
     } else {
       "All {dollars(pot)} placed"
     }

@@ -135,7 +135,8 @@ view CategoryFields(edit draft: Draft<Proposal>) {
         >
           <button
             type="button"
-            class="link small limits-switch"
+            class="ghost small limits-switch"
+            class.is-on={entry is not none}
             aria-label="{if entry is none { "Set" } else { "Remove" }} limits for category {i + 1}"
             on.click={
               if entry is none {
@@ -145,7 +146,7 @@ view CategoryFields(edit draft: Draft<Proposal>) {
               }
             }
           >
-            if entry is none { "Set limits" } else { "Remove limits" }
+            if entry is none { <Icon name={icons.plus}/>"Limits" } else { "Remove limits" }
           </button>
           if entry is some(at) {
             <LimitFields entry={edit @draft.limits[at]} number={i + 1}/>
@@ -177,7 +178,7 @@ view CategoryRow(
   children: view(),
 ) {
   <div class="category-fields">
-    <div>
+    <div class="category-name">
       <input
         aria-label="Name of category {number}"
         placeholder="Name"
