@@ -1,6 +1,7 @@
 #!/usr/bin/env python3
-"""Has six members divide the largest pot among the most categories on the built server, and
-compares the plan with one that's worked out here in exact fractions."""
+"""Has six members divide the largest pot among the most categories on the built server, with no
+limits and then with limits on each, and compares each plan with one that's worked out here in exact
+fractions."""
 import json
 import os
 import random
@@ -72,7 +73,10 @@ def random_division(generator):
 
 def expected_plan(divisions):
     middles = [statistics.median(map(Fraction, amounts)) for amounts in zip(*divisions)]
-    shares = [POT * middle / sum(middles) for middle in middles]
+    return rounded([POT * middle / sum(middles) for middle in middles])
+
+
+def rounded(shares):
     plan = [int(share) for share in shares]
     by_remainder = sorted(range(CATEGORY_COUNT), key=lambda i: -(shares[i] % 1))
     for i in by_remainder[: POT - sum(plan)]:
@@ -80,20 +84,54 @@ def expected_plan(divisions):
     return plan
 
 
+def expected_limited_plan(divisions, limits):
+    """Holds whichever side is further past its limits, until nothing is."""
+    middles = [statistics.median(map(Fraction, amounts)) for amounts in zip(*divisions)]
+    held = {}
+    while True:
+        free = [i for i in range(CATEGORY_COUNT) if i not in held]
+        factor = (POT - sum(held.values())) / sum(middles[i] for i in free)
+        below = {i: limits[i][0] for i in free if factor * middles[i] < limits[i][0]}
+        above = {i: limits[i][1] for i in free if factor * middles[i] > limits[i][1]}
+        if not below and not above:
+            break
+        held |= max(below, above, key=lambda side: sum(abs(factor * middles[i] - side[i]) for i in side))
+
+    assert len(held) > 4, "more than the fixed costs should be held"
+    return rounded([held.get(i, factor * middle) for i, middle in enumerate(middles)])
+
+
+def plan_from(admin, members, divisions, limits):
+    categories = [{"id": i, "name": f"Category {i}"} for i in range(CATEGORY_COUNT)]
+    entries = [{"category_id": i, "least": least, "most": most} for i, (least, most) in enumerate(limits)]
+    proposal = {"title": "Large", "pot": POT, "categories": categories, "limits": entries}
+    budget_id = admin.call("treasury/open", proposal=proposal)
+    for member, amounts in zip(members, divisions):
+        member.call("divisions/hand_in", id=budget_id, revision=1, amounts=amounts)
+
+    admin.call("closing/close", seen={"id": budget_id, "revision": 1, "division_count": len(divisions)})
+    return admin.call("budgets/one", id=budget_id)["outcome"]["tally"]["plan"]
+
+
 def play(log):
     eventually(is_serving)
     admin = signed_in("admin@example.com")
-    categories = [{"id": i, "name": f"Category {i}"} for i in range(CATEGORY_COUNT)]
-    budget_id = admin.call("treasury/open", proposal={"title": "Large", "pot": POT, "categories": categories})
-
+    members = [invited(admin, log, number) for number in range(6)]
     generator = random.Random(2027)
-    divisions = [random_division(generator) for _ in range(6)]
-    for number, amounts in enumerate(divisions):
-        invited(admin, log, number).call("divisions/hand_in", id=budget_id, revision=1, amounts=amounts)
-
-    admin.call("closing/close", seen={"id": budget_id, "revision": 1, "division_count": len(divisions)})
-    plan = admin.call("budgets/one", id=budget_id)["outcome"]["tally"]["plan"]
+    divisions = [random_division(generator) for _ in members]
+    plan = plan_from(admin, members, divisions, [])
     assert plan == expected_plan(divisions), plan
+
+    # The first four are fixed costs. The next ten get the narrowest limits that these divisions keep
+    # to, and are nearly agreed on, so that scaling takes them past those.
+    for amounts in divisions:
+        for i in range(14):
+            amounts[i] = 9_999_999 + i + (generator.randrange(5 ** (i - 3)) if i >= 4 else 0)
+        cuts = sorted(generator.randrange(POT - sum(amounts[:14])) for _ in range(9))
+        amounts[14:] = [end - start for start, end in zip([0, *cuts], [*cuts, POT - sum(amounts[:14])])]
+    limits = [(min(given), max(given) if i < 14 else POT) for i, given in enumerate(zip(*divisions))]
+    plan = plan_from(admin, members, divisions, limits)
+    assert plan == expected_limited_plan(divisions, limits), plan
 
 
 with tempfile.TemporaryDirectory() as folder:
