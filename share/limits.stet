@@ -56,7 +56,29 @@ pub fn total_of_mosts(all: [Limits]) -> Int? {
 
 // Whether there's any way to divide the whole pot within these limits.
 pub fn can_divide(pot: Pot, all: [Limits]) -> Bool {
+  claim result == is_divisible(pot, all)
+
   all.all(it => it.allows(it.least))
     and all.sum(it => Int(it.least)) <= pot
     and pot <= (total_of_mosts(all) else pot)
+}
+
+// ## What the claims mean
+
+pub spec fn Limits.is_none(self) -> Bool { @least == 0 and @most is none }
+
+// No least is above its most, the leasts don't total more than the pot, and if every category has a
+// most, those don't total less.
+pub spec fn is_divisible(pot: Int, all: [Limits]) -> Bool {
+  (every own in all {
+    if own.most is some(most) { own.least <= most }
+  })
+    and all.sum(it => Int(it.least)) <= pot
+    and if every own in all { own.most is not none } { all.sum(it => Int(it.most else 0)) >= pot }
+}
+
+// No budget that could be divided is refused. For the converse, `scaling.scale` makes a division.
+pub proof fn any_division_will_do(pot: Pot, all: [Limits], amounts: [Int]) {
+  require are_kept(all, amounts) and amounts.sum() == pot
+  claim is_divisible(pot, all)
 }

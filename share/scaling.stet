@@ -1,7 +1,7 @@
 // Scaling amounts so that they total a pot exactly, each within its limits.
 import ./factor { Factor, Part, Weight, most_factor }
 import ./limits { Limits, can_divide }
-import ./proposal { Pot, max_categories }
+import ./proposal { Pot, max_categories, max_pot }
 
 // Divides the pot in proportion to the weights, as far as the limits allow.
 pub fn scale(pot: Pot, weights: [Weight], all_limits: [Limits]) -> List<Int> {
@@ -14,7 +14,7 @@ pub fn scale(pot: Pot, weights: [Weight], all_limits: [Limits]) -> List<Int> {
   claim every i, share in result { all_limits[i].allows(share) }
 
   // With no limits, it's plain scaling, or an equal split if every weight is zero.
-  claim if every it in all_limits { it.least == 0 and it.most is none } {
+  claim if every it in all_limits { it.is_none() } {
     if weights.sum() > 0 { is_scaled(pot, weights, result) } else { is_equal_split(pot, result) }
   }
 
@@ -29,7 +29,16 @@ pub fn scale(pot: Pot, weights: [Weight], all_limits: [Limits]) -> List<Int> {
   }
 
   exact = ExactShares(pot, weights, all_limits)
-  by_largest_remainders(pot, exact.numerators(), exact.factor.bottom)
+  numerators = exact.numerators()
+  prove numerators.sum() == pot * exact.factor.bottom
+  shares = by_largest_remainders(pot, numerators, exact.factor.bottom)
+  prove numerators.map(it => Int(it)) == exact_at(exact.factor, pot, weights, all_limits)
+  prove exact_at(exact.factor, pot, weights, all_limits).sum() == pot * exact.factor.bottom
+  prove is_rounded(exact_at(exact.factor, pot, weights, all_limits), exact.factor.bottom, shares)
+  proof rounding_keeps_limits(exact.factor, pot, weights, all_limits, shares)
+  proof support_comes_first(exact.factor, pot, weights, all_limits, shares)
+  proof same_without_limits(exact.factor, pot, weights, all_limits, shares)
+  shares
 }
 
 // A category's exact share is its part's at the factor. `is_left_over` says that money was left
@@ -39,9 +48,18 @@ pub data ExactShares { parts: List<Part>, factor: Factor, is_left_over: Bool }
 pub fn ExactShares.new(pot: Pot, weights: [Weight], all_limits: [Limits]) -> ExactShares {
   require 1 <= weights.size <= max_categories and all_limits.size == weights.size
   require can_divide(pot, all_limits)
+  claim never panics
+  claim result.parts.size == weights.size
+  claim result.parts.sum(part => part.share_at(result.factor)) == pot * result.factor.bottom
+  claim every i, part in result.parts {
+    part.share_at(result.factor) == exact_at(result.factor, pot, weights, all_limits)[i]
+  }
+
+  claim if every it in all_limits { it.is_none() } { is_plain(result.factor, pot, weights) }
 
   given = List.filled_by(weights.size, i => Part { weight: weights[i], limits: all_limits[i] })
   is_left_over = most_factor.falls_short(pot, given)
+  proof parts_can_divide(pot, weights, all_limits, given)
   parts = if is_left_over { given.map(for_leftovers) } else { given }
   ExactShares { factor: factor.find(pot, parts), parts, is_left_over }
 }
@@ -70,6 +88,7 @@ fn for_leftovers(part: Part) -> Part {
 fn by_largest_remainders(pot: Pot, numerators: [i128], bottom: Int) -> List<Int> {
   require numerators.size <= max_categories and bottom > 0
   require numerators.all(it => it >= 0) and numerators.sum() == i128(pot) * bottom
+  claim never panics
   claim result.sum() == pot and is_rounded(numerators.map(it => Int(it)), bottom, result)
 
   var shares = List<Int>(), owed = List<Int>()
@@ -124,7 +143,7 @@ fn most_owed(owed: [Int]) -> Size {
 
 // There's one factor at which the exact shares total the pot, and these are those shares, rounded.
 pub spec fn follows_rule(pot: Int, weights: [Weight], all_limits: [Limits], shares: [Int]) -> Bool {
-  any common: Factor {
+  all_limits.size == weights.size and any common: Factor {
     exact_at(common, pot, weights, all_limits).sum() == pot * common.bottom
       and is_rounded(exact_at(common, pot, weights, all_limits), common.bottom, shares)
   }
@@ -132,6 +151,9 @@ pub spec fn follows_rule(pot: Int, weights: [Weight], all_limits: [Limits], shar
 
 // Each category's exact share at this factor, times the factor's bottom.
 spec fn exact_at(common: Factor, pot: Int, weights: [Weight], all_limits: [Limits]) -> [Int] {
+  require all_limits.size == weights.size
+  claim result.size == weights.size
+
   range_list(0, weights.size).map(i => {
     if not leaves_money(pot, weights, all_limits) {
       held_within(all_limits[i], weights[i] * common.top, common.bottom)
@@ -151,6 +173,8 @@ spec fn held_within(own: Limits, numerator: Int, bottom: Int) -> Int {
 
 // Whether money is left even with every weight above zero at its most.
 spec fn leaves_money(pot: Int, weights: [Weight], all_limits: [Limits]) -> Bool {
+  require all_limits.size == weights.size
+
   range_list(0, weights.size)
       .sum(i => if weights[i] > 0 { all_limits[i].most else pot } else { all_limits[i].least })
     < pot
@@ -200,3 +224,112 @@ spec fn rounded_down(pot: Int, weights: [Weight], i: Int) -> Int {
 }
 
 spec fn remainder(pot: Int, weights: [Weight], i: Int) -> Int { pot * weights[i] % weights.sum() }
+
+// ## Lemmas
+
+// The factor that plain scaling or an equal split uses.
+spec fn is_plain(common: Factor, pot: Int, weights: [Weight]) -> Bool {
+  common.top == pot
+    and common.bottom == if weights.sum() > 0 { weights.sum() } else { weights.size }
+}
+
+// One of the rule's two steps always has a factor to find.
+proof fn parts_can_divide(pot: Pot, weights: [Weight], all_limits: [Limits], given: [Part]) {
+  require 1 <= weights.size <= max_categories
+    and all_limits.size == weights.size
+    and given.size == weights.size
+  require can_divide(pot, all_limits)
+  require every i, part in given { part.weight == weights[i] and part.limits == all_limits[i] }
+  claim most_factor.falls_short(pot, given) == leaves_money(pot, weights, all_limits)
+  claim given.sum(part => Int(part.limits.least)) <= pot
+  claim given.sum(part => Int(part.weight)) == weights.sum()
+  claim if most_factor.falls_short(pot, given) {
+    (every part in given { part.weight == 0 or part.limits.most is not none })
+      and given.map(for_leftovers).sum(part => Int(part.limits.least)) <= pot
+      and not most_factor.falls_short(pot, given.map(for_leftovers))
+  }
+
+  if most_factor.falls_short(pot, given) {
+    prove every part in given { part.weight == 0 or part.limits.most is not none }
+    shares = given.map(for_leftovers).map(part => Int(part.share_at(most_factor)))
+    prove every i, own in all_limits { shares[i] == (own.most else max_pot) }
+    prove shares == all_limits.map(own => Int(own.most else max_pot))
+    prove shares.sum() >= pot
+  }
+}
+
+proof fn rounding_keeps_limits(
+  common: Factor,
+  pot: Pot,
+  weights: [Weight],
+  all_limits: [Limits],
+  shares: [Int],
+) {
+  require all_limits.size == weights.size
+    and shares.size == weights.size
+    and can_divide(pot, all_limits)
+  require is_rounded(exact_at(common, pot, weights, all_limits), common.bottom, shares)
+  claim every i, share in shares { all_limits[i].allows(share) }
+}
+
+proof fn support_comes_first(
+  common: Factor,
+  pot: Pot,
+  weights: [Weight],
+  all_limits: [Limits],
+  shares: [Int],
+) {
+  require all_limits.size == weights.size
+    and shares.size == weights.size
+    and can_divide(pot, all_limits)
+  require is_rounded(exact_at(common, pot, weights, all_limits), common.bottom, shares)
+  claim every i, weight in weights {
+    every j, other in weights {
+      if weight == 0 and other > 0 and shares[j] != all_limits[j].most {
+        shares[i] == all_limits[i].least
+      }
+    }
+  }
+}
+
+proof fn same_without_limits(
+  common: Factor,
+  pot: Pot,
+  weights: [Weight],
+  all_limits: [Limits],
+  shares: [Int],
+) {
+  require all_limits.size == weights.size and shares.size == weights.size and shares.sum() == pot
+  require is_rounded(exact_at(common, pot, weights, all_limits), common.bottom, shares)
+  require if every it in all_limits { it.is_none() } { is_plain(common, pot, weights) }
+  claim if every it in all_limits { it.is_none() } {
+    if weights.sum() > 0 { is_scaled(pot, weights, shares) } else { is_equal_split(pot, shares) }
+  }
+
+  if weights.sum() == 0 and every it in all_limits { it.is_none() } {
+    prove leaves_money(pot, weights, all_limits)
+    prove every numerator in exact_at(common, pot, weights, all_limits) { numerator == pot }
+    prove every i in 0..shares.size {
+      shares[i] == pot / shares.size + if i < pot % shares.size { 1 } else { 0 }
+    } by {
+      spares_come_first(shares, pot / shares.size, pot % shares.size, i)
+    }
+  }
+}
+
+proof fn spares_come_first(shares: [Int], base: Int, spare: Int, at: Int) {
+  require 0 <= at < shares.size and shares.sum() == base * shares.size + spare
+  require every i, share in shares {
+    base <= share <= base + 1 and every earlier in shares[..i] { earlier >= share }
+  }
+
+  claim shares[at] == base + if at < spare { 1 } else { 0 }
+
+  if shares[at] > base {
+    prove shares[..at + 1].sum() == (base + 1) * (at + 1)
+    prove shares[at + 1..].sum() >= base * (shares.size - at - 1)
+  } else {
+    prove shares[..at].sum() <= (base + 1) * at
+    prove shares[at..].sum() == base * (shares.size - at)
+  }
+}

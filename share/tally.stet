@@ -85,7 +85,7 @@ pub spec fn follows_middles(
   plan: [Int],
 ) -> Bool {
   scaling.follows_rule(pot, middles, all_limits, plan)
-    and if every it in all_limits { it.least == 0 and it.most is none } {
+    and if every it in all_limits { it.is_none() } {
       if every middle in middles { middle == 0 } {
         scaling.is_equal_split(pot, plan)
       } else {

@@ -21,9 +21,9 @@ pub fn closed_budgets_stay(before: State, after: State) -> Bool {
 }
 
 pub fn budgets_can_be_divided(before: State, after: State) -> Bool {
-  after.budgets.all_changes(before.budgets, (_, _, now) => {
+  after.budgets.all_changes(before.budgets, (_, was, now) => {
     asked = now?.proposal else return true
-    limits.can_divide(asked.pot, asked.all_limits())
+    was?.proposal == asked or limits.can_divide(asked.pot, asked.all_limits())
   })
 }
 

@@ -208,6 +208,8 @@ pub fn change_keeps_secrets(
   proof counts_alike(one, other, viewer)
   first = reply(() => treasury.change(staff, edit one, edit tx, id, edited))
   second = reply(() => treasury.change(staff, edit other, edit same_tx, id, edited))
+  prove identical(first, second)
+  prove identical(one.budgets, other.budgets)
   proof_only(identical(first, second) and look_alike(one, other, viewer))
 }
 

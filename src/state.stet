@@ -233,8 +233,7 @@ pub fn State.divisions_of(self, id: Str) -> List<Division> {
 
 // A division that counts is a whole division of the pot, within the limits as they are now. Any
 // other is for an earlier revision, so it can never come to count, and the deadline leaves its
-// member time to replace it. Every budget can be divided, which with that is all that `Tally` needs
-// to make a plan.
+// member time to replace it. Every budget can be divided.
 spec fn State.is_valid(self) -> Bool {
   every key: (Text, Text) {
     if @divisions.row(key) is some(division) {
@@ -252,12 +251,21 @@ spec fn State.is_valid(self) -> Bool {
   }
     and every id: Text {
       if @budgets.row(id) is some(saved) {
-        limits.can_divide(saved.proposal.pot, saved.proposal.all_limits())
+        limits.is_divisible(saved.proposal.pot, saved.proposal.all_limits())
       }
     }
 }
 
 pub proof fn new_state_is_valid() { claim State {}.is_valid() }
+
+// These are what `Tally` requires, and given them it's proved to end with a plan and never panic.
+pub proof fn every_budget_gets_a_plan(db: State, id: Str, saved: Budget) {
+  require db.is_valid() and identical(db.budgets.row(id), some(saved))
+  claim limits.is_divisible(saved.proposal.pot, saved.proposal.all_limits())
+  claim every division in db.divisions_for(id, saved.revision) {
+    division.unsealed().size == saved.proposal.all_limits().size
+  }
+}
 
 // Each division that's saved for this revision of this budget, once.
 pub spec fn State.divisions_for(self, id: Str, revision: Int) -> [Division] {

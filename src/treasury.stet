@@ -125,6 +125,8 @@ export mutation remind(treasurer: Staff, edit db: State, edit tx: Tx, id: Text) 
 }
 
 fn check_proposal(proposal: Proposal, now: Moment) {
+  claim if succeeds { limits.is_divisible(proposal.pot, proposal.all_limits()) }
+
   if proposal.is_overdue(now) {
     fail calls.invalid("That time has already passed.", field: "closes_at")
   }
@@ -141,7 +143,7 @@ fn check_proposal(proposal: Proposal, now: Moment) {
 
 fn check_limits(proposal: Proposal) {
   claim succeeds
-    == (limits.can_divide(proposal.pot, proposal.all_limits())
+    == (limits.is_divisible(proposal.pot, proposal.all_limits())
       and every i, entry in proposal.limits {
         every earlier in proposal.limits[..i] { earlier.category_id != entry.category_id }
       })

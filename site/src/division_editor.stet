@@ -185,7 +185,10 @@ view SetAside(earlier_pot: Pot, pot: Pot) {
 
 // The figure that's marked may be off the screen, so this says why a whole pot can't be handed in.
 view Balance(left: Int, pot: Pot, is_within: Bool) {
-  <output class.danger={left < 0 or (left == 0 and not is_within)} class.success={left == 0 and is_within}>
+  <output
+    class.danger={left < 0 or (left == 0 and not is_within)}
+    class.success={left == 0 and is_within}
+  >
     if left > 0 {
       "{dollars(left)} left to place"
     } else if left < 0 {
