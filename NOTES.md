@@ -29,12 +29,12 @@ Divisions:
 Closing:
 
 - No budget closes, by a treasurer or at its deadline, with fewer than three divisions that count. If its deadline comes with fewer, it lapses.
-- No budget closes within 48 hours of its latest change of pot or categories while a division is still set aside. An edit that would leave the deadline before the end of that wait is refused, and changes nothing.
+- No budget closes within 48 hours of its latest change of pot, categories or limits while a division is still set aside. An edit that would leave the deadline before the end of that wait is refused, and changes nothing.
 - A lapsed budget has no result, and keeps its divisions. Nobody can hand in, withdraw, remind or close. A treasurer can delete it, or open it again by an edit that gives it a future deadline or none.
 
 Results:
 
-- The result is made from every division of the budget's current pot and categories, once each, and from no other.
+- The result is made from every division of the budget's current pot, categories and limits, once each, and from no other.
 - The result is each category's middle amount, multiplied by one common factor so that the shares total the pot exactly. A category that would pass one of its limits is held there instead. No share is negative.
 - If money is left even with every category whose middle is above zero at its most, those are held there. The others share the rest in the same way, as if their middles were equal.
 - Spare dollars go to the largest remainders, one each, and never to an exact share with no remainder.
@@ -51,7 +51,7 @@ Results:
 - The working always marks a fixed cost as held. Any other category whose share lands exactly on a limit, without passing it, isn't marked.
 - A division with an amount outside its limits is refused, naming the first such category and its limit.
 - The editor starts each category that has no figure at its least, and fills in a fixed cost whatever the member had there. Any other figure outside its limits stays, is marked, and stops Hand in.
-- The sliders and "Give it the rest" stop at the limits. "Scale to fit the pot" and "Split equally" follow the plan's rule, with the member's figures or with equal ones as the middles.
+- A slider runs from its category's least to its most, and "Give it the rest" stops at those too. "Scale to fit the pot" and "Split equally" follow the plan's rule, with the member's figures or with equal ones as the middles.
 - A new pot sets aside every division that's in, until its member hands in a new one. So does adding, removing, renaming or reordering a category, or adding, changing or removing a limit, even one that every division keeps to. Going back to an earlier figure doesn't bring them back.
 - A new title, note or deadline sets nothing aside, and mails nobody unless it opens a lapsed budget again.
 - Treasurers may close early, bring a deadline forward, and let people in while a budget is open. They're warned before a close with just three divisions.
@@ -64,5 +64,5 @@ Results:
 - Each treasurer, including each admin, is mailed once for each lapse. When a budget opens again, the other members with no division that counts are mailed as at an opening. If that edit sets their division aside, they're mailed about that too.
 - Saving a name as it already is doesn't count toward a newcomer's five changes.
 - If one treasurer lets a newcomer in and another turns them away, the first to reach the server stands.
-- A new budget's form starts from the newest budget's categories and their limits. It only shows the fields for limits if there are any, or once a treasurer asks for them. A half-written budget or edit stays on its device, for that account alone, until it's saved or canceled.
+- A new budget's form starts from the newest budget's categories and their limits. A category only has fields for limits if it has some, or once a treasurer asks for them. Removing a category removes its limits. A half-written budget or edit stays on its device, for that account alone, until it's saved or canceled.
 - A division that hasn't been handed in, or has been withdrawn, is kept in its browser tab, until that's closed or its member signs out. If the pot or the categories change meanwhile, it's refused once, so that its member checks it.

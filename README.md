@@ -2,7 +2,9 @@
 
 A web app for one club. A treasurer enters a pot and the categories that it can go to, and each member divides the whole pot their own way, in secret. At the close, each category's middle amount is scaled to the pot and becomes the plan. Members then see a chart of it beside their own division and the range of everyone's answers, and the arithmetic behind it.
 
-A club needs at least three members, since a budget can't close with fewer than three divisions. If its deadline comes with fewer, it lapses, and a treasurer can open it again. A change of pot or categories sets divisions aside, and gives their members up to 48 hours to hand in again.
+A treasurer may give a category a least, a most or a fixed cost. Every division has to keep to those, and a category that scaling would take past one is held there while the others share the rest.
+
+A club needs at least three members, since a budget can't close with fewer than three divisions. If its deadline comes with fewer, it lapses, and a treasurer can open it again. A change of pot, categories or limits sets divisions aside, and gives their members up to 48 hours to hand in again.
 
 Treasurers are otherwise trusted. They may close early, bring a deadline forward, and let people in while a budget is open, so it's up to them to keep each person to one account.
 
@@ -13,28 +15,31 @@ Open http://127.0.0.1:8081 and sign in with those. An admin is a treasurer too, 
 `stet run --watch` and the tests need Node 22.15 or later. To check a change, run `stet prove --thorough` and `stet test --thorough --scripts`, which also needs Chromium and Python. After changing a saved type, run `stet accept`.
 
 ## What's proved
-- **The arithmetic.** For any divisions, each category gets its true lowest, middle and highest amount, and the plan totals the pot exactly. Spare dollars go to the largest remainders, one each, and the split is equal if every middle is zero.
-- **Handing in.** A division is accepted exactly when it's a member's, is complete, and is sent for an open budget's current revision. It's saved as it was sent, and changes nobody else's. A member can withdraw theirs while the budget is open, but only by that division's receipt. That each gets a new receipt is only tested.
+- **The arithmetic.** For any divisions, each category gets its true lowest, middle and highest amount, and the plan totals the pot exactly and keeps each category within its limits. It's the middles times one common factor, held at the limits, and middles of zero share equally, within their own limits, whatever the others can't take. Spare dollars go to the largest remainders, one each.
+- **With no limits,** the plan follows the rule from before there were any: plain scaling, or an equal split if every middle is zero.
+- **There's always a plan.** Every saved budget can be divided within its limits, and for such a budget the arithmetic always finishes, and never panics, on any divisions that count. The test of a budget's limits passes any that some division could keep to, unless it gives a category's limits twice.
+- **Handing in.** A division is accepted exactly when it's a member's, is complete, keeps to the limits, and is sent for an open budget's current revision. It's saved as it was sent, and changes nobody else's. A member can withdraw theirs while the budget is open, but only by that division's receipt. That each gets a new receipt is only tested.
 - **A new or edited budget** that's accepted is saved as its treasurer sent it, and changes no other. An edit leaves it open. Handing in, withdrawing and reminding set nobody's division aside.
 - **The close,** whether by a treasurer or at the deadline, does that arithmetic on every current division of that budget, once each, and on no other. A treasurer's close is accepted exactly when the budget is open, has at least three divisions that count, has no wait running, and still has the revision and the count that they saw. A deadline with fewer than three marks the budget as lapsed, and changes nothing else in the tables.
 - **What a member is sent** is every budget and result as it's saved, the true count of divisions, and their own amounts. Someone who hasn't been let in is refused.
 - **Secrecy.** No reply or refusal about a budget depends on the amounts in anyone else's division, even for a treasurer, apart from the result that a close publishes. A close changes nothing in the tables but that result, and nothing else that's done to a budget or a division saves a trace of them where others could read it. src/secrecy.stet proves this of each of today's twelve such queries and mutations.
 - **No change to the saved data breaks these rules,** which are also checked on every change:
   - Only a member hands in or withdraws a division, only their own, and never after the close or the deadline.
-  - A division covers every category and totals the pot when it's handed in.
-  - A new pot or new categories make a new revision, and a division that's sent for any other revision is refused.
+  - A budget's pot can be divided within its limits.
+  - A division covers every category, keeps to its limits and totals the pot when it's handed in.
+  - A new pot, new categories or new limits make a new revision, and a division that's sent for any other revision is refused.
   - Only a treasurer opens, changes, closes or deletes a budget, apart from the close or lapse at its deadline. A deleted budget's divisions go with it.
-  - A budget can only close with the result of its current divisions. Its plan has a share for each category, none negative, and totals the pot.
+  - A budget can only close with the result of its current divisions. Its plan has a share for each category, within its limits, none negative, and totals the pot.
   - No budget closes with fewer than three divisions that count. One only lapses once its deadline has come, with fewer than three and no result.
-  - No budget closes within 48 hours of its latest change of pot or categories while a division is set aside.
+  - No budget closes within 48 hours of its latest change of pot, categories or limits while a division is set aside.
   - A closed budget never changes.
-- **A division that counts always divides the pot as it is now,** and one that was set aside never counts again. A new title, note or deadline sets nothing aside.
+- **A division that counts always divides the pot as it is now, within the limits as they are now,** and one that was set aside never counts again. A new title, note or deadline sets nothing aside.
 - **A newcomer's renames.** Each change of name by someone who's waiting adds one to their count, which never falls or passes five. That they get all five is only tested.
 
 Where the proofs stop:
 - They take Stet's store on trust, and that sign-in finds the right person and role.
 - They cover this build's changes, starting from an empty store. Rows that another release saved aren't checked again, beyond each plan's total.
-- They say nothing of a call that panics, of a save that the disk refuses, or of how long a reply takes.
+- Apart from the arithmetic, they say nothing of a call that panics, of a save that the disk refuses, or of how long a reply takes.
 - The proofs of secrecy leave out mail, the exports for accounts and people, and the line of `turnout.list` that fetches its data. A new export needs a proof of its own, and a script in test/ fails until it has one or is listed as exempt.
 
 ## What's only checked or tested
@@ -45,16 +50,17 @@ These are only tested:
 - That the whole server keeps secrets. Tests play the same scene with different secrets, and compare all that the others are sent. They cover amounts before the close and after a lapse, whose they were after the close, divisions that were set aside, replaced or withdrawn, and whether a newcomer can tell that a budget exists. Another looks for amounts in the mail.
 - That the page sends a division with the revision that it was written for, and keeps a member's figures. Generated steps in the editor are compared with a plain model.
 - That a newcomer can't fill the server's memory. A test repeats their calls on every route, and counts the stored rows. Only Stet's limits for each network address bound how many accounts strangers can make.
-- That a store from before waits and lapses still opens, with its results.
-- That the parts work together. Generated seasons are compared with a plain model, and the built server is given the largest budget.
-- Which new or edited budgets are accepted, who may see the turnout, accounts and roles, mail, races, crashes, and everything on the page, including the chart.
+- That stores from before waits and lapses, and from before limits, still open with their results, and that a form that was half written before limits comes back.
+- That the parts work together. Generated seasons and generated limits are compared with plain models, and the built server is given the largest budget, with limits and without.
+- Which new or edited budgets are accepted, apart from their limits, and the words of each refusal.
+- Who may see the turnout, accounts and roles, mail, races, crashes, and everything on the page, including the chart, the editor's limits, and which categories the working marks as held.
 
 Divisions aren't hidden from whoever can read the server's files. A result that's made from just three shows every amount that was given, and one from four can give them away too.
 
 ## The code
 NOTES.md has the rules.
 
-- share/ has the arithmetic, in tally.stet and scaling.stet, which the page uses too.
+- share/ has the arithmetic, in tally.stet, scaling.stet, factor.stet and limits.stet, which the page uses too.
 - src/ is the server. Start at budget.stet and state.stet for the data and its rules, and access.stet for who may do what.
 - site/ is the page, which starts in site/src/app.stet.
 
