@@ -125,7 +125,12 @@ fn Club.take_step(self, edit model: Model, step: Step) {
       amounts = model.mended(wanted)
       if amounts != wanted and model.is_open() {
         expect @members[Int(person)].send(handing_in(@id, wanted, model.revision)) fails e
-          and e.message.contains("has to get")
+          and e.message
+            == if wanted[0] < model.least() {
+              "Trips has to get at least ${model.least()}."
+            } else {
+              "Equipment can get at most ${model.most()}."
+            }
       }
 
       reply = @members[Int(person)].post_call(handing_in(@id, amounts, model.revision))
