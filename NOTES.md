@@ -1,5 +1,8 @@
 # Notes
 
+## Open question
+Should a tighter limit keep the divisions that happen to be within it? For now it doesn't, because that would break the rule that nobody sees anything of another member's amounts. A treasurer sees whose division is set aside, so lowering a most from $200 to $150 would show who gave more than $150, and a few such edits would give the exact figures. Hiding the names wouldn't do, since the count and the wait tell too. So only the limits decide, as "Edits" below says.
+
 ## Rules that always hold
 Who may see and do what:
 
@@ -26,15 +29,22 @@ Divisions:
 - No division is handed in, changed or withdrawn after the close or the deadline.
 - A deleted budget's divisions are deleted with it.
 
+Edits:
+
+- A new pot sets aside every division that's in. So does adding, removing, renaming or reordering a category.
+- Any other change of limits keeps a division counting exactly if the new limits allow every division of the pot that was allowed when it was handed in. Otherwise it's set aside, even if its own amounts are within them. What an edit does never depends on anyone's amounts.
+- Every division that counts totals the pot, and is within the limits as they are now.
+- An edit never changes anyone's amounts, and a division that was set aside never counts again, even if the budget goes back to what it was.
+
 Closing:
 
 - No budget closes, by a treasurer or at its deadline, with fewer than three divisions that count. If its deadline comes with fewer, it lapses.
-- No budget closes within 48 hours of its latest change of pot, categories or limits while a division is still set aside. An edit that would leave the deadline before the end of that wait is refused, and changes nothing.
+- While a division is still set aside, no budget closes within 48 hours of its latest new pot, change of categories, or change of limits that set a division aside. No other edit starts, lengthens or ends that wait. An edit that would leave the deadline before its end is refused, and changes nothing.
 - A lapsed budget has no result, and keeps its divisions. Nobody can hand in, withdraw, remind or close. A treasurer can delete it, or open it again by an edit that gives it a future deadline or none.
 
 Results:
 
-- The result is made from every division of the budget's current pot, categories and limits, once each, and from no other.
+- The result is made from every division that counts, once each, and from no other. It follows the limits as they are at the close.
 - The result is each category's middle amount, multiplied by one common factor so that the shares total the pot exactly. A category that would pass one of its limits is held there instead. No share is negative.
 - If money is left even with every category whose middle is above zero at its most, those are held there. The others share the rest in the same way, as if their middles were equal.
 - Spare dollars go to the largest remainders, one each, and never to an exact share with no remainder.
@@ -47,12 +57,14 @@ Results:
 - When remainders tie, the spare dollar goes to the category that's listed first.
 - Scaling can give a category more than anyone gave it, or less, and only its limits cap that.
 - A limit is from $0 to $1,000,000,000, and a most may exceed the pot. A most of $0 is a fixed cost of $0.
-- A least of $0 is the same as none. Adding or removing one sets nothing aside, and only the form and the download show it.
+- A least of $0 is the same as none. Adding or removing one sets nothing aside and mails nobody, and only the form and the download show it.
+- Limits for a category that isn't listed are ignored.
 - The working always marks a fixed cost as held. Any other category whose share lands exactly on a limit, without passing it, isn't marked.
 - A division with an amount outside its limits is refused, naming the first such category and its limit.
 - The editor starts each category that has no figure at its least, and fills in a fixed cost whatever the member had there. Any other figure outside its limits stays, is marked, and stops Hand in.
 - A slider runs from its category's least to its most, and "Give it the rest" stops at those too. "Scale to fit the pot" and "Split equally" follow the plan's rule, with the member's figures or with equal ones as the middles.
-- A new pot sets aside every division that's in, until its member hands in a new one. So does adding, removing, renaming or reordering a category, or adding, changing or removing a limit, even one that every division keeps to. Going back to an earlier figure doesn't bring them back.
+- The edit form warns of a new pot, a change of categories, or limits that rule out a division that's allowed now. It does so even if there's none to set aside yet, since one may come in before the edit is saved.
+- A range whose ends are equal gives its figure once.
 - A new title, note or deadline sets nothing aside, and mails nobody unless it opens a lapsed budget again.
 - Treasurers may close early, bring a deadline forward, and let people in while a budget is open. They're warned before a close with just three divisions.
 - A budget's screen says while it has fewer than three divisions. It and each refusal say when a wait ends, in the reader's time zone, rounded up to the second. A deadline may be exactly at the wait's end.
@@ -60,9 +72,11 @@ Results:
 - A budget that closed before three were needed keeps its result. A change of pot or categories from before there were waits starts none.
 - A division still counts if its member is later disabled, so a treasurer can't strike one out that way.
 - If a member hands in from two devices, the division that reaches the server last is the one that counts. A withdrawal is refused if they've handed in again since they saw it.
-- Members are mailed when a budget opens, when their division is set aside, and when it closes, unless they did that themselves. Someone whose division is still set aside is mailed again at each new pot or change of categories. A treasurer can mail a reminder to those who haven't handed in, at most once an hour for each budget.
+- Members are mailed when a budget opens, when their division is set aside, and when it closes, unless they did that themselves. Someone whose division is still set aside is mailed again whenever the wait starts again. A treasurer can mail a reminder to those who haven't handed in, at most once an hour for each budget.
+- A member whose division still counts after a change of limits gets one mail that says so, unless they made the edit.
 - Each treasurer, including each admin, is mailed once for each lapse. When a budget opens again, the other members with no division that counts are mailed as at an opening. If that edit sets their division aside, they're mailed about that too.
 - Saving a name as it already is doesn't count toward a newcomer's five changes.
 - If one treasurer lets a newcomer in and another turns them away, the first to reach the server stands.
 - A new budget's form starts from the newest budget's categories and their limits. A category only has fields for limits if it has some, or once a treasurer asks for them. Removing a category removes its limits. A half-written budget or edit stays on its device, for that account alone, until it's saved or canceled.
-- A division that hasn't been handed in, or has been withdrawn, is kept in its browser tab, until that's closed or its member signs out. If the pot or the categories change meanwhile, it's refused once, so that its member checks it.
+- A division that hasn't been handed in, or has been withdrawn, is kept in its browser tab, until that's closed or its member signs out. If an edit meanwhile would have set it aside, it's refused once, so that its member checks it.
+- A close or a deletion is refused if the limits have changed since its treasurer looked, even if every division was kept.
