@@ -109,6 +109,13 @@ test "middles of zero share what a fixed cost leaves" {
   })
 }
 
+test "a range whose ends are equal gives the figure once" {
+  play(() => {
+    tab = result_of([between(0, 399, 700)], [[399, 601, 0, 0], [399, 0, 601, 0], [399, 0, 0, 601]])
+    expect tab.texts(css(".range .figure")) == ["$399", "$0 – $601", "$0 – $601", "$0 – $601"]
+  })
+}
+
 test "if every middle is zero, the split is only as equal as the limits allow" {
   play(() => {
     tab = result_of([at_most(0, 100)], [[0, 1001, 0, 0], [0, 0, 1001, 0], [0, 0, 0, 1001]])

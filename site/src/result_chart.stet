@@ -82,7 +82,10 @@ view Range(spread: Spread, top: Int) {
         style.inset-inline-start="{along(spread.twice_middle, 2 * top)}%"
       ></div>
     </div>
-    <span class="figure">"{dollars(spread.lowest)} – {dollars(spread.highest)}"</span>
+    <span class="figure">
+      {dollars(spread.lowest)}
+      if spread.highest != spread.lowest { " – {dollars(spread.highest)}" }
+    </span>
   </div>
   <div class="line middle-amount">
     <span>"Middle"</span>
