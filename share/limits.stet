@@ -63,6 +63,21 @@ pub fn can_divide(pot: Pot, all: [Limits]) -> Bool {
     and pot <= (total_of_mosts(all) else pot)
 }
 
+// Whether every division of the pot that's within `earlier` is within `later` too. A limit can get
+// tighter and still rule nothing out, since the pot and the other categories hem its category in.
+pub fn rules_nothing_out(pot: Pot, earlier: [Limits], later: [Limits]) -> Bool {
+  if later.size != earlier.size { return false }
+  (leasts, mosts) = (earlier.sum(it => Int(it.least)), earlier.sum(it => Int(it.most else pot)))
+  for i, own in earlier {
+    most: Int = own.most else pot
+    lowest = max(own.least, pot - (mosts - most))
+    highest = min(most, pot - (leasts - own.least))
+    if not later[i].allows(lowest) or not later[i].allows(highest) { return false }
+  }
+
+  true
+}
+
 // ## What the claims mean
 
 pub spec fn Limits.is_none(self) -> Bool { @least == 0 and @most is none }
