@@ -4,7 +4,7 @@
 import server/scenarios
 import ./budgets
 import ./closing
-import ./club { standing }
+import ./club { revise, standing }
 import ./earlier_data { play_on_store }
 
 with scenarios
@@ -13,8 +13,12 @@ const first_file: [u8] = embed "../test/before_keeping/state.0"
 const second_file: [u8] = embed "../test/before_keeping/state.1"
 const end_file: [u8] = embed "../test/before_keeping/state.end"
 
-test "an earlier release's divisions count as they did, and one that it set aside stays so" {
+test "an earlier release's divisions count as they did, and one that it set aside stays so, even if the limits go" {
   play_on_store([first_file, second_file, end_file], "Open", (admin, id) => {
+    if each(false, true) {
+      revise(admin, id, it => { it.limits = [] })
+    }
+
     admin.send(Server.closing.close(standing(admin, id)))
     shown = admin.send(Server.budgets.one(id))
     expect shown.division_count == 3 and shown.mine?.is_counted == false

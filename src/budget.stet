@@ -1,16 +1,18 @@
 // A budget and a member's division of it, as they're saved.
 import server/private_rows { Private }
 import server/store
+import ../share/limits { Limits }
 import ../share/proposal { Dollars, Pot, Proposal }
 import ../share/tally { Tally }
 
 // How long members have to replace a division that has been set aside.
 pub const time_to_answer = 48h
 
-// `revision` goes up whenever the pot, the categories or their limits change, and `revised_at` is
-// the last time that they did. A budget is closed once it has an `outcome`, which is saved so that
-// no query has to read the divisions behind it. One that has lapsed has none, and an edit opens it
-// again.
+// `revision` goes up whenever the pot, the categories or their limits change, and `kept` has the
+// earlier revisions whose divisions still count. `revised_at` is the last time that the pot or the
+// categories changed, or that new limits set a division aside. A budget is closed once it has an
+// `outcome`, which is saved so that no query has to read the divisions behind it. One that has
+// lapsed has none, and an edit opens it again.
 pub data Budget {
   proposal: Proposal,
   revision: Int = 1,
@@ -18,7 +20,10 @@ pub data Budget {
   reminded_at: Moment? = none,
   is_lapsed: Bool = false,
   outcome: Outcome? = none,
+  kept: List<Revision> = [],
 } where if outcome is some(closed) { closed.tally.plan.sum() == proposal.pot } else { true }
+
+pub data Revision { number: Int, limits: List<Limits> }
 
 pub data Outcome { closed_at: Moment, division_count: Int, tally: Tally }
 
@@ -49,7 +54,28 @@ pub fn Budget.is_open(self, now: Moment) -> Bool {
   @outcome is none and not @is_lapsed and not @proposal.is_overdue(now)
 }
 
-pub fn Budget.counts(self, division: Division) -> Bool { division.revision == @revision }
+// Whether a division that was written for this revision is still good.
+pub fn Budget.accepts(self, revision: Int) -> Bool {
+  claim result == (revision == @revision or any earlier in @kept { earlier.number == revision })
+
+  revision == @revision or @kept.any(earlier => earlier.number == revision)
+}
+
+pub fn Budget.counts(self, division: Division) -> Bool { @accepts(division.revision) }
+
+pub fn Budget.current_revision(self) -> Revision {
+  Revision { number: @revision, limits: @proposal.all_limits() }
+}
+
+// The revisions whose divisions would still count after this edit. It goes by their limits and
+// never by anyone's amounts, since a treasurer sees whose division is set aside.
+pub fn Budget.kept_by(self, edited: Proposal) -> List<Revision> {
+  if not edited.has_same_pot_and_categories(@proposal) { return [] }
+  later = edited.all_limits()
+  (@kept + [@current_revision()]).filter(
+    earlier => limits.rules_nothing_out(edited.pot, earlier.limits, later)
+  )
+}
 
 // ## What the claims mean
 
@@ -64,6 +90,7 @@ pub spec fn Budget.is_close_of(self, open: Budget, divisions: [Division], at: Mo
   asked = open.proposal
   identical(@proposal, asked)
     and @revision == open.revision
+    and identical(@kept, open.kept)
     and @reminded_at == open.reminded_at
     and @revised_at == open.revised_at
     and @is_lapsed == open.is_lapsed

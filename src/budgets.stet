@@ -85,12 +85,12 @@ spec fn is_as_saved(sent: ShownBudget, db: State, user: User) -> Bool {
     and sent.revision == saved.revision
     and sent.is_lapsed == saved.is_lapsed
     and sent.outcome == saved.outcome
-    and sent.division_count == db.divisions_for(sent.id, saved.revision).size
+    and sent.division_count == db.divisions_for(sent.id, saved).size
     and sent.wait_end == db.wait_end(sent.id, saved)
     and if db.divisions.row((sent.id, user.id)) is some(own) and own.amounts.owner == user.id {
       sent.mine is some(mine)
         and mine.amounts == own.unsealed()
-        and mine.is_counted == (own.revision == saved.revision)
+        and mine.is_counted == saved.counts(own)
         and mine.pot == own.pot
         and mine.category_ids == own.category_ids
         and mine.receipt == own.receipt

@@ -61,11 +61,31 @@ pub fn new_pots_are_revisions(before: State, after: State) -> Bool {
   })
 }
 
-pub fn revisions_are_dated(before: State, after: State, tx: Tx) -> Bool {
+// This doesn't call `Budget.kept_by`, so that a slip there can't keep a division wrongly.
+pub fn kept_revisions_still_fit(before: State, after: State) -> Bool {
   after.budgets.all_changes(before.budgets, (_, was, now) => {
+    later = now else return true
+    earlier = was else return later.kept.is_empty()
+    if later.revision == earlier.revision { return later.kept == earlier.kept }
+    if not later.proposal.has_same_pot_and_categories(earlier.proposal) {
+      return later.kept.is_empty()
+    }
+
+    (current, allowed) = (earlier.current_revision(), later.proposal.all_limits())
+    later.kept.all(kept => {
+      (kept == current or earlier.kept.has(kept))
+        and limits.rules_nothing_out(later.proposal.pot, kept.limits, allowed)
+    })
+  })
+}
+
+pub fn waits_are_dated(before: State, after: State, tx: Tx) -> Bool {
+  after.budgets.all_changes(before.budgets, (id, was, now) => {
     (some(earlier), some(later)) = (was, now) else return true
-    later.revised_at
-      == if later.revision == earlier.revision { earlier.revised_at } else { some(tx.now) }
+    keeps_all = later.proposal.has_same_pot_and_categories(earlier.proposal)
+      and before.divisions_of(id)
+        .all(division => later.counts(division) or not earlier.counts(division))
+    later.revised_at == if keeps_all { earlier.revised_at } else { some(tx.now) }
   })
 }
 
@@ -76,7 +96,7 @@ pub fn closes_leave_time_to_answer(before: State, after: State, tx: Tx) -> Bool 
     revised_at = later.revised_at else return true
     later.outcome is none
       or tx.now >= revised_at + 48h
-      or before.divisions_of(id).all(division => division.revision == later.revision)
+      or before.divisions_of(id).all(division => later.counts(division))
   })
 }
 

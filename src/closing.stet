@@ -71,7 +71,7 @@ fn close_overdue(edit db: State, edit tx: Tx, id: Str) {
       and not open.is_lapsed
       and open.proposal.closes_at is some(end)
       and end <= old tx.now {
-    if (old db).divisions_for(id, open.revision).size >= 3 {
+    if (old db).divisions_for(id, open).size >= 3 {
       has_closed(old db, db, id, end)
     } else {
       has_lapsed(old db, db, id)
@@ -94,7 +94,7 @@ fn close_overdue(edit db: State, edit tx: Tx, id: Str) {
 // budget.
 pub fn settle(edit db: State, id: Str, budget: Budget, closed_at: Moment) {
   claim db.budgets.row(id) is some(saved)
-    and saved.is_close_of(budget, (old db).divisions_for(id, budget.revision), closed_at)
+    and saved.is_close_of(budget, (old db).divisions_for(id, budget), closed_at)
 
   divisions = db.counted_divisions(id, budget).map(division => {
     reader = private_rows.read_as(division.amounts.owner)
@@ -112,12 +112,12 @@ pub fn settle(edit db: State, id: Str, budget: Budget, closed_at: Moment) {
 spec fn still_stands(seen: Standing, db: State) -> Bool {
   db.budgets.row(seen.id) is some(found)
     and seen.revision == found.revision
-    and seen.division_count == db.divisions_for(seen.id, found.revision).size
+    and seen.division_count == db.divisions_for(seen.id, found).size
 }
 
 spec fn has_waited(db: State, id: Str, now: Moment) -> Bool {
   if db.budgets.row(id) is some(found) and found.revised_at is some(start) {
-    now >= start + 48h or not db.has_set_aside(id, found.revision)
+    now >= start + 48h or not db.has_set_aside(id, found)
   }
 }
 
@@ -125,7 +125,7 @@ spec fn has_waited(db: State, id: Str, now: Moment) -> Bool {
 // changed. A close reads everyone's amounts, so anything else that it saved could give them away.
 spec fn has_closed(before: State, after: State, id: Str, at: Moment) -> Bool {
   (some(open), some(closed)) = (before.budgets.row(id), after.budgets.row(id)) else return false
-  closed.is_close_of(open, before.divisions_for(id, open.revision), at)
+  closed.is_close_of(open, before.divisions_for(id, open), at)
     and after.budgets.differs_only_at(before.budgets, id)
     and identical(after, State { ..before, budgets: after.budgets })
 }

@@ -22,7 +22,7 @@ export mutation hand_in(
   claim succeeds
     == (may_divide(user, old db, id, old tx.now)
       and (old db).budgets.row(id) is some(open)
-      and revision.value == open.revision
+      and open.accepts(revision.value)
       and amounts.size == open.proposal.categories.size
       and amounts.sum() == open.proposal.pot
       and open.proposal.allows(amounts))
@@ -39,10 +39,13 @@ export mutation hand_in(
 
   budget = access.budget_to_divide(db, user, id, tx.now)
   asked = budget.proposal
-  revision.check_unchanged(
-    budget.revision,
-    "Your division was written for an earlier pot or other categories. The budget has changed since, so check your amounts and hand them in again.",
-  )
+  if not budget.accepts(revision.value) {
+    revision.check_unchanged(
+      budget.revision,
+      "Your division was written for an earlier pot or other categories. The budget has changed since, so check your amounts and hand them in again.",
+    )
+  }
+
   check_complete(amounts, asked)
   db.divisions.put((id, user.id), Division {
     revision: budget.revision,

@@ -37,6 +37,7 @@ type Step =
 type Steps = List<Step> where it.size <= 16
 
 // `latest` has each person's last division, and `counted` has the people whose division counts.
+// `unlimited` has those of them who handed it in while there were no limits.
 // Time goes in whole days, and a deadline comes just before its day begins.
 data Model {
   pot: Pot = 1000,
@@ -44,6 +45,8 @@ data Model {
   revision: Int = 1,
   latest: Map<Person, List<Dollars>> = Map(),
   counted: Set<Person> = Set(),
+  unlimited: Set<Person> = Set(),
+  stale_revision: Int = 0,  // the latest whose divisions would be set aside
   is_closed: Bool = false,
   is_lapsed: Bool = false,
   day: Int = 0,
@@ -54,6 +57,10 @@ data Model {
 fn Model.is_open(self) -> Bool { not @is_closed and not @is_lapsed }
 
 fn Model.has_set_aside(self) -> Bool { @latest.size > @counted.size }
+
+fn Model.starts_wait(self, step: Step) -> Bool {
+  step is :switch_pot or (not @is_limited and @unlimited.size > 0)
+}
 
 // With limits, Trips gets at least a fifth of the pot, and Equipment at most three tenths.
 fn Model.least(self) -> Dollars { @pot / 5 }
@@ -138,9 +145,10 @@ fn Club.take_step(self, edit model: Model, step: Step) {
       if not model.is_open() { return }
       model.latest[person] = amounts
       model.counted.add(person)
+      if not model.is_limited { model.unlimited.add(person) }
     }
     :hand_in_stale(person) => {
-      stale = handing_in(@id, [model.pot, 0, 0], model.revision - 1)
+      stale = handing_in(@id, [model.pot, 0, 0], model.stale_revision)
       ending = if model.is_closed { "has closed" } else { "lapsed" }
       expect @members[Int(person)].send(stale) fails e
         and e.message.contains(if model.is_open() { "an earlier pot" } else { ending })
@@ -151,6 +159,7 @@ fn Club.take_step(self, edit model: Model, step: Step) {
       if not model.is_open() { return }
       _ = model.latest.swap_remove(person)
       model.counted.swap_remove(person)
+      model.unlimited.swap_remove(person)
     }
     :switch_pot | :switch_limits | :retitle | :move_deadline(_) | :close if model.is_closed => {
       expect revise(@tess, @id, it => { it.pot = 5 }) fails e and e.message.contains("has closed")
@@ -159,7 +168,9 @@ fn Club.take_step(self, edit model: Model, step: Step) {
       expect revise(@tess, @id, it => { it.pot = 5 }) fails e and e.message.contains("passed")
     }
     :switch_pot | :switch_limits
-        if model.latest.size > 0 and model.deadline_day <= model.day + 2 => {
+        if model.starts_wait(step)
+          and model.latest.size > 0
+          and model.deadline_day <= model.day + 2 => {
       expect revise(@tess, @id, it => if step is :switch_pot {
         it.pot += 5
       } else {
@@ -167,15 +178,18 @@ fn Club.take_step(self, edit model: Model, step: Step) {
       }) fails e and e.message.contains("can't close")
     }
     :switch_pot | :switch_limits => {
-      model.revised_day = model.day
+      if model.starts_wait(step) { model.revised_day = model.day }
+      if step is :switch_pot or not model.is_limited { model.stale_revision = model.revision }
       if step is :switch_limits {
         model.is_limited = not model.is_limited
+        for person in model.unlimited { model.counted.swap_remove(person) }
       } else {
         model.pot = if model.pot == 1000 { 10 } else { 1000 }
+        model.counted = Set()
       }
 
       model.revision += 1
-      model.counted = Set()
+      model.unlimited = Set()
       revise(@tess, @id, it => { (it.pot, it.limits) = (model.pot, model.entries()) })
     }
     :retitle => revise(@tess, @id, it => { it.title = "{it.title}!" })

@@ -5,7 +5,7 @@ import calls { Edit, Seen }
 import server/backend { Staff, Tx, User }
 import server/members { Member }
 import ../share/proposal { Dollars, Proposal }
-import ./budget { Division }
+import ./budget { Budget, Division }
 import ./budgets
 import ./closing { Standing }
 import ./divisions
@@ -281,17 +281,17 @@ pub fn close_keeps_secrets(
 proof fn counts_alike(one: State, other: State, viewer: Str) {
   require look_alike(one, other, viewer)
   claim every id: Text {
-    every revision: Int {
-      one.divisions_for(id, revision).size == other.divisions_for(id, revision).size
+    every budget: Budget {
+      one.divisions_for(id, budget).size == other.divisions_for(id, budget).size
     }
   } by {
-    count_alike(one, other, viewer, id, revision)
+    count_alike(one, other, viewer, id, budget)
   }
 }
 
-proof fn count_alike(one: State, other: State, viewer: Str, id: Str, revision: Int) {
+proof fn count_alike(one: State, other: State, viewer: Str, id: Str, budget: Budget) {
   require look_alike(one, other, viewer)
-  claim one.divisions_for(id, revision).size == other.divisions_for(id, revision).size
+  claim one.divisions_for(id, budget).size == other.divisions_for(id, budget).size
 
   first = one.rows_under(id).map(row => row.0)
   second = other.rows_under(id).map(row => row.0)

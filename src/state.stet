@@ -99,20 +99,26 @@ pub State is saved_state.Stored {
     proved require is_short
 
     is_revised = tx.keeps_rule(
-      "a change to the pot, the categories or their limits sets earlier divisions aside",
+      "a change to the pot, the categories or their limits makes a new revision",
       change_rules.new_pots_are_revisions(before, after),
     )
     proved require is_revised
 
+    still_fit = tx.keeps_rule(
+      "a new revision only keeps divisions that counted, and that can't be outside its limits",
+      change_rules.kept_revisions_still_fit(before, after),
+    )
+    proved require still_fit
+
     is_dated = tx.keeps_rule(
-      "a budget records when its pot or its categories last changed",
-      change_rules.revisions_are_dated(before, after, tx),
+      "the wait starts at a new pot, new categories or a division's being set aside, and only then",
+      change_rules.waits_are_dated(before, after, tx),
     )
     proved require is_dated
 
     has_waited = change_rules.closes_leave_time_to_answer(before, after, tx)
     tx.guard_rule(
-      "no budget closes within 48 hours of a revision while a division is set aside",
+      "no budget closes within 48 hours of the wait's start while a division is set aside",
       has_waited,
     )
 
@@ -182,16 +188,14 @@ pub State is saved_state.Stored {
   }
 }
 
-// The divisions that were written for the budget as it is now.
+// The divisions that were written for the budget as it is now, or for a revision that it has kept.
 pub fn State.counted_divisions(self, id: Str, budget: Budget) -> List<Division> {
-  claim every division in result { division.revision == budget.revision }
-  claim identical(result, @divisions_for(id, budget.revision))
+  claim every division in result { budget.counts(division) }
+  claim identical(result, @divisions_for(id, budget))
 
   // Nobody's say is lost.
   claim every member: Text {
-    if @divisions.row((id, member)) is some(theirs) and theirs.revision == budget.revision {
-      result.has(theirs)
-    }
+    if @divisions.row((id, member)) is some(theirs) and budget.counts(theirs) { result.has(theirs) }
   }
 
   rows = @divisions.all().under(id).to_list()
@@ -199,11 +203,11 @@ pub fn State.counted_divisions(self, id: Str, budget: Budget) -> List<Division> 
   rows.map(row => row.1).filter(division => budget.counts(division))
 }
 
-// When the wait after the budget's latest revision ends, which may be past. There's no wait unless
-// a division is still set aside.
+// When the budget's latest wait ends, which may be past. There's no wait unless a division is still
+// set aside.
 pub fn State.wait_end(self, id: Str, budget: Budget) -> Moment? {
   claim result
-    == if budget.revised_at is some(start) and @has_set_aside(id, budget.revision) {
+    == if budget.revised_at is some(start) and @has_set_aside(id, budget) {
       some(start + 48h)
     } else {
       none
@@ -231,16 +235,21 @@ pub fn State.divisions_of(self, id: Str) -> List<Division> {
 
 // ## What the claims mean
 
-// A division that counts is a whole division of the pot, within the limits as they are now. Any
-// other is for an earlier revision, so it can never come to count, and the deadline leaves its
-// member time to replace it. Every budget can be divided.
+// A division that counts is a whole division of the pot, within the limits as they are now, and
+// within those that are recorded for its revision. Any other is for an earlier revision, and the
+// deadline leaves its member time to replace it. Every budget can be divided.
 spec fn State.is_valid(self) -> Bool {
   every key: (Text, Text) {
     if @divisions.row(key) is some(division) {
       division.amounts.owner == key.1
         and @budgets.row(key.0) is some(current)
         and division.revision <= current.revision
-        and if division.revision == current.revision {
+        and (every earlier in current.kept {
+          if earlier.number == division.revision {
+            limits.are_kept(earlier.limits, division.unsealed().map(it => Int(it)))
+          }
+        })
+        and if current.counts(division) {
           division.unsealed().size == current.proposal.categories.size
             and division.unsealed().sum() == current.proposal.pot
             and current.proposal.allows(division.unsealed())
@@ -252,6 +261,7 @@ spec fn State.is_valid(self) -> Bool {
     and every id: Text {
       if @budgets.row(id) is some(saved) {
         limits.is_divisible(saved.proposal.pot, saved.proposal.all_limits())
+          and every earlier in saved.kept { earlier.number < saved.revision }
       }
     }
 }
@@ -262,19 +272,19 @@ pub proof fn new_state_is_valid() { claim State {}.is_valid() }
 pub proof fn every_budget_gets_a_plan(db: State, id: Str, saved: Budget) {
   require db.is_valid() and identical(db.budgets.row(id), some(saved))
   claim limits.is_divisible(saved.proposal.pot, saved.proposal.all_limits())
-  claim every division in db.divisions_for(id, saved.revision) {
+  claim every division in db.divisions_for(id, saved) {
     division.unsealed().size == saved.proposal.all_limits().size
   }
 }
 
-// Each division that's saved for this revision of this budget, once.
-pub spec fn State.divisions_for(self, id: Str, revision: Int) -> [Division] {
-  @rows_under(id).map(row => row.1).filter(division => division.revision == revision)
+// Each saved division that counts toward this budget, once.
+pub spec fn State.divisions_for(self, id: Str, budget: Budget) -> [Division] {
+  @rows_under(id).map(row => row.1).filter(division => budget.counts(division))
 }
 
-pub spec fn State.has_set_aside(self, id: Str, revision: Int) -> Bool {
+pub spec fn State.has_set_aside(self, id: Str, budget: Budget) -> Bool {
   any member: Text {
-    @divisions.row((id, member)) is some(theirs) and theirs.revision != revision
+    @divisions.row((id, member)) is some(theirs) and not budget.counts(theirs)
   }
 }
 

@@ -1,9 +1,9 @@
 // These tests break each rule in `State.rules` on purpose. The mutations never do, so nothing else
 // would notice if a rule were weakened or removed.
 import server/private_rows { Private }
-import ../share/limits { no_limits }
+import ../share/limits { Limits, no_limits }
 import ../share/proposal { Category, Dollars, LimitEntry, Proposal, max_pot }
-import ./budget { Outcome }
+import ./budget { Outcome, Revision }
 
 const noon = Moment.epoch() + 12h
 
@@ -173,7 +173,35 @@ test "a change to the pot, the categories or their limits needs a later revision
     == (changed.revision == 3)
 }
 
-test "a revision is dated as it's made, and nothing else moves that date" {
+// The budget "open" at revision 3, which has kept the revision that its divisions were written for.
+fn keeping() -> Budget {
+  Budget { ..open_budget(), revision: 3, kept: [Revision { number: 2, limits: no_limits(2) }] }
+}
+
+test "a revision is only kept if it counted, and nothing that it allowed is ruled out" {
+  var changed = keeping()
+  flaw = each(0..=6)
+  match flaw {
+    0 => changed.proposal.limits = [LimitEntry { category_id: 1, most: 100 }]
+    1 => changed.proposal.limits = [LimitEntry { category_id: 1, most: 99 }]
+    2 => (changed.proposal.pot, changed.revised_at) = (101, noon)
+    3 => (changed.proposal.categories[0].name, changed.revised_at) = ("Cruises", noon)
+    4 => changed.kept.push(Revision { number: 1, limits: no_limits(2) })
+    5 => changed.kept[0].limits[0] = Limits { most: 60 }
+    else => (changed.revision, changed.kept[0].number) = (2, 1)
+  }
+
+  expect is_allowed("bo", :treasurer, db => db.budgets.put("open", changed)) == (flaw == 0)
+  expect not is_allowed("bo", :treasurer, db => db.budgets.put("new", keeping()))
+}
+
+test "a revision that sets nothing aside doesn't move the wait's start" {
+  changed = Budget { ..keeping(), revised_at: each(none, some(noon)) }
+  expect is_allowed("bo", :treasurer, db => db.budgets.put("open", changed))
+    == (changed.revised_at is none)
+}
+
+test "a revision that sets a division aside is dated as it's made, and nothing else moves that date" {
   var changed = open_budget()
   changed.revision = each(2, 3)
   changed.revised_at = each(none, some(noon - 1ms), some(noon))

@@ -52,8 +52,8 @@ export mutation open(_: Staff, edit db: State, edit tx: Tx, proposal: Proposal) 
   id
 }
 
-// A new pot, new categories or new limits make a new revision, which sets aside every division
-// that's in. Any edit opens a lapsed budget again.
+// A new pot, new categories or new limits make a new revision, which sets aside the divisions of
+// each earlier one that it doesn't keep. Any edit opens a lapsed budget again.
 export mutation change(
   treasurer: Staff,
   edit db: State,
@@ -82,8 +82,12 @@ export mutation change(
   var changed = Budget { ..saved, proposal, is_lapsed: false }
   if is_revision {
     changed.revision += 1
-    changed.revised_at = tx.now
+    changed.kept = saved.kept_by(proposal)
   }
+
+  starts_wait = not proposal.has_same_pot_and_categories(saved.proposal)
+    or db.divisions_of(id).any(division => saved.counts(division) and not changed.counts(division))
+  if starts_wait { changed.revised_at = tx.now }
 
   if db.wait_end(id, changed) is some(end)
       and proposal.closes_at is some(deadline)
@@ -92,7 +96,7 @@ export mutation change(
   }
 
   db.budgets.put(id, changed)
-  if is_revision { announce(db, edit tx, id, :set_aside) }
+  if starts_wait { announce(db, edit tx, id, :set_aside) }
   if saved.is_lapsed { announce(db, edit tx, id, :reopened) }
   proposal
 }
@@ -100,9 +104,14 @@ export mutation change(
 // Mails the members who have no division in, and returns how many they are.
 export mutation remind(treasurer: Staff, edit db: State, edit tx: Tx, id: Text) -> Int {
   claim if succeeds {
-    result == announcements.others_with_a_say(old tx).count(member_id => {
-      (old db).divisions.row((id, member_id))?.revision != (old db).budgets.row(id)?.revision
-    })
+    (old db).budgets.row(id) is some(found)
+      and result == announcements.others_with_a_say(old tx).count(member_id => {
+        if (old db).divisions.row((id, member_id)) is some(theirs) {
+          not found.counts(theirs)
+        } else {
+          true
+        }
+      })
   }
 
   // `reminded_at` is when someone was last reminded, and nothing else about a budget changes.

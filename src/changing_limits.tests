@@ -1,0 +1,201 @@
+// Which divisions go on counting when a treasurer changes a budget's limits.
+import tasks
+import server/scenarios { TestClient, kill, start, wait }
+import ../share/proposal { Dollars, LimitEntry }
+import ./budgets { ShownBudget }
+import ./closing
+import ./club { at_least, at_most, between, handing_in, member, open_limited, revise, standing }
+import ./main { play }
+
+with scenarios
+
+// Trips has a least of $500, and Equipment a most of $200.
+const usual: List<LimitEntry> = [at_least(0, 500), at_most(1, 200)]
+const higher_most: List<LimitEntry> = [at_least(0, 500), at_most(1, 250)]
+const higher_least: List<LimitEntry> = [at_least(0, 800), at_most(1, 200)]
+
+const names: List<Text> = ["ann", "bo", "cy"]
+const given: List<List<Dollars>> = [[500, 200, 300], [600, 100, 300], [700, 200, 100]]
+
+data Club { tess: TestClient, id: Text, voters: List<TestClient> }
+
+// A budget with the usual limits, which the first `count` members have divided.
+fn divided(count: Int = 3) -> Club {
+  voters = names.map(name => member(name))
+  (tess, id) = open_limited(usual)
+  for i in 0..count { voters[i].send(handing_in(id, given[i])) }
+  Club { tess, id, voters }
+}
+
+fn Club.set_limits(self, entries: List<LimitEntry>) {
+  revise(@tess, @id, it => { it.limits = entries })
+}
+
+fn Club.shown(self) -> ShownBudget { @tess.send(Server.budgets.one(@id)) }
+
+fn Club.own_divisions(self) -> List<budgets.OwnDivision?> {
+  @voters.map(voter => voter.send(Server.budgets.one(@id)).mine)
+}
+
+fn Club.counting(self) -> List<Bool> { @own_divisions().map(mine => mine?.is_counted == true) }
+
+fn Club.close(self) { @tess.send(Server.closing.close(standing(@tess, @id))) }
+
+test "after a higher most, the divisions are as they were, and a close is accepted at once" {
+  play(() => {
+    scene = divided()
+    before = scene.own_divisions()
+    scene.set_limits(higher_most)
+    kill()
+    start([])
+    expect scene.own_divisions() == before and scene.shown().division_count == 3
+    scene.close()
+    tally = scene.shown().outcome?.tally else panic("it has closed")
+    expect tally.spreads.map(it => it.twice_middle) == [1200, 400, 600]
+    expect tally.plan == [545, 182, 273]
+  })
+}
+
+test "limits that rule out no division leave all three counting, with no wait" {
+  play(() => {
+    scene = divided()
+    edits: List<List<LimitEntry>> = [
+      [at_least(0, 400), at_most(1, 200)],
+      [at_least(0, 500)],
+      usual + [at_most(2, 5000)],
+      usual + [at_most(2, 500)],  // Trips' least already left no more than this.
+    ]
+    scene.set_limits(edits[each(0..4)])
+    expect scene.counting() == [true, true, true] and scene.shown().wait_end is none
+  })
+}
+
+test "a kept division can be replaced by one that only the new limits allow" {
+  play(() => {
+    scene = divided()
+    scene.set_limits([at_least(0, 400), at_most(1, 200)])
+    scene.voters[0].send(handing_in(scene.id, [400, 200, 400], revision: each(1, 2)))
+    expect scene.own_divisions()[0]?.amounts == [400, 200, 400]
+    expect scene.shown().division_count == 3
+
+    // It's outside the limits of revision 1, so it mustn't be kept with that revision's.
+    scene.set_limits(usual)
+    expect scene.counting() == [false, true, true]
+  })
+}
+
+test "the plan follows the limits as they are at the close" {
+  play(() => {
+    (tess, id) = open_limited([between(0, 399, 399)], names: ["A", "B", "C", "D"])
+    divisions: List<List<Dollars>> = [[399, 601, 0, 0], [399, 0, 601, 0], [399, 0, 0, 601]]
+    for i, name in names { member(name).send(handing_in(id, divisions[i])) }
+    before = standing(tess, id)
+    revise(tess, id, it => { it.limits = [between(0, 399, 700)] })
+    expect tess.send(Server.closing.close(before)) fails e and e.code == "changed_elsewhere"
+    tess.send(Server.closing.close(standing(tess, id)))
+    expect tess.send(Server.budgets.one(id)).outcome?.tally.plan == [700, 100, 100, 100]
+  })
+}
+
+// None of the three is within the first of these, one is within the second, and all are within the
+// others.
+test "limits that rule out any division set all three aside, whatever their amounts" {
+  play(() => {
+    scene = divided()
+    edits: List<List<LimitEntry>> = [
+      higher_least,
+      [at_least(0, 500), at_most(1, 150)],
+      usual + [at_most(2, 499)],
+      [at_least(0, 400), between(1, 1, 250)],
+    ]
+    scene.set_limits(edits[each(0..4)])
+    expect scene.counting() == [false, false, false]
+    for i, mine in scene.own_divisions() { expect mine?.amounts == given[i] }
+    expect scene.shown().wait_end is some(end) and end > Clock.now() + 48h - 1m
+  })
+}
+
+test "going back keeps what counts, and leaves the rest set aside and the wait as it was" {
+  play(() => {
+    scene = divided()
+    scene.set_limits(higher_least)
+    end = scene.shown().wait_end else panic("there's no wait")
+    scene.voters[0].send(handing_in(scene.id, [800, 100, 100], revision: 2))
+    wait(10h)
+    scene.set_limits(usual)
+    expect scene.counting() == [true, false, false] and scene.shown().wait_end == end
+  })
+}
+
+test "a most that was raised too far can be put right, without losing the earlier divisions" {
+  play(() => {
+    scene = divided(2)
+    scene.set_limits([at_least(0, 500), at_most(1, 2500)])
+    is_cy_in = each(false, true)
+    if is_cy_in {
+      scene.voters[2].send(handing_in(scene.id, given[2], revision: 2))
+    }
+
+    scene.set_limits(higher_most)
+    expect scene.counting() == [true, true, false]
+    expect (scene.shown().wait_end is not none) == is_cy_in
+  })
+}
+
+test "a tighter limit doesn't lengthen the wait if every division was already set aside" {
+  play(() => {
+    scene = divided()
+    scene.set_limits(higher_least)
+    end = scene.shown().wait_end else panic("there's no wait")
+    wait(10h)
+    scene.set_limits([at_least(0, 900)])
+    expect scene.shown().wait_end == end
+  })
+}
+
+test "a higher most with a new pot or a new name sets every division aside, even a kept one" {
+  play(() => {
+    scene = divided()
+    if each(false, true) { scene.set_limits([at_least(0, 500), at_most(1, 210)]) }
+    is_of_pot = each(false, true)
+    revise(scene.tess, scene.id, it => {
+      it.limits = higher_most
+      if is_of_pot { it.pot = 1100 } else { it.categories[2].name = "Socials" }
+    })
+
+    expect scene.counting() == [false, false, false] and scene.shown().wait_end is not none
+  })
+}
+
+test "a lapsed budget opens again for an hour with a higher most, and its divisions count" {
+  play(() => {
+    scene = divided(2)
+    revise(scene.tess, scene.id, it => { it.closes_at = Clock.now() + 1h })
+    wait(2h)
+    expect scene.shown().is_lapsed
+    deadline = Clock.now() + 1h
+    revise(scene.tess, scene.id, it => { (it.limits, it.closes_at) = (higher_most, deadline) })
+    expect scene.counting() == [true, true, false]
+    scene.voters[2].send(handing_in(scene.id, given[2], revision: 2))
+    wait(61m)
+    outcome = scene.shown().outcome
+    expect outcome?.closed_at == deadline and outcome?.tally.plan == [545, 182, 273]
+  })
+}
+
+test "divisions that race with a higher most all count" {
+  play(() => {
+    scene = divided(0)
+    simulate(only: [], () => {
+      _ = tasks.map_index(4, i => {
+        if i == 1 {
+          scene.set_limits(higher_most)
+        } else {
+          scene.voters[max(0, i - 1)].send(handing_in(scene.id, given[max(0, i - 1)]))
+        }
+      })
+    })
+
+    expect scene.counting() == [true, true, true] and scene.shown().wait_end is none
+  })
+}
