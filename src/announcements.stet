@@ -13,7 +13,7 @@ import ./roles { Role }
 import ./state { database, State }
 import ./turnout { Progress }
 
-pub type News = opened | set_aside | reminder | closed | lapsed | reopened
+pub type News = opened | set_aside | reminder | closed | lapsed | reopened | kept
 
 // This is asked when a mail is queued, and again when it's sent, which may be much later.
 table concerns(news: News, progress: Progress, has_ended: Bool) -> Bool {
@@ -21,6 +21,7 @@ table concerns(news: News, progress: Progress, has_ended: Bool) -> Bool {
   _                      | _                      | true  => false
   :opened                | :not_yet               | false => true
   :set_aside             | :set_aside             | false => true
+  :kept                  | :handed_in             | false => true
   :reminder or :reopened | :not_yet or :set_aside | false => true
   _                      | _                      | _     => false
 }
@@ -106,6 +107,10 @@ fn wording(news: News, asked: Proposal) -> (Text, Text) {
     :set_aside => (
       "Please hand in your division again",
       "{title} has changed, so your division of it no longer counts.\nThe pot is {pot}.",
+    )
+    :kept => (
+      "Your division still counts",
+      "The limits for {title} have changed, and your division still counts.\nYou needn't do anything, but you may change it until the close.",
     )
     :reminder =>
       ("Your division isn't in yet", "{title} is still open. How would you divide {pot}?")

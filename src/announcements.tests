@@ -3,7 +3,7 @@ import server/scenarios { Checkpoint, checkpoint, kill, last_as_reply, start, wa
 import ./account { joined }
 import ./closing
 import ./club {
-  add_two_divisions, handing_in, member, open_season, revise, season, standing, treasurer,
+  add_two_divisions, at_most, handing_in, member, open_season, revise, season, standing, treasurer,
 }
 import ./main { play }
 import ./treasury
@@ -140,17 +140,20 @@ test "no mail has a member's amounts in it" {
     ann.send(handing_in(id, [123_456_789, 876_543_210, 0], revision: 2))
     _ = tess.send(Server.treasury.remind(id))
     reminder = mail_to("bo", since)
+    revise(tess, id, it => { it.limits = [at_most(0, 1_000_000_000)] })
+    kept = mail_to("ann", since)
     revise(tess, id, it => { it.categories[0].name = "Cruises" })
     set_aside = mail_to("ann", since)
-    ann.send(handing_in(id, [123_456_789, 876_543_210, 0], revision: 3))
-    add_two_divisions(id, [123_456_789, 876_543_210, 0], revision: 3)
+    ann.send(handing_in(id, [123_456_789, 876_543_210, 0], revision: 4))
+    add_two_divisions(id, [123_456_789, 876_543_210, 0], revision: 4)
     tess.send(Server.closing.close(standing(tess, id)))
     closed = mail_to("bo", since)
 
     expect reminder.contains("still open")
+      and kept.contains("still counts")
       and set_aside.contains("has changed")
       and closed.contains("has closed")
-    all = "{reminder}{set_aside}{closed}".replace(",", "")
+    all = "{reminder}{kept}{set_aside}{closed}".replace(",", "")
     expect all.contains("999999999")
       and not all.contains("123456789")
       and not all.contains("876543210")

@@ -1,6 +1,6 @@
 // Which divisions go on counting when a treasurer changes a budget's limits.
 import tasks
-import server/scenarios { TestClient, kill, start, wait }
+import server/scenarios { Checkpoint, TestClient, checkpoint, kill, start, wait }
 import ../share/proposal { Dollars, LimitEntry }
 import ./budgets { ShownBudget }
 import ./closing
@@ -24,6 +24,7 @@ fn divided(count: Int = 3) -> Club {
   voters = names.map(name => member(name))
   (tess, id) = open_limited(usual)
   for i in 0..count { voters[i].send(handing_in(id, given[i])) }
+  wait(30s)  // for the opening's mail
   Club { tess, id, voters }
 }
 
@@ -197,5 +198,82 @@ test "divisions that race with a higher most all count" {
     })
 
     expect scene.counting() == [true, true, true] and scene.shown().wait_end is none
+  })
+}
+
+// ## Mail
+
+// What Ann, Bo, Cy and Tess have each been mailed since the checkpoint.
+fn mail(since: Checkpoint) -> List<Text> {
+  wait(30s)
+  (names + ["tess"]).map(name => {
+    since.outgoing_calls("MAIL {name}@example.com").map(sent => gist(sent.body)).join(", ")
+  })
+}
+
+fn gist(body: Str) -> Text {
+  if body.contains("still counts") { return "kept" }
+  if body.contains("no longer counts") { return "set aside" }
+  if body.contains("is open") { "open" } else { body }
+}
+
+test "each member whose division is kept gets one mail, unless they made the edit" {
+  play(() => {
+    scene = divided()
+    if each(false, true) { scene.tess.send(handing_in(scene.id, given[0])) }
+    since = checkpoint()
+    scene.set_limits(higher_most)
+    expect mail(since) == ["kept", "kept", "kept", ""] and since.outgoing_calls("MAIL").size == 3
+    expect scenarios.last_as_reply(since.outgoing_calls("MAIL")).body.lines() == [
+      "The limits for 2027 season have changed, and your division still counts.",
+      "You needn't do anything, but you may change it until the close.",
+      "",
+      "https://app.example/budgets/{scene.id}",
+    ]
+  })
+}
+
+test "members whose divisions are set aside are told just that, and nothing when the limit goes back" {
+  play(() => {
+    (scene, tightening) = (divided(), checkpoint())
+    scene.set_limits(higher_least)
+    expect mail(tightening) == ["set aside", "set aside", "set aside", ""]
+    scene.voters[0].send(handing_in(scene.id, [800, 100, 100], revision: 2))
+    wait(10h)
+    going_back = checkpoint()
+    scene.set_limits(usual)
+    expect mail(going_back) == ["kept", "", "", ""]
+  })
+}
+
+test "an edit that keeps some divisions and sets others aside tells each member which" {
+  play(() => {
+    scene = divided(1)
+    scene.set_limits([])
+    scene.voters[1].send(handing_in(scene.id, given[1], revision: 2))
+    wait(30s)
+    since = checkpoint()
+    scene.set_limits(usual)
+    expect mail(since) == ["kept", "set aside", "", ""]
+  })
+}
+
+test "a new pot or a least of $0 doesn't bring the mail for kept divisions" {
+  play(() => {
+    (scene, since) = (divided(1), checkpoint())
+    scene.set_limits(usual + [at_least(2, 0)])
+    revise(scene.tess, scene.id, it => { (it.pot, it.limits) = (1100, higher_most) })
+    expect mail(since) == ["set aside", "", "", ""]
+  })
+}
+
+test "when a higher most opens a lapsed budget again, each member gets one mail" {
+  play(() => {
+    scene = divided(2)
+    revise(scene.tess, scene.id, it => { it.closes_at = Clock.now() + 1h })
+    wait(2h)
+    since = checkpoint()
+    revise(scene.tess, scene.id, it => { (it.limits, it.closes_at) = (higher_most, none) })
+    expect mail(since) == ["kept", "kept", "open", ""]
   })
 }
