@@ -1,10 +1,12 @@
 // Which divisions go on counting when a treasurer changes a budget's limits.
 import tasks
+import test_tabs { css }
 import server/scenarios { Checkpoint, TestClient, checkpoint, kill, start, wait }
 import ../share/proposal { Dollars, LimitEntry }
 import ./budgets { ShownBudget }
 import ./closing
 import ./club { at_least, at_most, between, handing_in, member, open_limited, revise, standing }
+import ./divisions { enter }
 import ./main { play }
 
 with scenarios
@@ -275,5 +277,60 @@ test "when a higher most opens a lapsed budget again, each member gets one mail"
     since = checkpoint()
     revise(scene.tess, scene.id, it => { (it.limits, it.closes_at) = (higher_most, none) })
     expect mail(since) == ["kept", "kept", "open", ""]
+  })
+}
+
+// ## Through the page
+
+test "a higher most gets no warning, and each member's editor still says Handed in" with test_tabs {
+  play(() => {
+    scene = divided()
+    form = scene.tess.open_tab("/budgets/{scene.id}/edit")
+    form.type("Most for category 2", "250")
+    expect form.count(css(".alert")) == 0
+    form.click("Save changes")
+    for voter in scene.voters {
+      tab = voter.open_tab("/budgets/{scene.id}")
+      expect tab.is_visible("At most $250") and tab.is_visible("Handed in")
+      expect tab.count(css(".alert")) == 0
+    }
+  })
+}
+
+test "figures that were typed before a limit was loosened are handed in at the first press"
+    with test_tabs {
+  play(() => {
+    scene = divided()
+    tab = scene.voters[0].open_tab("/budgets/{scene.id}")
+    enter(tab, ["550", "150", "300"])
+    scene.set_limits([at_least(0, 400), at_most(1, 200)])
+    wait(each(0s, 30s))
+    if each(false, true) { tab.reload() }
+    tab.click("Hand in")
+    expect tab.is_visible("Handed in") and scene.own_divisions()[0]?.amounts == [550, 150, 300]
+  })
+}
+
+test "the form's warning of a higher least names limits, and so does the wait's notice"
+    with test_tabs {
+  play(() => {
+    scene = divided()
+    tab = scene.tess.open_tab("/budgets/{scene.id}/edit")
+    tab.type("Least for category 1", "800")
+    expect tab.texts(css(".alert")) == [
+      "This tightens the limits, so any division that was handed in under looser ones will be set aside, whatever its amounts, until its member hands in a new one. They get up to 48 hours for that before the budget can close.",
+    ]
+    tab.click("Save changes")
+    expect tab.has_text(css("main"), "The pot, the categories or their limits have changed, so")
+  })
+}
+
+test "a higher most with a new pot is warned of" with test_tabs {
+  play(() => {
+    scene = divided()
+    tab = scene.tess.open_tab("/budgets/{scene.id}/edit")
+    tab.type("Most for category 2", "250")
+    tab.type("Pot in dollars", "1100")
+    expect tab.has_text(css(".alert"), "This changes the pot or its categories, so any division")
   })
 }

@@ -148,5 +148,6 @@ test "How it works explains limits" {
     tab = member("ann").open_tab("/method")
     expect tab.is_visible("Limits and fixed costs")
     expect tab.has_text(css("main"), "is held at that limit")
+    expect tab.has_text(css("main"), "If the limits change, your division still counts so long as")
   })
 }

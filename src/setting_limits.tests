@@ -141,20 +141,23 @@ test "a treasurer sets limits in the form, and is told what's wrong with them" w
   })
 }
 
-test "a treasurer who adds, changes or removes a limit is warned" with test_tabs {
+test "a treasurer is warned of a change of limits only if it rules out a division" with test_tabs {
   play(() => {
     (tess, id) = open_limited([at_most(0, 400)])
     tab = tess.open_tab("/budgets/{id}/edit")
     tab.click("Set limits for category 2")
     expect not tab.has_text(css("form"), "will be set aside")
-    match each(0..4) {
+    choice = each(0..6)
+    match choice {
       0 => tab.type("Least for category 2", "1")
-      1 => tab.type("Most for category 1", "401")
-      2 => tab.type("Most for category 1", "")
+      1 => tab.type("Most for category 1", "399")
+      2 => tab.type("Most for category 2", "1000")
+      3 => tab.type("Most for category 1", "401")
+      4 => tab.type("Most for category 1", "")
       else => tab.click("Remove limits for category 1")
     }
 
-    expect tab.has_text(css("form"), "will be set aside")
+    expect tab.has_text(css("form"), "will be set aside") == (choice < 2)
     tab.click("Save changes")
     expect tess.send(Server.budgets.one(id)).revision == 2
   })

@@ -53,7 +53,9 @@ view AboutLimits() {
     <p>
       "If money is left even when every category with a middle above $0 is at its most, those with a middle of $0 share it as equally as their own limits allow."
     </p>
-    <p>"Changing a limit sets every division aside, just as a new pot does."</p>
+    <p>
+      "If the limits change, your division still counts so long as they allow every division that was allowed when you handed it in. Otherwise it's set aside, even if your own amounts fit, since keeping it would tell the treasurer something about them."
+    </p>
   </section>
 }
 

@@ -4,6 +4,7 @@ import editing { Draft }
 import icons { Icon }
 import router
 import extra/sortable { Sortable }
+import ../../share/limits
 import ../../share/proposal { Category, LimitEntry, Proposal, max_categories, min_categories }
 import ../../src/treasury
 import ./layout { Field, Shell }
@@ -66,9 +67,9 @@ view EditBudget(id: Text) at "/budgets/{id}/edit" in Shell {
       }
     >
       <ProposalFields draft={edit @draft}/>
-      if @draft.value() is some(edited) and not edited.asks_the_same(@saved) {
+      if @draft.value() is some(edited) and set_aside_warning(@saved, edited) is some(warning) {
         <p class="alert warning" role="status">
-          "This changes the pot or its categories, so any division that's already in will be set aside until its member hands in a new one. They get up to 48 hours for that before the budget can close."
+          "{warning} They get up to 48 hours for that before the budget can close."
         </p>
       }
       <drafts.Autosave name="budget"/>
@@ -86,6 +87,16 @@ view EditBudget(id: Text) at "/budgets/{id}/edit" in Shell {
       </footer>
     </form>
   </main>
+}
+
+// Whatever a kept division's limits allowed, the saved ones do too, so those are all that's needed.
+fn set_aside_warning(saved: Proposal, edited: Proposal) -> Text? {
+  if not edited.has_same_pot_and_categories(saved) {
+    return "This changes the pot or its categories, so any division that's already in will be set aside until its member hands in a new one."
+  }
+
+  if limits.rules_nothing_out(saved.pot, saved.all_limits(), edited.all_limits()) { return none }
+  "This tightens the limits, so any division that was handed in under looser ones will be set aside, whatever its amounts, until its member hands in a new one."
 }
 
 view ProposalFields(edit draft: Draft<Proposal>) {

@@ -15,7 +15,7 @@ pub view WaitNotice(end: Moment) {
 
   if not @is_over {
     <p class="alert" role="status">
-      "The pot or the categories have changed, so this budget can't close until {in_full(end)}, unless every division that was set aside is handed in again or withdrawn."
+      "The pot, the categories or their limits have changed, so this budget can't close until {in_full(end)}, unless every division that was set aside is handed in again or withdrawn."
     </p>
   }
 }
