@@ -4,7 +4,8 @@ import server/two_worlds
 import ../share/proposal { Dollars, Proposal }
 import ./account { joined, signed_in }
 import ./club {
-  add_two_divisions, handing_in, member, open_season, revise, season, standing, withdrawing,
+  add_two_divisions, at_most, handing_in, member, open_season, revise, season, standing,
+  withdrawing,
 }
 import ./main { play }
 import ./people { invited }
@@ -73,6 +74,25 @@ test "even near the deadline, nobody can tell how another member divided the pot
     },
     except: ["POST /_calls/closing/close"],  // The close is meant to publish each range.
   )
+}
+
+test "a treasurer can't learn a member's amount by trying a limit on it" with scenarios {
+  set_time_limit(5m)
+  two_worlds.run(play, worlds => {
+    ((tess, id), ann, bo) = (open_season(), member("ann"), member("bo"))
+    _ = worlds.secretly_either(
+      owner: ann,
+      outsiders: [copy bo, copy tess],
+      () => ann.post_call(handing_in(id, [1000, 0, 0])),
+      () => ann.post_call(handing_in(id, [1, 333, 666])),
+    )
+    for most in [1000, 500] {
+      revise(tess, id, it => { it.limits = [at_most(0, most)] })
+    }
+
+    close_another(tess, [copy tess, ann, bo])
+    delete_another(tess)
+  })
 }
 
 test "a lapsed budget gives away nobody's amounts" with scenarios {

@@ -1,7 +1,7 @@
 #!/usr/bin/env python3
 """Has six members divide the largest pot among the most categories on the built server, with no
 limits and then with limits on each, and compares each plan with one that's worked out here in exact
-fractions."""
+fractions. In the last budget, the limits are loosened many times once the divisions are in."""
 import json
 import os
 import random
@@ -101,15 +101,21 @@ def expected_limited_plan(divisions, limits):
     return rounded([held.get(i, factor * middle) for i, middle in enumerate(middles)])
 
 
-def plan_from(admin, members, divisions, limits):
+def proposal_with(limits):
     categories = [{"id": i, "name": f"Category {i}"} for i in range(CATEGORY_COUNT)]
     entries = [{"category_id": i, "least": least, "most": most} for i, (least, most) in enumerate(limits)]
-    proposal = {"title": "Large", "pot": POT, "categories": categories, "limits": entries}
-    budget_id = admin.call("treasury/open", proposal=proposal)
+    return {"title": "Large", "pot": POT, "categories": categories, "limits": entries}
+
+
+def plan_from(admin, members, divisions, limits, edits=()):
+    budget_id = admin.call("treasury/open", proposal=proposal_with(limits))
     for member, amounts in zip(members, divisions):
         member.call("divisions/hand_in", id=budget_id, revision=1, amounts=amounts)
 
-    admin.call("closing/close", seen={"id": budget_id, "revision": 1, "division_count": len(divisions)})
+    for was, now in zip([limits, *edits], edits):
+        admin.call("treasury/change", id=budget_id, edited={"was": proposal_with(was), "now": proposal_with(now)})
+
+    admin.call("closing/close", seen={"id": budget_id, "revision": 1 + len(edits), "division_count": len(divisions)})
     return admin.call("budgets/one", id=budget_id)["outcome"]["tally"]["plan"]
 
 
@@ -132,6 +138,10 @@ def play(log):
     limits = [(min(given), max(given) if i < 14 else POT) for i, given in enumerate(zip(*divisions))]
     plan = plan_from(admin, members, divisions, limits)
     assert plan == expected_limited_plan(divisions, limits), plan
+
+    edits = [[(least - step, min(most + step, POT)) for least, most in limits] for step in range(1, 101)]
+    plan = plan_from(admin, members, divisions, limits, edits)
+    assert plan == expected_limited_plan(divisions, edits[-1]), plan
 
 
 with tempfile.TemporaryDirectory() as folder:
