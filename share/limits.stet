@@ -97,3 +97,15 @@ pub proof fn any_division_will_do(pot: Pot, all: [Limits], amounts: [Int]) {
   require are_kept(all, amounts) and amounts.sum() == pot
   claim is_divisible(pot, all)
 }
+
+pub spec fn is_division(amounts: [Dollars], pot: Int, all: [Limits]) -> Bool {
+  amounts.size == all.size
+    and amounts.sum() == pot
+    and every i, own in all { own.allows(amounts[i]) }
+}
+
+// Limits that pass `rules_nothing_out` allow any division that the earlier ones did.
+pub proof fn still_a_division(amounts: [Dollars], pot: Pot, earlier: [Limits], later: [Limits]) {
+  require rules_nothing_out(pot, earlier, later) and is_division(amounts, pot, earlier)
+  claim is_division(amounts, pot, later)
+}

@@ -69,12 +69,7 @@ pub fn Proposal.is_overdue(self, now: Moment) -> Bool { @closes_at is some(end) 
 // Whether a division that was written for one still means the same for the other. The order of the
 // categories matters, since it settles ties.
 pub fn Proposal.has_same_pot_and_categories(self, other: Proposal) -> Bool {
-  spec has_same_categories = @categories.size == other.categories.size
-    and every i, category in @categories {
-      category.id == other.categories[i].id and category.name == other.categories[i].name
-    }
-
-  claim result == (@pot == other.pot and has_same_categories)
+  claim result == (@pot == other.pot and @has_same_categories(other))
 
   @pot == other.pot
     and @categories.map(it => it.id) == other.categories.map(it => it.id)
@@ -82,12 +77,19 @@ pub fn Proposal.has_same_pot_and_categories(self, other: Proposal) -> Bool {
 }
 
 pub fn Proposal.asks_the_same(self, other: Proposal) -> Bool {
-  claim result == (@has_same_pot_and_categories(other) and @all_limits() == other.all_limits())
+  claim result
+    == (@pot == other.pot and @has_same_categories(other) and @all_limits() == other.all_limits())
 
   @has_same_pot_and_categories(other) and @all_limits() == other.all_limits()
 }
 
 // ## What the claims mean
+
+pub spec fn Proposal.has_same_categories(self, other: Proposal) -> Bool {
+  @categories.size == other.categories.size and every i, category in @categories {
+    category.id == other.categories[i].id and category.name == other.categories[i].name
+  }
+}
 
 // Whether each category has an amount that's within its limits.
 pub spec fn Proposal.allows(self, amounts: [Dollars]) -> Bool {

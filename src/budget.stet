@@ -70,6 +70,16 @@ pub fn Budget.current_revision(self) -> Revision {
 // The revisions whose divisions would still count after this edit. It goes by their limits and
 // never by anyone's amounts, since a treasurer sees whose division is set aside.
 pub fn Budget.kept_by(self, edited: Proposal) -> List<Revision> {
+  claim every earlier in result {
+    every amounts: List<Dollars> {
+      if limits.is_division(amounts, @proposal.pot, earlier.limits) { edited.allows(amounts) }
+    }
+  } by {
+    if limits.is_division(amounts, @proposal.pot, earlier.limits) {
+      limits.still_a_division(amounts, edited.pot, earlier.limits, edited.all_limits())
+    }
+  }
+
   if not edited.has_same_pot_and_categories(@proposal) { return [] }
   later = edited.all_limits()
   (@kept + [@current_revision()]).filter(

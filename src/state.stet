@@ -184,6 +184,7 @@ pub State is saved_state.Stored {
     if not tx.skips_proof {
       proved require if before.is_valid() { after.is_valid() }
       proved require if before.is_valid() { has_waited }
+      proved require if before.is_valid() { after.revives_nothing_of(before) }
     }
   }
 }
@@ -246,7 +247,7 @@ spec fn State.is_valid(self) -> Bool {
         and division.revision <= current.revision
         and (every earlier in current.kept {
           if earlier.number == division.revision {
-            limits.are_kept(earlier.limits, division.unsealed().map(it => Int(it)))
+            limits.is_division(division.unsealed(), current.proposal.pot, earlier.limits)
           }
         })
         and if current.counts(division) {
@@ -264,6 +265,17 @@ spec fn State.is_valid(self) -> Bool {
           and every earlier in saved.kept { earlier.number < saved.revision }
       }
     }
+}
+
+// No division that was set aside in `before` would count now.
+spec fn State.revives_nothing_of(self, before: State) -> Bool {
+  every key: (Text, Text) {
+    if before.divisions.row(key) is some(division)
+        and before.budgets.row(key.0) is some(earlier)
+        and @budgets.row(key.0) is some(later) {
+      earlier.counts(division) or not later.counts(division)
+    }
+  }
 }
 
 pub proof fn new_state_is_valid() { claim State {}.is_valid() }

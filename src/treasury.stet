@@ -75,6 +75,27 @@ export mutation change(
       and (later.revision == earlier.revision) == result.asks_the_same(earlier.proposal)
   }
 
+  // Nobody's division is touched, and each revision that can be kept is.
+  claim identical(db.divisions, (old db).divisions)
+  claim if succeeds {
+    (old db).budgets.row(id) is some(earlier)
+      and db.budgets.row(id) is some(later)
+      and if result.has_same_pot_and_categories(earlier.proposal) {
+        (if limits.rules_nothing_out(
+          result.pot,
+          earlier.proposal.all_limits(),
+          result.all_limits(),
+        ) {
+          later.accepts(earlier.revision)
+        })
+          and every kept in earlier.kept {
+            if limits.rules_nothing_out(result.pot, kept.limits, result.all_limits()) {
+              later.accepts(kept.number)
+            }
+          }
+      }
+  }
+
   saved = access.budget_to_edit_or_delete(db, treasurer, id, tx.now)
   proposal = edited.over(saved.proposal)
   check_proposal(proposal, tx.now)
