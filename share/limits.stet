@@ -1,6 +1,8 @@
 // The least and the most that a category may get.
 import ./money { dollars }
-import ./proposal { Dollars, Pot }
+import ./proposal { Dollars, Pot, max_categories }
+import ./scaling
+import ./factor
 
 pub data Limits { least: Dollars = 0, most: Dollars? = none }
 
@@ -63,16 +65,29 @@ pub fn can_divide(pot: Pot, all: [Limits]) -> Bool {
     and pot <= (total_of_mosts(all) else pot)
 }
 
-// Whether every division of the pot that's within `earlier` is within `later` too. A limit can get
-// tighter and still rule nothing out, since the pot and the other categories hem its category in.
+// The lowest and the highest amount that any division can give a category. The pot and the other
+// categories' limits may hem it in more than its own do.
+fn reach(pot: Pot, all: [Limits], position: Size) -> (Int, Int) {
+  require position < all.size <= max_categories
+  claim never panics
+  claim terminates
+
+  (least, most): (Int, Int) = (all[position].least, all[position].most else pot)
+  other_leasts = all.sum(it => Int(it.least)) - least
+  other_mosts = all.sum(it => Int(it.most else pot)) - most
+  (max(least, pot - other_mosts), min(most, pot - other_leasts))
+}
+
+// Whether every division of the pot that's within `earlier` is within `later` too.
 pub fn rules_nothing_out(pot: Pot, earlier: [Limits], later: [Limits]) -> Bool {
+  require later.size <= max_categories
+  claim never panics
+  claim terminates
+
   if later.size != earlier.size { return false }
-  (leasts, mosts) = (earlier.sum(it => Int(it.least)), earlier.sum(it => Int(it.most else pot)))
-  for i, own in earlier {
-    most: Int = own.most else pot
-    lowest = max(own.least, pot - (mosts - most))
-    highest = min(most, pot - (leasts - own.least))
-    if not later[i].allows(lowest) or not later[i].allows(highest) { return false }
+  for i, own in later {
+    (lowest, highest) = reach(pot, earlier, i)
+    if not own.allows(lowest) or not own.allows(highest) { return false }
   }
 
   true
@@ -106,6 +121,47 @@ pub spec fn is_division(amounts: [Dollars], pot: Int, all: [Limits]) -> Bool {
 
 // Limits that pass `rules_nothing_out` allow any division that the earlier ones did.
 pub proof fn still_a_division(amounts: [Dollars], pot: Pot, earlier: [Limits], later: [Limits]) {
-  require rules_nothing_out(pot, earlier, later) and is_division(amounts, pot, earlier)
+  require later.size <= max_categories
+    and rules_nothing_out(pot, earlier, later)
+    and is_division(amounts, pot, earlier)
   claim is_division(amounts, pot, later)
+}
+
+// The converse: limits that don't pass do rule out a division, and here is one. Nothing calls this.
+pub fn division_ruled_out(pot: Pot, earlier: [Limits], later: [Limits]) -> List<Int> {
+  proved require 1 <= earlier.size <= max_categories and later.size == earlier.size
+  proved require is_divisible(pot, earlier)
+  proved require not rules_nothing_out(pot, earlier, later)
+  claim never panics
+  claim are_kept(earlier, result) and result.sum() == pot and not are_kept(later, result)
+
+  for i, own in later {
+    invariant every j in 0..i {
+      later[j].allows(reach(pot, earlier, j).0) and later[j].allows(reach(pot, earlier, j).1)
+    }
+
+    (lowest, highest) = reach(pot, earlier, i)
+    if not own.allows(lowest) { return division_giving(pot, earlier, i, lowest) }
+    if not own.allows(highest) { return division_giving(pot, earlier, i, highest) }
+  }
+
+  panic("some category's reach is outside its new limits")
+}
+
+fn division_giving(pot: Pot, all: [Limits], position: Size, amount: Int) -> List<Int> {
+  proved require position < all.size <= max_categories and is_divisible(pot, all)
+  proved require amount == reach(pot, all, position).0 or amount == reach(pot, all, position).1
+  claim never panics
+  claim are_kept(all, result) and result.sum() == pot and result[position] == amount
+
+  prove all.sum(it => Int(it.most else pot)) >= pot
+  proof sum_without(all, position, it => Int(it.least))
+  proof sum_without(all, position, it => Int(it.most else pot))
+  prove all[position].allows(amount) and amount <= pot
+  var pinned: List<Limits> = copy all
+  pinned[position] = Limits { least: Dollars(amount), most: Dollars(amount) }
+  prove pinned.sum(it => Int(it.least)) <= pot
+  prove pinned.sum(it => Int(it.most else pot)) >= pot
+  prove is_divisible(pot, pinned)
+  scaling.scale(pot, all.map(_ => factor.Weight(1)), pinned)
 }
