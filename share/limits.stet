@@ -136,10 +136,6 @@ pub fn division_ruled_out(pot: Pot, earlier: [Limits], later: [Limits]) -> List<
   claim are_kept(earlier, result) and result.sum() == pot and not are_kept(later, result)
 
   for i, own in later {
-    invariant every j in 0..i {
-      later[j].allows(reach(pot, earlier, j).0) and later[j].allows(reach(pot, earlier, j).1)
-    }
-
     (lowest, highest) = reach(pot, earlier, i)
     if not own.allows(lowest) { return division_giving(pot, earlier, i, lowest) }
     if not own.allows(highest) { return division_giving(pot, earlier, i, highest) }

@@ -205,6 +205,11 @@ pub fn change_keeps_secrets(
   proved require look_alike(one, other, viewer) and identical(tx, same_tx)
   claim result
 
+  // Who is set aside depends only on which revision each division is for.
+  prove every key: (Text, Text) {
+    one.divisions.row(key)?.revision == other.divisions.row(key)?.revision
+  }
+
   proof counts_alike(one, other, viewer)
   first = reply(() => treasury.change(staff, edit one, edit tx, id, edited))
   second = reply(() => treasury.change(staff, edit other, edit same_tx, id, edited))

@@ -219,6 +219,17 @@ pub fn State.wait_end(self, id: Str, budget: Budget) -> Moment? {
   revised_at + time_to_answer
 }
 
+// Whether a division that counts toward the earlier budget doesn't count toward the later one.
+pub fn State.loses_a_division(self, id: Str, earlier: Budget, later: Budget) -> Bool {
+  claim result == any member: Text {
+    @divisions.row((id, member)) is some(theirs)
+      and earlier.counts(theirs)
+      and not later.counts(theirs)
+  }
+
+  @divisions_of(id).any(division => earlier.counts(division) and not later.counts(division))
+}
+
 // A budget's divisions, whether or not they count.
 pub fn State.divisions_of(self, id: Str) -> List<Division> {
   claim every division in result {

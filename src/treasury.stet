@@ -107,7 +107,7 @@ export mutation change(
   }
 
   starts_wait = not proposal.has_same_pot_and_categories(saved.proposal)
-    or db.divisions_of(id).any(division => saved.counts(division) and not changed.counts(division))
+    or db.loses_a_division(id, saved, changed)
   if starts_wait { changed.revised_at = tx.now }
 
   if db.wait_end(id, changed) is some(end)
