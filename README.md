@@ -4,7 +4,7 @@ A web app for one club. A treasurer enters a pot and the categories that it can 
 
 A treasurer may give a category a least, a most or a fixed cost. Every division has to keep to those, and a category that scaling would take past one is held there while the others share the rest.
 
-A club needs at least three members, since a budget can't close with fewer than three divisions. If its deadline comes with fewer, it lapses, and a treasurer can open it again. A change of pot, categories or limits sets divisions aside, and gives their members up to 48 hours to hand in again.
+A club needs at least three members, since a budget can't close with fewer than three divisions. If its deadline comes with fewer, it lapses, and a treasurer can open it again. Some edits set divisions aside, and give their members up to 48 hours to hand in again.
 
 Treasurers are otherwise trusted. They may close early, bring a deadline forward, and let people in while a budget is open, so it's up to them to keep each person to one account.
 
@@ -14,24 +14,37 @@ Open http://127.0.0.1:8081 and sign in with those. An admin is a treasurer too, 
 
 `stet run --watch` and the tests need Node 22.15 or later. To check a change, run `stet prove --thorough` and `stet test --thorough --scripts`, which also needs Chromium and Python. After changing a saved type, run `stet accept`.
 
+## Which edits set divisions aside
+| Edit | Divisions that are in |
+|-|-|
+| A new pot, or adding, removing, renaming or reordering a category | All are set aside. |
+| Limits that rule out a division that was allowed, such as a higher least or a lower most | Those that were handed in while it was allowed are set aside, even if their own amounts fit. |
+| Limits that rule nothing out, such as a lower least, a higher most, a limit that's removed, or one that the pot and the other limits already implied | All still count, and their members are mailed that they do. |
+| A new title, note or deadline | All still count. |
+
+So if a most goes from $200 to $2,500 by mistake, and is put right to $250, the divisions from before the mistake still count. One that's set aside never counts again, even if the edit is undone.
+
+Only the limits decide, and never the amounts. A treasurer sees whose division is set aside, and could otherwise find out a member's figures by trying limits on them.
+
 ## What's proved
 - **The arithmetic.** For any divisions, each category gets its true lowest, middle and highest amount, and the plan totals the pot exactly and keeps each category within its limits. It's the middles times one common factor, held at the limits, and middles of zero share equally, within their own limits, whatever the others can't take. Spare dollars go to the largest remainders, one each.
 - **With no limits,** the plan follows the rule from before there were any: plain scaling, or an equal split if every middle is zero.
 - **There's always a plan.** Every saved budget can be divided within its limits, and for such a budget the arithmetic always finishes, and never panics, on any divisions that count. The test of a budget's limits passes any that some division could keep to, unless it gives a category's limits twice.
-- **Handing in.** A division is accepted exactly when it's a member's, is complete, keeps to the limits, and is sent for an open budget's current revision. It's saved as it was sent, and changes nobody else's. A member can withdraw theirs while the budget is open, but only by that division's receipt. That each gets a new receipt is only tested.
-- **A new or edited budget** that's accepted is saved as its treasurer sent it, and changes no other. An edit leaves it open. Handing in, withdrawing and reminding set nobody's division aside.
-- **The close,** whether by a treasurer or at the deadline, does that arithmetic on every current division of that budget, once each, and on no other. A treasurer's close is accepted exactly when the budget is open, has at least three divisions that count, has no wait running, and still has the revision and the count that they saw. A deadline with fewer than three marks the budget as lapsed, and changes nothing else in the tables.
+- **Handing in.** A division is accepted exactly when it's a member's, is complete, keeps to the limits, and is sent for an open budget's current revision, or an earlier one whose divisions still count. It's saved as it was sent, and changes nobody else's. A member can withdraw theirs while the budget is open, but only by that division's receipt. That each gets a new receipt is only tested.
+- **A new or edited budget** that's accepted is saved as its treasurer sent it, and changes no other. An edit leaves it open, and changes nobody's amounts. Handing in, withdrawing and reminding set nobody's division aside.
+- **A change of limits alone** keeps a division counting exactly when the new limits allow every division of the pot that was allowed when it was handed in. If it sets none aside, it doesn't start or move the wait.
+- **The close,** whether by a treasurer or at the deadline, does that arithmetic on every division of that budget that counts, once each, and on no other, with the limits as they are then. A treasurer's close is accepted exactly when the budget is open, has at least three divisions that count, has no wait running, and still has the revision and the count that they saw. A deadline with fewer than three marks the budget as lapsed, and changes nothing else in the tables.
 - **What a member is sent** is every budget and result as it's saved, the true count of divisions, and their own amounts. Someone who hasn't been let in is refused.
 - **Secrecy.** No reply or refusal about a budget depends on the amounts in anyone else's division, even for a treasurer, apart from the result that a close publishes. A close changes nothing in the tables but that result, and nothing else that's done to a budget or a division saves a trace of them where others could read it. src/secrecy.stet proves this of each of today's twelve such queries and mutations.
 - **No change to the saved data breaks these rules,** which are also checked on every change:
   - Only a member hands in or withdraws a division, only their own, and never after the close or the deadline.
   - A budget's pot can be divided within its limits.
   - A division covers every category, keeps to its limits and totals the pot when it's handed in.
-  - A new pot, new categories or new limits make a new revision, and a division that's sent for any other revision is refused.
+  - A new pot, new categories or new limits make a new revision, and a division is saved under the revision that it was checked against. No division outlasts a new pot or new categories.
   - Only a treasurer opens, changes, closes or deletes a budget, apart from the close or lapse at its deadline. A deleted budget's divisions go with it.
-  - A budget can only close with the result of its current divisions. Its plan has a share for each category, within its limits, none negative, and totals the pot.
+  - A budget can only close with the result of the divisions that count. Its plan has a share for each category, within its limits, none negative, and totals the pot.
   - No budget closes with fewer than three divisions that count. One only lapses once its deadline has come, with fewer than three and no result.
-  - No budget closes within 48 hours of its latest change of pot, categories or limits while a division is set aside.
+  - While a division is set aside, no budget closes within 48 hours of its latest new pot, change of categories, or change of limits that set one aside.
   - A closed budget never changes.
 - **A division that counts always divides the pot as it is now, within the limits as they are now,** and one that was set aside never counts again. A new title, note or deadline sets nothing aside.
 - **A newcomer's renames.** Each change of name by someone who's waiting adds one to their count, which never falls or passes five. That they get all five is only tested.
@@ -47,13 +60,13 @@ The compiler checks that only three functions can open a saved division: one for
 
 These are only tested:
 - That a deadline brings the close or the lapse about, even after a restart.
-- That the whole server keeps secrets. Tests play the same scene with different secrets, and compare all that the others are sent. They cover amounts before the close and after a lapse, whose they were after the close, divisions that were set aside, replaced or withdrawn, and whether a newcomer can tell that a budget exists. Another looks for amounts in the mail.
+- That the whole server keeps secrets. Tests play the same scene with different secrets, and compare all that the others are sent. They cover amounts before the close, after a change of limits and after a lapse, whose they were after the close, divisions that were set aside, replaced or withdrawn, and whether a newcomer can tell that a budget exists. Another looks for amounts in the mail.
 - That the page sends a division with the revision that it was written for, and keeps a member's figures. Generated steps in the editor are compared with a plain model.
 - That a newcomer can't fill the server's memory. A test repeats their calls on every route, and counts the stored rows. Only Stet's limits for each network address bound how many accounts strangers can make.
-- That stores from before waits and lapses, and from before limits, still open with their results, and that a form that was half written before limits comes back.
-- That the parts work together. Generated seasons and generated limits are compared with plain models, and the built server is given the largest budget, with limits and without.
+- That stores from before waits and lapses, from before limits, and from before divisions were kept still open with their results, and that a form that was half written before limits comes back.
+- That the parts work together. Generated seasons and generated limits are compared with plain models, and the built server is given the largest budget, with limits and without, and with limits that are loosened a hundred times.
 - Which new or edited budgets are accepted, apart from their limits, and the words of each refusal.
-- Who may see the turnout, accounts and roles, mail, races, crashes, and everything on the page, including the chart, the editor's limits, and which categories the working marks as held.
+- Who may see the turnout, accounts and roles, mail, races, crashes, and everything on the page, including the chart, the edit form's warning, the editor's limits, and which categories the working marks as held.
 
 Divisions aren't hidden from whoever can read the server's files. A result that's made from just three shows every amount that was given, and one from four can give them away too.
 
