@@ -211,6 +211,7 @@ pub fn change_keeps_secrets(
   }
 
   proof counts_alike(one, other, viewer)
+  prove every later: Budget { one.wait_end(id, later) == other.wait_end(id, later) }
   first = reply(() => treasury.change(staff, edit one, edit tx, id, edited))
   second = reply(() => treasury.change(staff, edit other, edit same_tx, id, edited))
   prove identical(first, second)
