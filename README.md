@@ -27,33 +27,34 @@ So if a most goes from $200 to $2,500 by mistake, and is put right to $250, the 
 Only the limits decide, and never the amounts. A treasurer sees whose division is set aside, and could otherwise find out a member's figures by trying limits on them.
 
 ## What's proved
-- **The arithmetic.** For any divisions, each category gets its true lowest, middle and highest amount, and the plan totals the pot exactly and keeps each category within its limits. It's the middles times one common factor, held at the limits, and middles of zero share equally, within their own limits, whatever the others can't take. Spare dollars go to the largest remainders, one each.
-- **With no limits,** the plan follows the rule from before there were any: plain scaling, or an equal split if every middle is zero.
-- **There's always a plan.** Every saved budget can be divided within its limits, and for such a budget the arithmetic always finishes, and never panics, on any divisions that count. The test of a budget's limits passes any that some division could keep to, unless it gives a category's limits twice.
-- **Handing in.** A division is accepted exactly when it's a member's, is complete, keeps to the limits, and is sent for an open budget's current revision, or an earlier one whose divisions still count. It's saved as it was sent, and changes nobody else's. A member can withdraw theirs while the budget is open, but only by that division's receipt. That each gets a new receipt is only tested.
-- **A new or edited budget** that's accepted is saved as its treasurer sent it, and changes no other. An edit leaves it open, and changes nobody's amounts. Handing in, withdrawing and reminding set nobody's division aside.
-- **A change of limits alone** keeps a division counting exactly when the new limits allow every division of the pot that was allowed when it was handed in. If it sets none aside, it doesn't start or move the wait.
-- **The close,** whether by a treasurer or at the deadline, does that arithmetic on every division of that budget that counts, once each, and on no other, with the limits as they are then. A treasurer's close is accepted exactly when the budget is open, has at least three divisions that count, has no wait running, and still has the revision and the count that they saw. A deadline with fewer than three marks the budget as lapsed, and changes nothing else in the tables.
-- **What a member is sent** is every budget and result as it's saved, the true count of divisions, and their own amounts. Someone who hasn't been let in is refused.
-- **Secrecy.** No reply or refusal about a budget depends on the amounts in anyone else's division, even for a treasurer, apart from the result that a close publishes. A close changes nothing in the tables but that result, and nothing else that's done to a budget or a division saves a trace of them where others could read it. src/secrecy.stet proves this of each of today's twelve such queries and mutations.
+These are proved of the server. All that the page shows or sends is only tested. A division *counts* unless an edit has set it aside, and *the wait* is the 48 hours that its member then has to hand in again.
+
+- **The arithmetic.** For any divisions, each category gets its true lowest, middle and highest amount. The plan is the middles times one common factor, with a category held at any limit that it would pass, and it totals the pot exactly. If the others can't take it all, categories with a middle of zero share the rest as equally as their limits allow. Spare dollars go to the largest remainders, one each.
+- **With no limits,** that's plain scaling, or an equal split if every middle is zero.
+- **There's always a plan.** Every saved budget can be divided within its limits, and the arithmetic always finishes, without a panic, on any divisions that count.
+- **Handing in.** A division is accepted exactly when it's a member's, the budget is open, it gives each category an amount within its limits, it totals the pot, and no edit since it was written would have set it aside. It's saved as it was sent, and changes nobody else's.
+- **Withdrawing.** While the budget is open, a member can withdraw their division by sending back the receipt that came with it. That each division gets a new receipt, so that a late withdrawal can't remove a newer one, is only tested.
+- **A new or edited budget,** if it's accepted, is saved as its treasurer sent it, and changes no other. An edit leaves it open, and changes nobody's amounts. That a good one is accepted is only tested.
+- **What sets divisions aside.** A new pot or new categories set them all aside. A change of limits alone keeps a division counting exactly when the new limits allow every division that was allowed when it was handed in. If it sets none aside, it doesn't start or move the wait. A new title, note or deadline sets nothing aside, and nor does handing in, withdrawing or reminding.
+- **A division that counts** always totals the pot and keeps to the limits, as they are now. One that was set aside never counts again.
+- **The close,** by a treasurer or at the deadline, does the arithmetic on each of that budget's divisions that count, once each, and on no other, with the limits as they are then. A deadline with fewer than three only marks the budget as lapsed.
+- **A treasurer's close** is accepted exactly when the budget is open, at least three divisions count, no wait is running, the number that count is what the treasurer saw, and nobody has changed the pot, the categories or the limits since they looked.
+- **What a member is sent** is every budget and result as it's saved, the true number of divisions that count, and their own amounts. Someone who hasn't been let in is refused.
+- **Secrecy.** No reply or refusal about a budget depends on anyone else's amounts, even for a treasurer, and nothing saves a trace of them where others could read it. The one exception is the result, and a close saves nothing else. But a result from just three divisions shows every amount that was given, and one from four can give them away too.
 - **No change to the saved data breaks these rules,** which are also checked on every change:
   - Only a member hands in or withdraws a division, only their own, and never after the close or the deadline.
-  - A budget's pot can be divided within its limits.
-  - A division covers every category, keeps to its limits and totals the pot when it's handed in.
-  - A new pot, new categories or new limits make a new revision, and a division is saved under the revision that it was checked against. No division outlasts a new pot or new categories.
   - Only a treasurer opens, changes, closes or deletes a budget, apart from the close or lapse at its deadline. A deleted budget's divisions go with it.
   - A budget can only close with the result of the divisions that count. Its plan has a share for each category, within its limits, none negative, and totals the pot.
   - No budget closes with fewer than three divisions that count. One only lapses once its deadline has come, with fewer than three and no result.
-  - While a division is set aside, no budget closes within 48 hours of its latest new pot, change of categories, or change of limits that set one aside.
+  - While one of its divisions is set aside, a budget doesn't close within 48 hours of its latest new pot, change of categories, or change of limits that set one aside.
   - A closed budget never changes.
-- **A division that counts always divides the pot as it is now, within the limits as they are now,** and one that was set aside never counts again. A new title, note or deadline sets nothing aside.
-- **A newcomer's renames.** Each change of name by someone who's waiting adds one to their count, which never falls or passes five. That they get all five is only tested.
+- **A newcomer's count of renames** never falls or passes five, and the function that saves a rename adds one to it. That every rename goes through that function, and that they get all five, is only tested.
 
 Where the proofs stop:
 - They take Stet's store on trust, and that sign-in finds the right person and role.
 - They cover this build's changes, starting from an empty store. Rows that another release saved aren't checked again, beyond each plan's total.
 - Apart from the arithmetic, they say nothing of a call that panics, of a save that the disk refuses, or of how long a reply takes.
-- The proofs of secrecy leave out mail, the exports for accounts and people, and the line of `turnout.list` that fetches its data. A new export needs a proof of its own, and a script in test/ fails until it has one or is listed as exempt.
+- Secrecy is proved of today's twelve calls about budgets and divisions, in src/secrecy.stet. That leaves out mail, the calls for accounts and people, and the line that fetches the data for a treasurer's list of who has handed in. A script in test/ fails until a new call has a proof of its own or is listed as exempt.
 
 ## What's only checked or tested
 The compiler checks that only three functions can open a saved division: one for its owner, the close, and the rules above. It doesn't stop code from comparing one with a guess, which is left to the proofs of secrecy. That only a treasurer sets someone else's name is checked on every change, and isn't proved.
@@ -61,14 +62,14 @@ The compiler checks that only three functions can open a saved division: one for
 These are only tested:
 - That a deadline brings the close or the lapse about, even after a restart.
 - That the whole server keeps secrets. Tests play the same scene with different secrets, and compare all that the others are sent. They cover amounts before the close, after a change of limits and after a lapse, whose they were after the close, divisions that were set aside, replaced or withdrawn, and whether a newcomer can tell that a budget exists. Another looks for amounts in the mail.
-- That the page sends a division with the revision that it was written for, and keeps a member's figures. Generated steps in the editor are compared with a plain model.
+- That the page tells the server which version of the budget a division was written for, and keeps a member's figures. Generated steps in the editor are compared with a plain model.
 - That a newcomer can't fill the server's memory. A test repeats their calls on every route, and counts the stored rows. Only Stet's limits for each network address bound how many accounts strangers can make.
 - That stores from before waits and lapses, from before limits, and from before divisions were kept still open with their results, and that a form that was half written before limits comes back.
 - That the parts work together. Generated seasons and generated limits are compared with plain models, and the built server is given the largest budget, with limits and without, and with limits that are loosened a hundred times.
-- Which new or edited budgets are accepted, apart from their limits, and the words of each refusal.
+- Which new or edited budgets are accepted, and the words of each refusal. The check of their limits is proved to pass just those that can be divided and that give no category's limits twice, but not that a budget which passes it is then accepted.
 - Who may see the turnout, accounts and roles, mail, races, crashes, and everything on the page, including the chart, the edit form's warning, the editor's limits, and which categories the working marks as held.
 
-Divisions aren't hidden from whoever can read the server's files. A result that's made from just three shows every amount that was given, and one from four can give them away too.
+Divisions aren't hidden from whoever can read the server's files.
 
 ## The code
 NOTES.md has the rules.
