@@ -1,0 +1,99 @@
+// Someone who has been invited, and hasn't yet accepted.
+import test_tabs { css }
+import server/scenarios { Checkpoint, anonymous, checkpoint, wait }
+import ./account { mailed_code, signed_in }
+import ./closing
+import ./club { add_two_divisions, handing_in, member, season, standing }
+import ./main { play }
+import ./people
+import ./reset
+import ./roles { Role }
+import ./treasury
+
+with scenarios
+
+// Invites Ivy, and returns the code that she's mailed.
+fn invite_ivy(role: Role) -> Text {
+  since = checkpoint()
+  signed_in("admin").send(Server.people.invite("ivy", "ivy@example.com", role))
+  mailed_code("ivy", since)
+}
+
+fn accept(code: Str) {
+  anonymous().send(Server.reset.set_password(code, "a-password"))
+}
+
+// The first line of each mail to them since the checkpoint.
+fn mail_to(name: Str, since: Checkpoint) -> List<Text> {
+  wait(30s)
+  since.outgoing_calls("MAIL {name}@example.com").map(mail => Text(mail.body.lines()[0]))
+}
+
+test "an invitee is in the turnout, but gets no reminder or other mail, even ten days on"
+    with test_tabs {
+  play(() => {
+    (admin, voters) = (signed_in("admin"), ["ann", "bo", "cy"].map(name => member(name)))
+    _ = invite_ivy(:member)
+    since = checkpoint()
+    id = admin.send(Server.treasury.open(season()))
+    expect mail_to("ivy", since).is_empty()
+    for voter in voters + [copy admin] { voter.send(handing_in(id, [500, 300, 200])) }
+
+    (tab, reminding) = (admin.open_tab("/budgets/{id}"), checkpoint())
+    expect tab.is_visible("4 of 5 handed in")
+    expect tab.texts(css(".voters span"))[..2] == ["ivy", "Invited"]
+    tab.click("Remind the others")
+    expect tab.is_visible("There's nobody to remind.")
+    expect not tab.is_visible("Everyone else has handed in.")
+    tab.close()
+    wait(30s)
+    expect reminding.outgoing_calls("MAIL").is_empty()
+
+    admin.send(Server.closing.close(standing(admin, id)))
+    wait(240h)
+    _ = signed_in("admin").send(Server.treasury.open(season()))
+    expect mail_to("ivy", since).is_empty() and mail_to("ann", since).size == 3
+  })
+}
+
+test "someone who accepts late is mailed from then on, but not what they missed" with test_tabs {
+  play(() => {
+    (admin, ann, code) = (signed_in("admin"), member("ann"), invite_ivy(:treasurer))
+    since = checkpoint()
+    _ = admin.send(Server.treasury.open(season(closes_at: Clock.now() + 1h)))
+    wait(61m)
+    expect since.outgoing_calls("MAIL").count(mail => mail.body.contains("lapsed")) == 1
+    expect mail_to("admin", since).size == 1
+    id = admin.send(Server.treasury.open(season()))
+    accept(code)
+    expect mail_to("ivy", since).is_empty()
+
+    ann.send(handing_in(id, [500, 300, 200]))
+    add_two_divisions(id)
+    tab = admin.open_tab("/budgets/{id}")
+    expect tab.texts(css(".voters span"))[..4] == ["Admin", "Not yet", "ivy", "Not yet"]
+    tab.click("Remind the others")
+    expect tab.is_visible("A reminder is on its way to 1 member.")
+    wait(30s)
+    admin.send(Server.closing.close(standing(admin, id)))
+    expect mail_to("ivy", since) == [
+      "2027 season is still open. How would you divide $1,000?",
+      "2027 season has closed. See how the club divided $1,000.",
+    ]
+  })
+}
+
+test "a reminder only says that everyone else has handed in if no invitee is left" with test_tabs {
+  play(() => {
+    (admin, ann) = (signed_in("admin"), member("ann"))
+    id = admin.send(Server.treasury.open(season()))
+    ann.send(handing_in(id, [500, 300, 200]))
+    tab = admin.open_tab("/budgets/{id}")
+    tab.set_network(each(:ok, :hold_streams))  // With that, the turnout on the screen falls behind.
+    has_invitee = each(false, true)
+    if has_invitee { _ = invite_ivy(:member) }
+    tab.click("Remind the others")
+    expect tab.is_visible("There's nobody to remind.") == has_invitee
+    expect tab.is_visible("Everyone else has handed in.") != has_invitee
+  })
+}
