@@ -4,6 +4,7 @@ import json { Json }
 import smtp
 import server/jobs
 import server/mail
+import server/members { Member }
 import server/saved_state { Tx }
 import ../share/money { dollars }
 import ../share/proposal { Proposal }
@@ -85,15 +86,23 @@ fn send(mailer: Mailer, site_url: Href, letter: Letter) {
   member = database.members().get(letter.member_id) else return
   if not turnout.has_a_say(member) { return }
 
-  address =
-    smtp.Address.parse_international(member.name) else fail jobs.give_up(error.other("bad address"))
   (subject, text) = wording(letter.news, budget.proposal)
   link: Href = "{site_url}/budgets/{letter.budget_id}"
+  deliver(mailer, member, subject, "{text}\n\n{link}\n")
+}
+
+// A claim in main.stet has all mail go through this, apart from the codes in account_mail.
+fn deliver(mailer: Mailer, member: Member, subject: Str, text: Str) {
+  // Until an invitation is accepted, its address may be a stranger's.
+  proved require not member.invited and not member.disabled and member.role >= Role.member.rank()
+
+  address =
+    smtp.Address.parse_international(member.name) else fail jobs.give_up(error.other("bad address"))
   message = smtp.Mail {
     sender: smtp.Mailbox { name: "The Middle Budget", address: mailer.sender },
     to: [smtp.Mailbox { name: "", address }],
     subject,
-    text: "{text}\n\n{link}\n",
+    text,
   }
 
   jobs.require_sent(mail.try_send_smtp(mailer.relay, "", message))

@@ -1,11 +1,11 @@
 // Someone who has been invited, and hasn't yet accepted.
 import test_tabs { css }
-import server/scenarios { Checkpoint, anonymous, checkpoint, wait }
+import server/scenarios { Checkpoint, TestClient, anonymous, checkpoint, set_peer, wait }
 import ./account { mailed_code, signed_in }
 import ./closing
-import ./club { add_two_divisions, handing_in, member, season, standing }
+import ./club { add_two_divisions, at_most, handing_in, member, revise, season, standing }
 import ./main { play }
-import ./people
+import ./people { invited }
 import ./reset
 import ./roles { Role }
 import ./treasury
@@ -95,5 +95,70 @@ test "a reminder only says that everyone else has handed in if no invitee is lef
     tab.click("Remind the others")
     expect tab.is_visible("There's nobody to remind.") == has_invitee
     expect tab.is_visible("Everyone else has handed in.") != has_invitee
+  })
+}
+
+// In this order, these bring every kind of mail.
+type Event = opening | reminder | lapse | reopening | looser_limit | new_pot | close
+
+// `voters` hand in just before the edits, so that those have someone to tell.
+fn bring_about(event: Event, admin: TestClient, edit id: Text, voters: [TestClient]) {
+  match event {
+    :opening => id = admin.send(Server.treasury.open(season(closes_at: Clock.now() + 1h)))
+    :reminder => _ = admin.send(Server.treasury.remind(id))
+    :lapse => wait(1h)
+    :reopening => revise(admin, id, it => { it.closes_at = none })
+    :looser_limit | :new_pot => {
+      for voter in voters { voter.send(handing_in(id, [500, 300, 200])) }
+      revise(admin, id, it => if event is :new_pot {
+        it.pot = 60
+      } else {
+        it.limits = [at_most(0, 5000)]
+      })
+    }
+    :close => {
+      for voter in voters + [copy admin] { voter.send(handing_in(id, [10, 20, 30], revision: 3)) }
+      add_two_divisions(id, [10, 20, 30], revision: 3)
+      admin.send(Server.closing.close(standing(admin, id)))
+    }
+  }
+
+  wait(30s)
+}
+
+// Bo has the same role as Ivy, and accepted long ago. The last choice is that she never does.
+test "whatever their role, an invitee gets no mail until they accept, and then what others get" {
+  set_time_limit(5m)
+  play(() => {
+    role = each(Role.member, Role.treasurer, Role.admin)
+    accepts_before = each(0..=Event.all.size)
+    (admin, bo, code) = (signed_in("admin"), invited("bo", role).0, invite_ivy(role))
+    var id = "", voters: List<TestClient> = [bo]
+    for i, event in Event.all {
+      if i == accepts_before {
+        accept(code)
+        voters.push(signed_in("ivy"))
+      }
+
+      since = checkpoint()
+      bring_about(event, admin, edit id, voters)
+      to_bo = mail_to("bo", since)
+      expect to_bo.size == if event is :lapse and role is :member { 0 } else { 1 }
+      expect mail_to("ivy", since) == if i < accepts_before { [] } else { to_bo }
+    }
+  })
+}
+
+test "mail that the relay held up doesn't reach someone who has accepted since" {
+  play(() => {
+    (admin, _, code) = (signed_in("admin"), member("ann"), invite_ivy(:member))
+    since = checkpoint()
+    set_peer("smtp", :down)
+    _ = admin.send(Server.treasury.open(season()))
+    wait(30s)
+    accept(code)
+    set_peer("smtp", :ok)
+    wait(20m)
+    expect mail_to("ann", since).size == 1 and mail_to("ivy", since).is_empty()
   })
 }

@@ -9,9 +9,12 @@ import server/compression
 import server/config
 import server/earlier_pages
 import server/http
+import server/mail
 import server/private_rows
 import server/saved_state
 import ./access
+import ./account_mail
+import ./announcements
 import ./closing
 import ./people
 import ./routes
@@ -25,6 +28,13 @@ claim never uses private_rows.Private.read_for_index
 
 // Otherwise a query could settle a copy of the data, and show the result early.
 claim never uses closing.settle except [closing.close, closing.close_overdue]
+
+// Any mail but a code to join or to choose a password has to meet the rule in `deliver`.
+claim never uses mail.try_send_smtp except [
+  announcements.deliver,
+  account_mail.send_codes,
+  account_mail.send_links,
+]
 
 fn main() {
   system.private_file_modes()  // so that this machine's other users can't read what it saves
