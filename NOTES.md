@@ -10,6 +10,7 @@ Who may see and do what:
 - A member sees every budget, how many divisions are in, their own division, and each result.
 - A treasurer is a member who can also open, change, close and delete a budget, see who has handed in a division, and let in, invite or disable members.
 - An admin is a treasurer who can also give out roles.
+- No mail about a budget goes to an address whose invitation hasn't been accepted, whatever its role.
 - Someone who's waiting to be let in may change their name five times in all, and no other call of theirs keeps adding to what the server holds. Members aren't limited.
 
 Limits:
@@ -76,6 +77,7 @@ Results:
 - Members are mailed when a budget opens, when their division is set aside, and when it closes, unless they did that themselves. Someone whose division is still set aside is mailed again whenever the wait starts again. A treasurer can mail a reminder to those who haven't handed in, at most once an hour for each budget.
 - A member whose division still counts after a change of limits gets one mail that says so, unless they made the edit.
 - Each treasurer, including each admin, is mailed once for each lapse. When a budget opens again, the other members with no division that counts are mailed as at an opening. If that edit sets their division aside, they're mailed about that too.
+- Once an invitation is accepted, its member is mailed like any other, but not what they missed. Until then the turnout lists them as "Invited" and counts them in its total, and a reminder doesn't count them. If only they are left, it says that there's nobody to remind.
 - Saving a name as it already is doesn't count toward a newcomer's five changes.
 - If one treasurer lets a newcomer in and another turns them away, the first to reach the server stands.
 - A new budget's form starts from the newest budget's categories and their limits. A category only has fields for limits if it has some, or once a treasurer asks for them. Removing a category removes its limits. A half-written budget or edit stays on its device, for that account alone, until it's saved or canceled.

@@ -48,6 +48,7 @@ These are proved of the server. All that the page shows or sends is only tested.
   - No budget closes with fewer than three divisions that count. One only lapses once its deadline has come, with fewer than three and no result.
   - While one of its divisions is set aside, a budget doesn't close within 48 hours of its latest new pot, change of categories, or change of limits that set one aside.
   - A closed budget never changes.
+- **Mail about a budget** is only sent to a member who has accepted their invitation, has been let in and isn't disabled. That those members do get it, and get nothing from before they accepted, is only tested.
 - **A newcomer's count of renames** never falls or passes five, and the function that saves a rename adds one to it. That every rename goes through that function, and that they get all five, is only tested.
 
 Where the proofs stop:
@@ -67,7 +68,7 @@ These are only tested:
 - That stores from before waits and lapses, from before limits, and from before divisions were kept still open with their results, and that a form that was half written before limits comes back.
 - That the parts work together. Generated seasons and generated limits are compared with plain models, and the built server is given the largest budget, with limits and without, and with limits that are loosened a hundred times.
 - Which new or edited budgets are accepted, and the words of each refusal. The check of their limits is proved to pass just those that can be divided and that give no category's limits twice, but not that a budget which passes it is then accepted.
-- Who may see the turnout, accounts and roles, mail, races, crashes, and everything on the page, including the chart, the edit form's warning, the editor's limits, and which categories the working marks as held.
+- Who may see the turnout, accounts and roles, the rest of the mail, races, crashes, and everything on the page, including the chart, the edit form's warning, the editor's limits, and which categories the working marks as held.
 
 Divisions aren't hidden from whoever can read the server's files.
 

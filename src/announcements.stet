@@ -41,7 +41,7 @@ Letters is jobs.Queue {
 // Queues a mail to each member whom the news concerns, apart from whoever made it. Returns how many
 // that is.
 pub fn announce(db: State, edit tx: Tx, budget_id: Str, news: News) -> ignorable Int {
-  audience = if news is :lapsed { treasurers(tx) } else { others_with_a_say(tx) }
+  audience = if news is :lapsed { treasurers(tx) } else { others_to_mail(tx) }
   told = audience.filter(member_id => {
     budget_to_tell_of(db, Letter { news, budget_id, member_id }) is not none
   })
@@ -53,16 +53,19 @@ pub fn announce(db: State, edit tx: Tx, budget_id: Str, news: News) -> ignorable
   told.size
 }
 
-// The ids of the club's members, apart from whoever is making this change.
-pub fn others_with_a_say(tx: Tx) -> List<Text> {
+// Until an invitation is accepted, its address may be a stranger's.
+fn gets_mail(member: Member) -> Bool { turnout.has_a_say(member) and not member.invited }
+
+// The ids of the members who get mail, apart from whoever is making this change.
+pub fn others_to_mail(tx: Tx) -> List<Text> {
   tx.members.list().items
-    .filter(member => member.id != tx.user_id and turnout.has_a_say(member))
+    .filter(member => member.id != tx.user_id and gets_mail(member))
     .map(member => member.id)
 }
 
 fn treasurers(tx: Tx) -> List<Text> {
   tx.members.list().items
-    .filter(member => member.role >= Role.treasurer.rank() and turnout.has_a_say(member))
+    .filter(member => member.role >= Role.treasurer.rank() and gets_mail(member))
     .map(member => member.id)
 }
 
@@ -84,7 +87,7 @@ pub fn send_queued() {
 fn send(mailer: Mailer, site_url: Href, letter: Letter) {
   budget = budget_to_tell_of(database.state(), letter) else return
   member = database.members().get(letter.member_id) else return
-  if not turnout.has_a_say(member) { return }
+  if not gets_mail(member) { return }
 
   (subject, text) = wording(letter.news, budget.proposal)
   link: Href = "{site_url}/budgets/{letter.budget_id}"
@@ -93,7 +96,6 @@ fn send(mailer: Mailer, site_url: Href, letter: Letter) {
 
 // A claim in main.stet has all mail go through this, apart from the codes in account_mail.
 fn deliver(mailer: Mailer, member: Member, subject: Str, text: Str) {
-  // Until an invitation is accepted, its address may be a stranger's.
   proved require not member.invited and not member.disabled and member.role >= Role.member.rank()
 
   address =

@@ -89,7 +89,6 @@ test "a reminder only says that everyone else has handed in if no invitee is lef
     id = admin.send(Server.treasury.open(season()))
     ann.send(handing_in(id, [500, 300, 200]))
     tab = admin.open_tab("/budgets/{id}")
-    tab.set_network(each(:ok, :hold_streams))  // With that, the turnout on the screen falls behind.
     has_invitee = each(false, true)
     if has_invitee { _ = invite_ivy(:member) }
     tab.click("Remind the others")

@@ -123,11 +123,11 @@ export mutation change(
   proposal
 }
 
-// Mails the members who have no division in, and returns how many they are.
+// Mails the members who have no division in, apart from invitees, and returns how many they are.
 export mutation remind(treasurer: Staff, edit db: State, edit tx: Tx, id: Text) -> Int {
   claim if succeeds {
     (old db).budgets.row(id) is some(found)
-      and result == announcements.others_with_a_say(old tx).count(member_id => {
+      and result == announcements.others_to_mail(old tx).count(member_id => {
         if (old db).divisions.row((id, member_id)) is some(theirs) {
           not found.counts(theirs)
         } else {

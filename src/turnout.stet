@@ -7,7 +7,7 @@ import ./budget { Budget }
 import ./roles { Role }
 import ./state { database, State }
 
-pub type Progress = set_aside | not_yet | handed_in
+pub type Progress = set_aside | not_yet | invited | handed_in
 
 pub data Voter { key id: Text, name: Text, progress: Progress }
 
@@ -26,7 +26,7 @@ pub fn voters(treasurer: Staff, db: State, everyone: [Member], id: Str) -> List<
 }
 
 fn as_voter(db: State, id: Str, budget: Budget, member: Member) -> Voter? {
-  progress = progress_of(db, id, budget, member.id)
+  progress = if member.invited { Progress.invited } else { progress_of(db, id, budget, member.id) }
   if not has_a_say(member) and progress is not :handed_in { return none }
   Voter { id: member.id, name: account.name_of(db, member.id), progress }
 }

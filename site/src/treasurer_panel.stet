@@ -21,7 +21,12 @@ pub view TreasurerPanel(budget: ShownBudget) {
 
   fn remind() {
     reminded = await Server.treasury.remind(budget.id)
-    if reminded == 0 { return toasts.show("Everyone else has handed in.") }
+    if reminded == 0 {
+      has_invitee = (await Server.turnout.list(budget.id)).any(it => it.progress is :invited)
+      if has_invitee { return toasts.show("There's nobody to remind.") }
+      return toasts.show("Everyone else has handed in.")
+    }
+
     toasts.show(
       "A reminder is on its way to {reminded.with_noun("member", "members")}.",
       kind: :success,
@@ -90,6 +95,7 @@ view Turnout(voters: List<Voter>) {
         match voter.progress {
           :set_aside => <span class="status warning">"Set aside"</span>
           :not_yet => <span class="status">"Not yet"</span>
+          :invited => <span class="status">"Invited"</span>
           :handed_in => <span class="status success">"In"</span>
         }
       </li>
