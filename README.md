@@ -63,7 +63,7 @@ The compiler checks that only three functions can open a saved division: one for
 These are only tested:
 - That a deadline brings the close or the lapse about, even after a restart.
 - That the whole server keeps secrets. Tests play the same scene with different secrets, and compare all that the others are sent. They cover amounts before the close, after a change of limits and after a lapse, whose they were after the close, divisions that were set aside, replaced or withdrawn, and whether a newcomer can tell that a budget exists. Another looks for amounts in the mail.
-- That the page tells the server which version of the budget a division was written for, and keeps a member's figures. Generated steps in the editor are compared with a plain model.
+- That the page tells the server which version of the budget a division was written for, and keeps a member's figures. Generated steps in the editor are compared with a plain model, and withdrawals are tried on slow and lossy connections.
 - That a newcomer can't fill the server's memory. A test repeats their calls on every route, and counts the stored rows. Only Stet's limits for each network address bound how many accounts strangers can make.
 - That stores from before waits and lapses, from before limits, and from before divisions were kept still open with their results, and that a form that was half written before limits comes back.
 - That the parts work together. Generated seasons and generated limits are compared with plain models, and the built server is given the largest budget, with limits and without, and with limits that are loosened a hundred times.

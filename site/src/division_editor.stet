@@ -20,8 +20,15 @@ data Typed { texts: Map<Int, Text> = Map(), revision: Int? = none }
 
 Typed is Json
 
+// A division that this tab has asked to withdraw. It's stored before the request is sent, since the
+// reply may never come. It isn't a draft yet, since the division may stay in.
+data Withdrawal { receipt: Text, amounts: Map<Int, Int>, revision: Int }
+
+Withdrawal is Json
+
 pub view DivisionEditor(budget: ShownBudget) {
   live typed = storage.slot("division-{budget.id}", Typed {}, area: :session)
+  live withdrawal = storage.slot<Withdrawal?>("withdrawal-{budget.id}", none, area: :session)
 
   // If the budget changes under the figures, this stays behind until a refusal has said so.
   var written_for = @typed.value.revision else budget.revision
@@ -77,10 +84,40 @@ pub view DivisionEditor(budget: ShownBudget) {
 
   fn withdraw() {
     mine = budget.mine else panic("only a division that's in can be withdrawn")
+    var sent = Withdrawal {
+      receipt: mine.receipt,
+      amounts: Map(),
+      revision: if mine.is_counted { budget.revision } else { @written_for },
+    }
+
+    for i, id in mine.category_ids { sent.amounts[id] = mine.amounts[i] }
+    @withdrawal.set(sent)
 
     // allow(unchecked-edit): Only this member can have replaced it, so they know of any that's shown.
     await Server.divisions.withdraw(budget.id, Seen.of(mine.receipt))
-    keep(@texts)  // In this handler, `budget` still has the division.
+    keep_withdrawn(sent)
+  }
+
+  // Anything that has been typed stays as it is.
+  fn keep_withdrawn(withdrawn: Withdrawal) {
+    var draft = copy @typed.value
+    for id, amount in withdrawn.amounts {
+      if not draft.texts.has(id) { draft.texts[id] = "{amount}" }
+    }
+
+    @written_for = draft.revision else withdrawn.revision
+    draft.revision = @written_for
+    @typed.set(draft)
+  }
+
+  // With no reply, the budget still shows what became of the division: it's in, gone or replaced.
+  task follow_withdrawal {
+    restart on budget.mine?.receipt
+
+    sent = copy @withdrawal.value else return
+    if budget.mine?.receipt == sent.receipt { return }
+    if budget.mine is none { keep_withdrawn(sent) }
+    @withdrawal.set(none)
   }
 
   <form class="card" aria-label="Your division" data-never-store="" on.submit={await hand_in()}>
