@@ -42,6 +42,7 @@ Closing:
 
 - No budget closes, by a treasurer or at its deadline, with fewer than three divisions that count. If its deadline comes with fewer, it lapses.
 - While a division is still set aside, no budget closes within 48 hours of its latest new pot, change of categories, or change of limits that set a division aside. No other edit starts, lengthens or ends that wait. An edit that would leave the deadline before its end is refused, and changes nothing.
+- If that edit would itself start the wait, or start it again, its refusal suggests a deadline. The same edit with that deadline is never refused for the wait, if it's saved within the hour.
 - A lapsed budget has no result, and keeps its divisions. Nobody can hand in, withdraw, remind or close. A treasurer can delete it, or open it again by an edit that gives it a future deadline or none.
 
 Results:
@@ -70,7 +71,8 @@ Results:
 - A range whose ends are equal gives its figure once.
 - A new title, note or deadline sets nothing aside, and mails nobody unless it opens a lapsed budget again.
 - Treasurers may close early, bring a deadline forward, and let people in while a budget is open. They're warned before a close with just three divisions.
-- A budget's screen says while it has fewer than three divisions. It and each refusal say when a wait ends, in the reader's time zone, rounded up to the second. A deadline may be exactly at the wait's end.
+- A budget's screen says while it has fewer than three divisions. It and each refusal say when a wait that's already running ends, in the reader's time zone, rounded up to the second. A deadline may be exactly at the wait's end.
+- A refused edit that would start the wait, or start it again, is told instead that the 48 hours run from when it's saved. The suggested deadline is 49 hours after that try, rounded up to a whole minute, in the reader's time zone. If that falls in the second pass of an hour that their clocks repeat, which the form can't take, it's the end of that hour.
 - A member can withdraw a division that's set aside. One that a disabled member left keeps the wait going for its full 48 hours.
 - A budget that closed before three were needed keeps its result. A change of pot or categories from before there were waits starts none.
 - A division still counts if its member is later disabled, so a treasurer can't strike one out that way.

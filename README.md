@@ -36,6 +36,7 @@ These are proved of the server. All that the page shows or sends is only tested.
 - **Withdrawing.** While the budget is open, a member can withdraw their division by sending back the receipt that came with it. That each division gets a new receipt, so that a late withdrawal can't remove a newer one, is only tested.
 - **A new or edited budget,** if it's accepted, is saved as its treasurer sent it, and changes no other. An edit leaves it open, and changes nobody's amounts. That a good one is accepted is only tested.
 - **What sets divisions aside.** A new pot or new categories set them all aside. A change of limits alone keeps a division counting exactly when the new limits allow every division that was allowed when it was handed in. If it sets none aside, it doesn't start or move the wait. A new title, note or deadline sets nothing aside, and nor does handing in, withdrawing or reminding.
+- **A suggested deadline** is worked out to leave the full 48 hours after any save within the hour. That a refusal names it, and that the edit is then accepted, is only tested.
 - **A division that counts** always totals the pot and keeps to the limits, as they are now. One that was set aside never counts again.
 - **The close,** by a treasurer or at the deadline, does the arithmetic on each of that budget's divisions that count, once each, and on no other, with the limits as they are then. A deadline with fewer than three only marks the budget as lapsed.
 - **A treasurer's close** is accepted exactly when the budget is open, at least three divisions count, no wait is running, the number that count is what the treasurer saw, and nobody has changed the pot, the categories or the limits since they looked.

@@ -175,7 +175,7 @@ fn Club.take_step(self, edit model: Model, step: Step) {
         it.pot += 5
       } else {
         it.limits = [at_most(2, 5)]
-      }) fails e and e.message.contains("can't close")
+      }) fails e and e.message.contains("The 48 hours run from when the edit is saved")
     }
     :switch_pot | :switch_limits => {
       if model.starts_wait(step) { model.revised_day = model.day }
@@ -197,7 +197,7 @@ fn Club.take_step(self, edit model: Model, step: Step) {
       deadline = just_before(model.day + days, @began)
       if model.has_set_aside() and model.day + days <= model.revised_day + 2 {
         expect revise(@tess, @id, it => { it.closes_at = deadline }) fails e
-          and e.message.contains("can't close")
+          and e.message.contains("can't close until")
         return
       }
 

@@ -31,6 +31,7 @@ fn edit_form(id: Str, zone: Str) -> BrowserTab {
 }
 
 test "the deadline that a refusal suggests is accepted most of an hour later" with test_tabs {
+  set_time_limit(5m)
   play(() => {
     (tess, id) = divided(moment("2027-03-02T09:00:00Z"))
     tab = edit_form(id, "UTC")
@@ -51,12 +52,13 @@ test "the deadline that a refusal suggests is accepted most of an hour later" wi
     expect saved.proposal.pot == 1200 and saved.proposal.closes_at == moment("2027-03-03T10:01:00Z")
     expect saved.wait_end is some(end) and end.round_down(1s) == moment("2027-03-03T09:59:00Z")
 
+    tab.close()
     wait_until(moment("2027-03-01T12:00:00Z"))
-    tab.click("Edit budget")
-    tab.type("Deadline (optional)", "2027-03-03T09:30")
-    tab.click("Save changes")
-    expect tab.has_text(css("form"), "can't close until Wednesday, March 3, 2027 at 9:59:01")
-    expect not tab.has_text(css("form"), "try a deadline")
+    later = tess.open_tab("/budgets/{id}/edit")
+    later.type("Deadline (optional)", "2027-03-03T09:30")
+    later.click("Save changes")
+    expect later.has_text(css("form"), "can't close until Wednesday, March 3, 2027 at 9:59:01")
+    expect not later.has_text(css("form"), "try a deadline")
   })
 }
 

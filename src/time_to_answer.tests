@@ -90,7 +90,7 @@ test "an edit that would leave the deadline inside the wait is refused, and chan
     wait_until(ten_on(1) - 31s)
     (before, since) = (ann.send(Server.budgets.one(id)), checkpoint())
     expect revise(tess, id, it => { it.pot = 1200 }) fails e
-      and e.message.contains("can't close until 2027-03-03T09:59:29")
+      and e.message.contains("try a deadline of 2027-03-03T11:00:00")
     wait(30s)
     expect ann.send(Server.budgets.one(id)) == before and since.outgoing_calls("MAIL").is_empty()
 

@@ -8,7 +8,7 @@ import ../share/money { dollars }
 import ../share/proposal { Categories, Category, LimitEntry, Proposal }
 import ./access
 import ./announcements { announce }
-import ./budget { Budget }
+import ./budget { Budget, time_to_answer }
 import ./state { State }
 
 pub data Suggestion { categories: Categories, limits: List<LimitEntry> = [] }
@@ -113,7 +113,13 @@ export mutation change(
   if db.wait_end(id, changed) is some(end)
       and proposal.closes_at is some(deadline)
       and deadline < end {
-    fail calls.invalid(closing_terms.too_soon(end), field: "closes_at")
+    reason = if starts_wait {
+      closing_terms.too_soon_after_edit(suggested_deadline(tx.now))
+    } else {
+      closing_terms.too_soon(end)
+    }
+
+    fail calls.invalid(reason, field: "closes_at")
   }
 
   db.budgets.put(id, changed)
@@ -121,6 +127,15 @@ export mutation change(
   if is_revision { announce(db, edit tx, id, :kept) }
   if saved.is_lapsed { announce(db, edit tx, id, :reopened) }
   proposal
+}
+
+// The spare hour is for saving the edit again, and the form only takes whole minutes.
+fn suggested_deadline(tried_at: Moment) -> Moment {
+  claim every saved_at: Moment {
+    if saved_at <= tried_at + 1h { saved_at + 48h <= result }
+  }
+
+  (tried_at + time_to_answer + 1h).round_up(1m)
 }
 
 // Mails the members who have no division in, apart from invitees, and returns how many they are.
