@@ -85,5 +85,6 @@ Results:
 - If one treasurer lets a newcomer in and another turns them away, the first to reach the server stands.
 - A new budget's form starts from the newest budget's categories and their limits. A category only has fields for limits if it has some, or once a treasurer asks for them. Removing a category removes its limits. A half-written budget or edit stays on its device, for that account alone, until it's saved or canceled.
 - A division that hasn't been handed in, or has been withdrawn, is kept in its browser tab, until that's closed or its member signs out. If an edit meanwhile would have set it aside, it's refused once, so that its member checks it.
+- That refusal, and the result's note on a division that wasn't counted, say that the pot, the categories or their limits changed, whichever it was.
 - A withdrawal that's refused, or never arrives, leaves the editor showing the division that's in. So does one with no reply, if a newer division comes from another device before the tab learns that it went through.
 - A close or a deletion is refused if the limits have changed since its treasurer looked, even if every division was kept.

@@ -80,7 +80,9 @@ test "a division that was set aside isn't charted" with scenarios, test_tabs {
     wait(48h)
     tess.send(Server.closing.close(standing(tess, id)))
     tab = ann.open_tab("/budgets/{id}")
-    expect tab.is_visible("Your division was written for an earlier pot, so it wasn't counted.")
+    expect tab.is_visible(
+      "The pot, the categories or their limits changed after you handed in your division, so it wasn't counted."
+    )
     expect tab.texts(css(".plan .figure")) == ["$10", "$20", "$30"] and tab.count(css(".own")) == 0
   })
 }

@@ -42,7 +42,7 @@ export mutation hand_in(
   if not budget.accepts(revision.value) {
     revision.check_unchanged(
       budget.revision,
-      "Your division was written for an earlier pot or other categories. The budget has changed since, so check your amounts and hand them in again.",
+      "The pot, the categories or their limits have changed, so check your amounts and hand them in again.",
     )
   }
 

@@ -73,9 +73,9 @@ test "a division for an earlier pot is refused, even once the pot is back at tha
     ((tess, id), ann) = (open_season(), member("ann"))
     late = handing_in(id, [500, 300, 200])
     revise(tess, id, it => { it.pot = 1200 })
-    expect ann.send(late) fails e and e.message.contains("written for an earlier pot")
+    expect ann.send(late) fails e and e.message.contains("have changed, so check your amounts")
     revise(tess, id, it => { it.pot = 1000 })
-    expect ann.send(late) fails e and e.message.contains("written for an earlier pot")
+    expect ann.send(late) fails e and e.message.contains("have changed, so check your amounts")
     ann.send(handing_in(id, [500, 300, 200], revision: 3))
   })
 }
@@ -176,7 +176,8 @@ test "a category that's renamed under a member's hands stops their first press" 
     revise(tess, id, it => { it.categories[0].name = "Cruises" })
     expect becomes_true(30s, () => tab.is_visible("Cruises"))
     tab.click("Hand in")
-    expect saved_amounts(ann, id).is_empty() and tab.has_text(css("body"), "has changed since")
+    expect saved_amounts(ann, id).is_empty()
+      and tab.has_text(css("body"), "have changed, so check your amounts")
     tab.click("Hand in")
     expect saved_amounts(ann, id) == [500, 300, 200]
   })
@@ -192,7 +193,7 @@ test "a draft is refused if its categories changed while its member was away" wi
     tab.visit("/budgets/{id}")
     tab.click("Hand in")
     expect saved_amounts(ann, id).is_empty()
-    expect tab.has_text(css("body"), "written for an earlier pot")
+    expect tab.has_text(css("body"), "have changed, so check your amounts")
     tab.click("Hand in")
     expect saved_amounts(ann, id) == [500, 300, 200]
   })

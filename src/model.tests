@@ -151,7 +151,7 @@ fn Club.take_step(self, edit model: Model, step: Step) {
       stale = handing_in(@id, [model.pot, 0, 0], model.stale_revision)
       ending = if model.is_closed { "has closed" } else { "lapsed" }
       expect @members[Int(person)].send(stale) fails e
-        and e.message.contains(if model.is_open() { "an earlier pot" } else { ending })
+        and e.message.contains(if model.is_open() { "check your amounts" } else { ending })
     }
     :withdraw(person) => {
       reply = @members[Int(person)].post_call(withdrawing(@members[Int(person)], @id))

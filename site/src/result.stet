@@ -36,7 +36,7 @@ pub view ClosedBudget(budget: ShownBudget, outcome: Outcome) {
         if not @mine.is_empty() {
           "It spends {percent(overlap(outcome.tally.plan, @mine), @pot)} of the pot just as you would have."
         } else if budget.mine is not none {
-          "Your division was written for an earlier pot, so it wasn't counted."
+          "The pot, the categories or their limits changed after you handed in your division, so it wasn't counted."
         } else {
           "You didn't hand in a division."
         }
