@@ -65,7 +65,7 @@ Results:
 - The working always marks a fixed cost as held. Any other category whose share lands exactly on a limit, without passing it, isn't marked.
 - A division with an amount outside its limits is refused, naming the first such category and its limit.
 - The editor starts each category that has no figure at its least, and fills in a fixed cost whatever the member had there. Any other figure outside its limits stays, is marked, and stops Hand in.
-- A slider runs from its category's least to its most, and "Give it the rest" stops at those too. "Scale to fit the pot" and "Split equally" follow the plan's rule, with the member's figures or with equal ones as the middles.
+- A slider's ends give exactly its category's least, and the smaller of its most and the pot. "Give it the rest" stops at the limits too. "Scale to fit the pot" and "Split equally" follow the plan's rule, with the member's figures or with equal ones as the middles.
 - The edit form warns of a new pot, a change of categories, or limits that rule out a division that's allowed now. It does so even if there's none to set aside yet, since one may come in before the edit is saved.
 - If a limit is loosened and then tightened again, who is set aside shows a treasurer who handed in between the two edits.
 - A range whose ends are equal gives its figure once.

@@ -298,20 +298,34 @@ view AmountRow(
   </div>
 }
 
-// Its ends are rounded outward to a step, so that dragging can reach limits that aren't round.
+// Its ends are rounded outward to a step, so that dragging can reach amounts that aren't round.
 view Slider(name: Str, amount: Int, pot: Pot, own: Limits, on.slide: Int) {
   live highest = own.nearest_to(pot)
   live step = slider_step(@highest - own.least)
+  live first_stop = own.least / @step * @step
+  live last_stop = @highest.ceil_div(@step) * @step
 
+  // A thumb that's at an end can't be moved there, so an amount that's only near one is kept off it.
+  live thumb = if amount <= own.least {
+    @first_stop
+  } else if amount >= @highest {
+    @last_stop
+  } else {
+    amount.clamp(@first_stop + @step, @last_stop - @step)
+  }
+
+  // The keys have handlers for an amount that's beyond an end, whose thumb doesn't move.
   <input
     type="range"
     aria-label="{name} slider"
     aria-valuetext={dollars(amount)}
-    min={own.least / @step * @step}
-    max={if own.most == @highest { @highest.ceil_div(@step) * @step } else { pot }}
+    min={@first_stop}
+    max={@last_stop}
     step={@step}
-    value={amount}
-    on.input={on.slide(own.nearest_to(value))}
+    value={@thumb}
+    on.input={on.slide(value.clamp(own.least, @highest))}
+    on.keydown.home={on.slide(own.least)}
+    on.keydown.end={on.slide(@highest)}
   />
 }
 
