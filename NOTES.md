@@ -1,8 +1,5 @@
 # Notes
 
-## Open question
-Should a tighter limit keep the divisions that happen to be within it? For now it doesn't, because that would break the rule that nobody sees anything of another member's amounts. A treasurer sees whose division is set aside, so lowering a most from $200 to $150 would show who gave more than $150, and a few such edits would give the exact figures. Hiding the names wouldn't do, since the count and the wait tell too. So only the limits decide, as "Edits" below says.
-
 ## Rules that always hold
 Who may see and do what:
 
@@ -34,7 +31,7 @@ Divisions:
 Edits:
 
 - A new pot sets aside every division that's in. So does adding, removing, renaming or reordering a category.
-- Any other change of limits keeps a division counting exactly if the new limits allow every division of the pot that was allowed when it was handed in. Otherwise it's set aside, even if its own amounts are within them. What an edit does never depends on anyone's amounts.
+- Any other change of limits keeps a division counting exactly if the new limits allow every division of the pot that was allowed when it was handed in. Otherwise it's set aside, even if its own amounts are within them. What an edit does never depends on anyone's amounts, since secrecy comes first.
 - Every division that counts totals the pot, and is within the limits as they are now.
 - An edit never changes anyone's amounts, and a division that was set aside never counts again, even if the budget goes back to what it was.
 
@@ -75,7 +72,7 @@ Results:
 - A refused edit that would start the wait, or start it again, is told instead that the 48 hours run from when it's saved. The suggested deadline is 49 hours after that try, rounded up to a whole minute, in the reader's time zone. If that falls in the second pass of an hour that their clocks repeat, which the form can't take, it's the end of that hour.
 - A member can withdraw a division that's set aside. One that a disabled member left keeps the wait going for its full 48 hours.
 - A budget that closed before three were needed keeps its result. A change of pot or categories from before there were waits starts none.
-- A division still counts if its member is later disabled, so a treasurer can't strike one out that way.
+- A division still counts if its member is later disabled, so disabling alone doesn't strike one out.
 - If a member hands in from two devices, the division that reaches the server last is the one that counts. A withdrawal is refused if they've handed in again since they saw it.
 - Members are mailed when a budget opens, when their division is set aside, and when it closes, unless they did that themselves. Someone whose division is still set aside is mailed again whenever the wait starts again. A treasurer can mail a reminder to those who haven't handed in, at most once an hour for each budget.
 - A member whose division still counts after a change of limits gets one mail that says so, unless they made the edit.

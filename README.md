@@ -6,7 +6,9 @@ A treasurer may give a category a least, a most or a fixed cost. Every division 
 
 A club needs at least three members, since a budget can't close with fewer than three divisions. If its deadline comes with fewer, it lapses, and a treasurer can open it again. Some edits set divisions aside, and give their members up to 48 hours to hand in again.
 
-Treasurers are otherwise trusted. They may close early, bring a deadline forward, and let people in while a budget is open, so it's up to them to keep each person to one account.
+Treasurers are otherwise trusted. They may close early, bring a deadline forward, and let people in while a budget is open, so it's up to them to keep each person to one account. That trust also allows two things:
+- Loosening a limit and closing at once can move the plan far. The divisions still count, so there's no wait, and members have no time to answer.
+- Disabling a member before an edit that sets divisions aside leaves that member out, since they can't hand in again.
 
     ADMIN_EMAIL=you@example.com ADMIN_PASSWORD=a-long-password stet run --watch
 
