@@ -61,7 +61,7 @@ Where the proofs stop:
 - Secrecy is proved of today's twelve calls about budgets and divisions, in src/secrecy.stet. That leaves out mail, the calls for accounts and people, and the line that fetches the data for a treasurer's list of who has handed in. A script in test/ fails until a new call has a proof of its own or is listed as exempt.
 
 ## What's only checked or tested
-The compiler checks that only three functions can open a saved division: one for its owner, the close, and the rules above. It doesn't stop code from comparing one with a guess, which is left to the proofs of secrecy. That only a treasurer sets someone else's name is checked on every change, and isn't proved.
+The compiler checks that only three functions can open a saved division: one for its owner, the close, and the rules above. It doesn't stop code from comparing one with a guess, which is left to the proofs of secrecy. It also checks that the library call which sends the mail is only used for codes to join or to choose a password, and by the one function that the proof about mail covers. That only a treasurer sets someone else's name is checked on every change, and isn't proved.
 
 These are only tested:
 - That a deadline brings the close or the lapse about, even after a restart.

@@ -113,13 +113,7 @@ export mutation change(
   if db.wait_end(id, changed) is some(end)
       and proposal.closes_at is some(deadline)
       and deadline < end {
-    reason = if starts_wait {
-      closing_terms.too_soon_after_edit(suggested_deadline(tx.now))
-    } else {
-      closing_terms.too_soon(end)
-    }
-
-    fail calls.invalid(reason, field: "closes_at")
+    fail calls.invalid(too_soon(end, starts_wait, tx.now), field: "closes_at")
   }
 
   db.budgets.put(id, changed)
@@ -127,6 +121,12 @@ export mutation change(
   if is_revision { announce(db, edit tx, id, :kept) }
   if saved.is_lapsed { announce(db, edit tx, id, :reopened) }
   proposal
+}
+
+// A wait that a refused edit would have started moves with each try, so its end is no use to name.
+fn too_soon(wait_end: Moment, starts_wait: Bool, now: Moment) -> Text {
+  if not starts_wait { return closing_terms.too_soon(wait_end) }
+  closing_terms.too_soon_after_edit(suggested_deadline(now))
 }
 
 // The spare hour is for saving the edit again, and the form only takes whole minutes.

@@ -84,14 +84,13 @@ pub view DivisionEditor(budget: ShownBudget) {
 
   fn withdraw() {
     mine = budget.mine else panic("only a division that's in can be withdrawn")
-    var sent = Withdrawal {
+    sent = Withdrawal {
       receipt: mine.receipt,
-      amounts: Map(),
+      amounts: amounts_by_id(mine),
       revision: if mine.is_counted { budget.revision } else { @written_for },
     }
 
-    for i, id in mine.category_ids { sent.amounts[id] = mine.amounts[i] }
-    @withdrawal.set(sent)
+    @withdrawal.set(copy sent)
 
     // allow(unchecked-edit): Only this member can have replaced it, so they know of any that's shown.
     await Server.divisions.withdraw(budget.id, Seen.of(mine.receipt))
@@ -173,6 +172,12 @@ pub view DivisionEditor(budget: ShownBudget) {
       <button class="primary" disabled={not @is_complete or @is_saved}>"Hand in"</button>
     </div>
   </form>
+}
+
+fn amounts_by_id(division: OwnDivision) -> Map<Int, Int> {
+  var amounts = Map<Int, Int>()
+  for i, id in division.category_ids { amounts[id] = division.amounts[i] }
+  amounts
 }
 
 fn figure_for(category_id: Int, own: Limits, typed: Typed, mine: OwnDivision?) -> Text {
@@ -305,7 +310,8 @@ view Slider(name: Str, amount: Int, pot: Pot, own: Limits, on.slide: Int) {
   live first_stop = own.least / @step * @step
   live last_stop = @highest.ceil_div(@step) * @step
 
-  // A thumb that's at an end can't be moved there, so an amount that's only near one is kept off it.
+  // A thumb that's at an end can't be moved there, so an amount that's only near one is kept off
+  // it.
   live thumb = if amount <= own.least {
     @first_stop
   } else if amount >= @highest {

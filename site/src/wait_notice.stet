@@ -42,5 +42,6 @@ fn as_deadline(suggestion: Moment) -> Text {
 // What a form makes of the date and time that the reader's clocks show at this moment.
 fn as_entered(at: Moment) -> Moment {
   shown = at + (locale.utc_offset(at) else panic("a browser knows its own zone"))
-  locale.moment_at(time.date(shown), time.time_of_day(shown)) else panic("a browser knows its own zone")
+  locale.moment_at(time.date(shown), time.time_of_day(shown))
+    else panic("a browser knows its own zone")
 }
