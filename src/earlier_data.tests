@@ -6,7 +6,7 @@ import ./account { mailed_code, signed_in }
 import ./budgets
 import ./closing
 import ./club { add_two_divisions, handing_in, member, revise, standing }
-import ./main { play }
+import ./main { play_with_files }
 import ./reset
 
 with scenarios
@@ -26,7 +26,7 @@ pub fn play_on_store(contents: [[u8]], title: Str, scene: fn(TestClient, Str)) {
     ("data/state.1", contents[1]),
     ("data/state.end", contents[2]),
   ]
-  play(files: files, () => {
+  play_with_files(files, () => {
     // A scene's quick hashes can't match the real one that's saved.
     since = checkpoint()
     anonymous().send(Server.reset.send_link("admin@example.com"))

@@ -3,8 +3,12 @@ import server/scenarios
 import ./account { joined }                                // so that stet eval has it
 import ./club { handing_in, member, open_season, revise }  // and these
 
-// Starts the server and runs a scene. Put any settings that the server needs here, as in "LIMIT=5".
-pub fn play(scene: fn(), files: [(Str, [u8])] = []) {
+// Starts the server and runs a scene. stet eval plays its lines through this, but only so long as
+// the scene is all that it takes.
+pub fn play(scene: fn()) { play_with_files([], scene) }
+
+// Put any settings that the server needs here, as in "LIMIT=5".
+pub fn play_with_files(files: [(Str, [u8])], scene: fn()) {
   settings: [Str] = [
     "ADMIN_EMAIL=admin@example.com",
     "ADMIN_PASSWORD=a-password",
