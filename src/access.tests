@@ -4,8 +4,8 @@ import server/two_worlds
 import ../share/proposal { Dollars, Proposal }
 import ./account { joined, signed_in }
 import ./club {
-  add_two_divisions, at_most, handing_in, member, open_season, revise, season, standing,
-  withdrawing,
+  add_two_divisions, at_most, close_budget, delete_budget, handing_in, member, open_season, revise,
+  season, standing, withdrawing,
 }
 import ./main { play }
 import ./people { invited }
@@ -170,7 +170,7 @@ test "after the close, nobody can tell whose amounts were whose" with scenarios 
     )
     for outsider in [copy cy, copy tess] { outsider.send(withdrawing(outsider, id)) }
     add_two_divisions(id)
-    tess.send(Server.closing.close(standing(tess, id)))
+    close_budget(tess, id)
     delete_another(tess)
   })
 }
@@ -179,12 +179,12 @@ test "after the close, nobody can tell whose amounts were whose" with scenarios 
 fn close_another(tess: TestClient, voters: [TestClient]) {
   id = tess.send(Server.treasury.open(season()))
   for voter in voters { voter.send(handing_in(id, [500, 300, 200])) }
-  tess.send(Server.closing.close(standing(tess, id)))
+  close_budget(tess, id)
 }
 
 fn delete_another(tess: TestClient) {
   id = tess.send(Server.treasury.open(season()))
-  tess.send(Server.closing.delete(standing(tess, id)))
+  delete_budget(tess, id)
 }
 
 // List what a lower role may use after `except`, so that a route that's added later is refused too.

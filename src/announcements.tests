@@ -1,9 +1,9 @@
 import test_tabs
 import server/scenarios { Checkpoint, checkpoint, kill, last_as_reply, start, wait }
 import ./account { joined }
-import ./closing
 import ./club {
-  add_two_divisions, at_most, handing_in, member, open_season, revise, season, standing, treasurer,
+  add_two_divisions, at_most, close_budget, handing_in, member, open_season, revise, season,
+  treasurer,
 }
 import ./main { play }
 import ./treasury
@@ -36,7 +36,7 @@ test "members hear when a budget opens, when their division is set aside, and wh
 
     ann.send(handing_in(id, [10, 20, 30], revision: 2))
     add_two_divisions(id, [10, 20, 30], revision: 2)
-    tess.send(Server.closing.close(standing(tess, id)))
+    close_budget(tess, id)
     expect mail_to("bo", changing).contains("Spring has closed.") and mail_to("mal", opening) == ""
   })
 }
@@ -146,7 +146,7 @@ test "no mail has a member's amounts in it" {
     set_aside = mail_to("ann", since)
     ann.send(handing_in(id, [123_456_789, 876_543_210, 0], revision: 4))
     add_two_divisions(id, [123_456_789, 876_543_210, 0], revision: 4)
-    tess.send(Server.closing.close(standing(tess, id)))
+    close_budget(tess, id)
     closed = mail_to("bo", since)
 
     expect reminder.contains("still open")

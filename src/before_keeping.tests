@@ -3,8 +3,7 @@
 // 0, 100 aside, and three members have handed in since.
 import server/scenarios
 import ./budgets
-import ./closing
-import ./club { revise, standing }
+import ./club { close_budget, revise }
 import ./earlier_data { play_on_store }
 
 with scenarios
@@ -19,7 +18,7 @@ test "an earlier release's divisions count as they did, and one that it set asid
       revise(admin, id, it => { it.limits = [] })
     }
 
-    admin.send(Server.closing.close(standing(admin, id)))
+    close_budget(admin, id)
     shown = admin.send(Server.budgets.one(id))
     expect shown.division_count == 3 and shown.mine?.is_counted == false
     expect shown.outcome?.tally.plan == [545, 182, 273]

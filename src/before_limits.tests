@@ -4,8 +4,7 @@
 import test_tabs { BrowserTab, css }
 import server/scenarios { TestClient }
 import ./budgets
-import ./closing
-import ./club { at_most, open_limited, open_season, standing }
+import ./club { at_most, close_budget, open_limited, open_season }
 import ./earlier_data { play_on_store }
 import ./main { play }
 
@@ -42,7 +41,7 @@ test "the divisions of a budget that was open before limits still count after a 
 
     expect not tab.has_text(css("form"), "will be set aside")
     tab.click("Save changes")
-    admin.send(Server.closing.close(standing(admin, id)))
+    close_budget(admin, id)
     shown = admin.send(Server.budgets.one(id))
     expect shown.proposal.title == "Spring" and shown.outcome?.tally.plan == [556, 333, 111]
   })

@@ -2,9 +2,8 @@ import test_tabs { BrowserTab, css }
 import server/scenarios { TestClient, anonymous, becomes_true, wait }
 import ../share/proposal { Category }
 import ./account { signed_in }
-import ./closing
 import ./club {
-  add_two_divisions, handing_in, member, open_season, revise, season, standing, treasurer,
+  add_two_divisions, close_budget, handing_in, member, open_season, revise, season, treasurer,
 }
 import ./main { play }
 import ./treasury
@@ -33,7 +32,7 @@ test "at the close, a member's screen turns into a chart of the plan, their divi
     (tess, id) = open_season()
     ann = divided(id, [[800, 100, 100], [200, 300, 500], [500, 450, 50], [401, 300, 299]])
     tab = ann.open_tab("/budgets/{id}")
-    tess.send(Server.closing.close(standing(tess, id)))
+    close_budget(tess, id)
     expect becomes_true(30s, () => tab.is_visible("The club's plan"))
 
     // The middles are 450.50, 300 and 199.50. Scaled from 950, that's 474.21, 315.79 and 210.
@@ -61,7 +60,7 @@ test "an equal split is explained, even to someone with no division" with scenar
   play(() => {
     (tess, id) = open_season()
     _ = divided(id, [[0, 0, 1000], [0, 1000, 0], [1000, 0, 0]])
-    tess.send(Server.closing.close(standing(tess, id)))
+    close_budget(tess, id)
     tab = tess.open_tab("/budgets/{id}")
     expect tab.is_visible("Every category's middle amount was $0, so the pot is split equally.")
     expect tab.texts(css(".plan .figure")) == ["$334", "$333", "$333"]
@@ -78,7 +77,7 @@ test "a division that was set aside isn't charted" with scenarios, test_tabs {
     tess.send(handing_in(id, [10, 20, 30], revision: 2))
     add_two_divisions(id, [10, 20, 30], revision: 2)
     wait(48h)
-    tess.send(Server.closing.close(standing(tess, id)))
+    close_budget(tess, id)
     tab = ann.open_tab("/budgets/{id}")
     expect tab.is_visible(
       "The pot, the categories or their limits changed after you handed in your division, so it wasn't counted."
@@ -91,7 +90,7 @@ test "a member can check the arithmetic, and download the plan" with scenarios, 
   play(() => {
     (tess, id) = open_season()
     ann = divided(id, [[800, 100, 100], [200, 300, 500], [500, 450, 50], [401, 300, 299]])
-    tess.send(Server.closing.close(standing(tess, id)))
+    close_budget(tess, id)
     tab = ann.open_tab("/budgets/{id}")
     expect tab.has_text(css(".summary"), "come to $950, so they're scaled up to $1,000.")
     expect tab.has_text(css(".summary"), "leaves $1 spare")
@@ -113,7 +112,7 @@ test "the first screen shows where a member stands with each budget" with scenar
     ann.send(handing_in(closed, [500, 300, 200]))
     tess.send(handing_in(closed, [500, 300, 200]))
     add_two_divisions(closed, [700, 300, 0])
-    tess.send(Server.closing.close(standing(tess, closed)))
+    close_budget(tess, closed)
     (changed, answered) =
       (tess.send(Server.treasury.open(season())), tess.send(Server.treasury.open(season(30))))
     ann.send(handing_in(changed, [500, 300, 200]))
@@ -140,7 +139,7 @@ test "middles that come to more than the pot are scaled down" with scenarios, te
   play(() => {
     (tess, id) = open_season()
     ann = divided(id, [[600, 400, 0], [600, 0, 400], [0, 500, 500]])
-    tess.send(Server.closing.close(standing(tess, id)))
+    close_budget(tess, id)
     tab = ann.open_tab("/budgets/{id}")
     expect tab.has_text(css(".summary"), "come to $1,400, so they're scaled down to $1,000.")
     expect tab.has_text(css(".summary"), "leaves $2 spare")
@@ -155,7 +154,7 @@ test "the chart has room for a share that's above every answer" with scenarios, 
     tess = treasurer()
     id = tess.send(Server.treasury.open(asked))
     ann = divided(id, [[500, 500, 0, 0], [500, 0, 500, 0], [500, 0, 0, 500]])
-    tess.send(Server.closing.close(standing(tess, id)))
+    close_budget(tess, id)
     tab = ann.open_tab("/budgets/{id}")
     expect tab.texts(css(".plan .figure")) == ["$1,000", "$0", "$0", "$0"]
     expect tab.texts(css(".axis span")) == ["$0", "$500", "$1,000"]
@@ -176,7 +175,7 @@ test "every amount that a picture gives is also written out" with scenarios, tes
   play(() => {
     (tess, id) = open_season()
     ann = divided(id, [[800, 110, 90], [200, 300, 500], [500, 450, 50], [401, 300, 299]])
-    tess.send(Server.closing.close(standing(tess, id)))
+    close_budget(tess, id)
     address: Text = each("/", "/budgets/{id}", "/method")
     tab = ann.open_tab(address)
     for rest in tab.screen().split('$').list()[1..] {

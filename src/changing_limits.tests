@@ -5,7 +5,9 @@ import server/scenarios { Checkpoint, TestClient, checkpoint, kill, start, wait 
 import ../share/proposal { Dollars, LimitEntry }
 import ./budgets { ShownBudget }
 import ./closing
-import ./club { at_least, at_most, between, handing_in, member, open_limited, revise, standing }
+import ./club {
+  at_least, at_most, between, close_budget, handing_in, member, open_limited, revise, standing,
+}
 import ./divisions { enter }
 import ./main { play }
 
@@ -42,8 +44,6 @@ fn Club.own_divisions(self) -> List<budgets.OwnDivision?> {
 
 fn Club.counting(self) -> List<Bool> { @own_divisions().map(mine => mine?.is_counted == true) }
 
-fn Club.close(self) { @tess.send(Server.closing.close(standing(@tess, @id))) }
-
 test "after a higher most, the divisions are as they were, and a close is accepted at once" {
   play(() => {
     scene = divided()
@@ -52,7 +52,7 @@ test "after a higher most, the divisions are as they were, and a close is accept
     kill()
     start([])
     expect scene.own_divisions() == before and scene.shown().division_count == 3
-    scene.close()
+    close_budget(scene.tess, scene.id)
     tally = scene.shown().outcome?.tally else panic("it has closed")
     expect tally.spreads.map(it => it.twice_middle) == [1200, 400, 600]
     expect tally.plan == [545, 182, 273]
@@ -95,7 +95,7 @@ test "the plan follows the limits as they are at the close" {
     before = standing(tess, id)
     revise(tess, id, it => { it.limits = [between(0, 399, 700)] })
     expect tess.send(Server.closing.close(before)) fails e and e.code == "changed_elsewhere"
-    tess.send(Server.closing.close(standing(tess, id)))
+    close_budget(tess, id)
     expect tess.send(Server.budgets.one(id)).outcome?.tally.plan == [700, 100, 100, 100]
   })
 }

@@ -3,7 +3,10 @@ import test_tabs { css }
 import server/scenarios { TestClient, kill, start, stored_rows, wait }
 import ../share/tally { Spread }
 import ./budgets
-import ./club { add_two_divisions, handing_in, member, open_season, revise, standing, withdrawing }
+import ./club {
+  add_two_divisions, close_budget, closing_of, delete_budget, handing_in, member, open_season,
+  revise, standing, withdrawing,
+}
 import ./main { play }
 import ./people
 import ./treasury
@@ -27,7 +30,7 @@ test "a close counts the latest divisions of this budget, and no others" {
     bo.send(handing_in(id, [200, 300, 500], revision: 2))
     tess.send(handing_in(id, [500, 450, 50], revision: 2))
     wait(48h)
-    tess.send(Server.closing.close(standing(tess, id)))
+    close_budget(tess, id)
 
     outcome = outcome_of(cy, id)
     expect outcome.division_count == 3 and outcome.tally.plan == [556, 333, 111]
@@ -60,11 +63,11 @@ test "a member can't close or delete a budget, and nor can a treasurer whose scr
     ann.send(handing_in(id, [500, 300, 200]))
     expect tess.send(Server.closing.close(behind)) fails e and e.code == "changed_elsewhere"
     expect tess.send(Server.closing.delete(behind)) fails e and e.code == "changed_elsewhere"
-    expect ann.send(Server.closing.close(standing(ann, id))) fails e and e.kind is :forbidden
-    expect ann.send(Server.closing.delete(standing(ann, id))) fails e and e.kind is :forbidden
+    expect close_budget(ann, id) fails e and e.kind is :forbidden
+    expect delete_budget(ann, id) fails e and e.kind is :forbidden
 
     expect stored_rows("divisions").size == 1
-    tess.send(Server.closing.delete(standing(tess, id)))
+    delete_budget(tess, id)
     expect stored_rows("divisions").is_empty()
     expect ann.send(handing_in(id, [500, 300, 200])) fails e and e.kind is :not_found
   })
@@ -76,8 +79,7 @@ test "a treasurer can't set everyone's division aside and close at once" {
     for name in ["ann", "bo", "cy", "di"] { member(name).send(handing_in(id, [500, 300, 200])) }
     revise(tess, id, it => { it.categories[0].name = "Trips " })
     tess.send(handing_in(id, [0, 0, 1000], revision: 2))
-    expect tess.send(Server.closing.close(standing(tess, id))) fails e
-      and e.message.contains("can't close until")
+    expect close_budget(tess, id) fails e and e.message.contains("can't close until")
     expect tess.send(Server.budgets.one(id)).outcome is none
   })
 }
@@ -140,7 +142,7 @@ test "a division still counts once its member has been disabled" {
     tess.send(handing_in(id, [500, 300, 200]))
     add_two_divisions(id, [700, 300, 0])
     tess.send(Server.people.set_disabled(ann_id, true))
-    tess.send(Server.closing.close(standing(tess, id)))
+    close_budget(tess, id)
     expect outcome_of(tess, id).tally.plan == [600, 300, 100]
   })
 }
@@ -156,7 +158,7 @@ test "a close that meets a crash or a failing disk is saved whole, or not at all
       tess.send(Server.people.set_disabled(people.id_of(tess, name), true))
     }
 
-    call = Server.closing.close(standing(tess, id))
+    call = closing_of(tess, id)
     reply = simulate(() => tess.post_call(call))
     shown = tess.send(Server.budgets.one(id))
     expect shown.mine?.amounts == [500, 300, 200]
@@ -195,10 +197,7 @@ test "a division that races with the close is either counted or refused" {
     // Ann's division decides between these two.
     tess.send(handing_in(id, [500, 300, 200]))
     member("bo").send(handing_in(id, [0, 0, 1000]))
-    racers = [
-      (copy ann, handing_in(id, [0, 0, 1000])),
-      (copy tess, Server.closing.close(standing(tess, id))),
-    ]
+    racers = [(copy ann, handing_in(id, [0, 0, 1000])), (copy tess, closing_of(tess, id))]
     first = each(0, 1)
     replies = simulate(only: [], () => tasks.map_index(2, i => {
       (caller, call) = racers[(first + i) % 2]

@@ -80,3 +80,14 @@ pub fn standing(reader: TestClient, id: Str) -> Seen<Standing> {
   shown = reader.send(Server.budgets.one(id))
   Seen.of(Standing { id, revision: shown.revision, division_count: shown.division_count })
 }
+
+// A close of the budget as they see it now, for a scene that sends it later or reads the reply.
+pub fn closing_of(tess: TestClient, id: Str) -> ExportCall<()> {
+  Server.closing.close(standing(tess, id))
+}
+
+pub fn close_budget(tess: TestClient, id: Str) { tess.send(closing_of(tess, id)) }
+
+pub fn delete_budget(tess: TestClient, id: Str) {
+  tess.send(Server.closing.delete(standing(tess, id)))
+}

@@ -4,8 +4,7 @@ import test_tabs { css }
 import server/scenarios { TestClient, anonymous, checkpoint }
 import ./account { mailed_code, signed_in }
 import ./budgets
-import ./closing
-import ./club { add_two_divisions, handing_in, member, revise, standing }
+import ./club { add_two_divisions, close_budget, delete_budget, handing_in, member, revise }
 import ./main { play_with_files }
 import ./reset
 
@@ -43,18 +42,17 @@ test "a budget that closed with one division keeps its result, and can't be edit
   play_on_earlier_data("Closed with one", (admin, id) => {
     expect admin.open_tab("/budgets/{id}").texts(css(".plan .figure")) == ["$500", "$300", "$200"]
     expect revise(admin, id, it => { it.pot = 5 }) fails e and e.message.contains("has closed")
-    expect admin.send(Server.closing.delete(standing(admin, id))) fails e
-      and e.message.contains("has closed")
+    expect delete_budget(admin, id) fails e and e.message.contains("has closed")
   })
 }
 
 test "a budget that was already open needs three divisions, and has no wait for an earlier change" {
   play_on_earlier_data("Open", (admin, id) => {
     add_two_divisions(id, revision: 2)
-    expect admin.send(Server.closing.close(standing(admin, id))) fails e
+    expect close_budget(admin, id) fails e
       and e.message.starts_with("A budget needs at least three")
     member("ann").send(handing_in(id, [500, 300, 200], revision: 2))
-    admin.send(Server.closing.close(standing(admin, id)))
+    close_budget(admin, id)
     expect admin.send(Server.budgets.one(id)).mine?.is_counted == false
   })
 }

@@ -3,10 +3,8 @@ import test_tabs { BrowserTab, css }
 import server/scenarios { becomes_true }
 import ../share/proposal { Category }
 import ./budgets
-import ./closing
 import ./club {
-  add_two_divisions, at_least, at_most, between, handing_in, member, open_limited, open_season,
-  revise, standing,
+  at_least, at_most, between, close_budget, handing_in, member, open_limited, open_season, revise,
 }
 import ./divisions { enter, entered }
 import ./main { play }
@@ -115,7 +113,7 @@ test "a division that a new limit set aside is marked, and can be scaled to fit"
       tab.click("Hand in")
     }
 
-    tess.send(Server.closing.close(standing(tess, id)))
+    close_budget(tess, id)
     expect tess.send(Server.budgets.one(id)).outcome?.tally.plan == [400, 360, 240]
   })
 }

@@ -2,8 +2,7 @@
 import test_tabs { css }
 import server/scenarios { Checkpoint, TestClient, anonymous, checkpoint, set_peer, wait }
 import ./account { mailed_code, signed_in }
-import ./closing
-import ./club { add_two_divisions, at_most, handing_in, member, revise, season, standing }
+import ./club { add_two_divisions, at_most, close_budget, handing_in, member, revise, season }
 import ./main { play }
 import ./people { invited }
 import ./reset
@@ -49,7 +48,7 @@ test "an invitee is in the turnout, but gets no reminder or other mail, even ten
     wait(30s)
     expect reminding.outgoing_calls("MAIL").is_empty()
 
-    admin.send(Server.closing.close(standing(admin, id)))
+    close_budget(admin, id)
     wait(240h)
     _ = signed_in("admin").send(Server.treasury.open(season()))
     expect mail_to("ivy", since).is_empty() and mail_to("ann", since).size == 3
@@ -75,7 +74,7 @@ test "someone who accepts late is mailed from then on, but not what they missed"
     tab.click("Remind the others")
     expect tab.is_visible("A reminder is on its way to 1 member.")
     wait(30s)
-    admin.send(Server.closing.close(standing(admin, id)))
+    close_budget(admin, id)
     expect mail_to("ivy", since) == [
       "2027 season is still open. How would you divide $1,000?",
       "2027 season has closed. See how the club divided $1,000.",
@@ -118,7 +117,7 @@ fn bring_about(event: Event, admin: TestClient, edit id: Text, voters: [TestClie
     :close => {
       for voter in voters + [copy admin] { voter.send(handing_in(id, [10, 20, 30], revision: 3)) }
       add_two_divisions(id, [10, 20, 30], revision: 3)
-      admin.send(Server.closing.close(standing(admin, id)))
+      close_budget(admin, id)
     }
   }
 

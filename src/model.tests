@@ -5,9 +5,8 @@ import ../share/limits { Limits }
 import ../share/proposal { Dollars, LimitEntry, Pot }
 import ../share/scaling { plain_shares }
 import ./budgets
-import ./closing
 import ./club {
-  at_least, at_most, handing_in, member, revise, season, standing, treasurer, withdrawing,
+  at_least, at_most, closing_of, handing_in, member, revise, season, treasurer, withdrawing,
 }
 import ./main { play }
 import ./treasury
@@ -207,7 +206,7 @@ fn Club.take_step(self, edit model: Model, step: Step) {
     :close => {
       is_waiting = model.has_set_aside() and model.day < model.revised_day + 2
       model.is_closed = model.counted.size >= 3 and not is_waiting
-      reply = @tess.post_call(Server.closing.close(standing(@tess, @id)))
+      reply = @tess.post_call(closing_of(@tess, @id))
       expect (reply.status() == 200) == model.is_closed and reply.status() < 500
     }
     :pass_day => model.pass(1)

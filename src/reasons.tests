@@ -3,9 +3,8 @@ import test_tabs { BrowserTab, css }
 import server/scenarios { wait }
 import ../share/proposal { Category, Dollars, Proposal }
 import ./budgets
-import ./closing
 import ./club {
-  add_two_divisions, at_least, at_most, handing_in, member, open_limited, revise, standing,
+  add_two_divisions, at_least, at_most, close_budget, handing_in, member, open_limited, revise,
 }
 import ./divisions { enter }
 import ./main { play }
@@ -36,7 +35,7 @@ test "after a lower most or a new name, the refusal and the result don't blame a
     tess.send(handing_in(id, [600, 100, 300], revision: 2))
     add_two_divisions(id, [600, 100, 300], revision: 2)
     wait(49h)
-    tess.send(Server.closing.close(standing(tess, id)))
+    close_budget(tess, id)
     expect ann.open_tab("/budgets/{id}").is_visible(not_counted)
   })
 }
@@ -82,7 +81,7 @@ test "whatever the edit, a member gets the same reasons, and only hears of a new
     tess.send(handing_in(id, all_to_trips, revision: 2))
     add_two_divisions(id, all_to_trips, revision: 2)
     wait(49h)
-    tess.send(Server.closing.close(standing(tess, id)))
+    close_budget(tess, id)
     result = ann.open_tab("/budgets/{id}")
     expect result.is_visible(not_counted) and not says_pot_changed(result)
   })

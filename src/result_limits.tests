@@ -2,8 +2,7 @@
 import test_tabs { BrowserTab, css }
 import server/scenarios
 import ../share/proposal { Dollars, LimitEntry, Pot }
-import ./closing
-import ./club { at_least, at_most, between, handing_in, member, open_limited, standing }
+import ./club { at_least, at_most, between, close_budget, handing_in, member, open_limited }
 import ./main { play }
 
 with scenarios, test_tabs
@@ -19,7 +18,7 @@ fn result_of(
   (tess, id) =
     open_limited(entries, names: names[..divisions[0].size], pot: Pot(divisions[0].sum()))
   for i, amounts in divisions { member("member{i}").send(handing_in(id, amounts)) }
-  tess.send(Server.closing.close(standing(tess, id)))
+  close_budget(tess, id)
   tess.open_tab("/budgets/{id}")
 }
 

@@ -5,8 +5,7 @@ import time
 import server/scenarios { TestClient, checkpoint, kill, start, wait }
 import ./account { sign_in_by_form }
 import ./budgets
-import ./closing
-import ./club { handing_in, member, open_season, revise, standing, withdrawing }
+import ./club { close_budget, handing_in, member, open_season, revise, withdrawing }
 import ./main { play }
 
 with scenarios
@@ -30,17 +29,16 @@ fn waiting_for_di() -> (TestClient, TestClient, Text) {
   (tess, copy voters[3], id)
 }
 
-fn close(tess: TestClient, id: Str) { tess.send(Server.closing.close(standing(tess, id))) }
-
 test "a close waits 48 hours for a division that's set aside, even across a restart" {
   play(() => {
     (tess, di, id) = waiting_for_di()
     kill()
     start([])
     wait_until(ten_on(3) - 1m)
-    expect close(tess, id) fails e and e.message.contains("can't close until 2027-03-03T10:00:00")
+    expect close_budget(tess, id) fails e
+      and e.message.contains("can't close until 2027-03-03T10:00:00")
     wait_until(ten_on(3) + 1s)
-    close(tess, id)
+    close_budget(tess, id)
     outcome = di.send(Server.budgets.one(id)).outcome
     expect outcome?.division_count == 3 and outcome?.tally.plan == [500, 300, 200]
   })
@@ -52,7 +50,7 @@ test "the wait ends as soon as no division is left set aside" {
     wait(1h)
     di.send(each(handing_in(id, [500, 300, 200], revision: 2), withdrawing(di, id)))
     wait(1m)
-    close(tess, id)
+    close_budget(tess, id)
   })
 }
 
@@ -65,7 +63,7 @@ test "a change before any division is in starts no wait" {
       member(name).send(handing_in(id, [600, 400, 200], revision: 2))
     }
 
-    close(tess, id)
+    close_budget(tess, id)
   })
 }
 
@@ -77,9 +75,9 @@ test "a second change starts the wait again, and a new title or note doesn't" {
     revise(tess, id, it => { (it.title, it.categories[0].note) = ("Spring", "By train") })
     wait(30s)
     expect since.outgoing_calls("MAIL").is_empty()
-    expect close(tess, id) fails e and e.message.contains("until 2027-03-03T10:00")
+    expect close_budget(tess, id) fails e and e.message.contains("until 2027-03-03T10:00")
     revise(tess, id, it => { it.pot = 1200 })
-    expect close(tess, id) fails e and e.message.contains("until 2027-03-04T10:00")
+    expect close_budget(tess, id) fails e and e.message.contains("until 2027-03-04T10:00")
   })
 }
 
@@ -168,7 +166,7 @@ test "a member can withdraw a division that's set aside, which ends the wait" wi
     tab = di.open_tab("/budgets/{id}")
     tab.click("Withdraw my division")
     expect tab.value("Travel in dollars") == "500" and tab.count(css(".alert")) == 0
-    close(tess, id)
+    close_budget(tess, id)
   })
 }
 

@@ -3,8 +3,9 @@ import tasks
 import test_tabs { css }
 import server/scenarios { TestClient, kill, start, stored_rows, wait }
 import ./budgets
-import ./closing
-import ./club { handing_in, member, open_season, revise, standing, withdrawing }
+import ./club {
+  close_budget, closing_of, delete_budget, handing_in, member, open_season, revise, withdrawing,
+}
 import ./main { play }
 import ./treasury
 
@@ -21,10 +22,9 @@ fn two_are_in() -> (TestClient, TestClient, Text) {
 test "a close needs three divisions" {
   play(() => {
     (tess, ann, id) = two_are_in()
-    expect tess.send(Server.closing.close(standing(tess, id))) fails e
-      and e.message.contains("needs at least three divisions")
+    expect close_budget(tess, id) fails e and e.message.contains("needs at least three divisions")
     member("cy").send(handing_in(id, [400, 400, 200]))
-    tess.send(Server.closing.close(standing(tess, id)))
+    close_budget(tess, id)
     tally = ann.send(Server.budgets.one(id)).outcome?.tally else panic("it's still open")
     expect tally.spreads.map(it => it.twice_middle) == [800, 600, 400]
     expect tally.plan == [445, 333, 222]
@@ -49,8 +49,7 @@ test "nobody can hand in, withdraw, remind or close once a budget has lapsed" {
     expect tess.send(handing_in(id, [400, 400, 200])) fails e and e.message.contains("lapsed")
     expect ann.send(withdrawing(ann, id)) fails e and e.message.contains("lapsed")
     expect tess.send(Server.treasury.remind(id)) fails e and e.message.contains("lapsed")
-    expect tess.send(Server.closing.close(standing(tess, id))) fails e
-      and e.message.contains("lapsed")
+    expect close_budget(tess, id) fails e and e.message.contains("lapsed")
 
     wait(5s)
     shown = ann.send(Server.budgets.one(id))
@@ -70,7 +69,7 @@ test "a future deadline, or none, opens a lapsed budget again with its divisions
     revise(tess, id, it => { it.closes_at = deadline })
     member("cy").send(handing_in(id, [400, 400, 200]))
     wait(24h + 5s)
-    if deadline is none { tess.send(Server.closing.close(standing(tess, id))) }
+    if deadline is none { close_budget(tess, id) }
     expect ann.send(Server.budgets.one(id)).outcome?.tally.plan == [445, 333, 222]
   })
 }
@@ -81,7 +80,7 @@ test "a budget with no division lapses with no equal split, and can be deleted" 
     wait(61m)
     shown = tess.send(Server.budgets.one(id))
     expect shown.is_lapsed and shown.outcome is none
-    tess.send(Server.closing.delete(standing(tess, id)))
+    delete_budget(tess, id)
     expect stored_rows("budgets").is_empty()
   })
 }
@@ -90,10 +89,7 @@ test "of a close and the withdrawal of a third division that race, just one is a
   play(() => {
     (tess, ann, id) = two_are_in()
     tess.send(handing_in(id, [400, 400, 200]))
-    racers = [
-      (copy ann, withdrawing(ann, id)),
-      (copy tess, Server.closing.close(standing(tess, id))),
-    ]
+    racers = [(copy ann, withdrawing(ann, id)), (copy tess, closing_of(tess, id))]
     first = each(0, 1)
     replies = simulate(only: [], () => tasks.map_index(2, i => {
       (caller, call) = racers[(first + i) % 2]
