@@ -1,43 +1,38 @@
 import test_tabs
-import server/scenarios { Checkpoint, checkpoint, kill, last_as_reply, start, wait }
+import server/scenarios { checkpoint, kill, start, wait }
 import ./account { joined }
 import ./club {
-  add_two_divisions, at_most, close_budget, handing_in, member, open_season, revise, season,
-  treasurer,
+  add_two_divisions, at_most, close_budget, handing_in, last_mail_to, mail_counts, member,
+  open_season, revise, season, treasurer,
 }
 import ./main { play }
 import ./treasury
 
 with scenarios
 
-// The last mail to them since the checkpoint, or "" if there has been none.
-fn mail_to(name: Str, since: Checkpoint) -> Text {
-  wait(30s)
-  sent = since.outgoing_calls("MAIL {name}@example.com")
-  if sent.is_empty() { "" } else { last_as_reply(sent).body }
-}
-
 test "members hear when a budget opens, when their division is set aside, and when it closes" {
   play(() => {
     (tess, ann, _, _) = (treasurer(), member("ann"), member("bo"), joined("mal"))
     opening = checkpoint()
     id = tess.send(Server.treasury.open(season()))
-    expect mail_to("bo", opening).contains("2027 season is open. How would you divide $1,000?")
-    expect mail_to("ann", opening).contains("https://app.example/budgets/{id}")
+    expect last_mail_to("bo", opening).contains("2027 season is open. How would you divide $1,000?")
+    expect last_mail_to("ann", opening).contains("https://app.example/budgets/{id}")
 
     ann.send(handing_in(id, [500, 300, 200]))
     changing = checkpoint()
     revise(tess, id, it => { it.pot = 60 })
-    expect mail_to("ann", changing).contains("no longer counts") and mail_to("bo", changing) == ""
+    expect last_mail_to("ann", changing).contains("no longer counts")
+      and last_mail_to("bo", changing) == ""
 
     retitling = checkpoint()
     revise(tess, id, it => { it.title = "Spring" })
-    expect mail_to("ann", retitling) == ""
+    expect last_mail_to("ann", retitling) == ""
 
     ann.send(handing_in(id, [10, 20, 30], revision: 2))
     add_two_divisions(id, [10, 20, 30], revision: 2)
     close_budget(tess, id)
-    expect mail_to("bo", changing).contains("Spring has closed.") and mail_to("mal", opening) == ""
+    expect last_mail_to("bo", changing).contains("Spring has closed.")
+      and last_mail_to("mal", opening) == ""
   })
 }
 
@@ -47,19 +42,11 @@ test "members hear when a deadline closes a budget" {
     ann.send(handing_in(id, [500, 300, 200]))
     add_two_divisions(id)
     wait(1h)
-    expect mail_to(each("ann", "tess"), since).contains("2027 season has closed.")
+    expect last_mail_to(each("ann", "tess"), since).contains("2027 season has closed.")
   })
 }
 
 const everyone: List<Text> = ["admin", "tess", "ann", "bo", "cy"]
-
-// How many mails with these words each of `everyone` has had since the checkpoint.
-fn mail_counts(words: Str, since: Checkpoint) -> List<Int> {
-  wait(30s)
-  everyone.map(name => {
-    Int(since.outgoing_calls("MAIL {name}@example.com").count(mail => mail.body.contains(words)))
-  })
-}
 
 test "each treasurer hears once of each lapse, and a reopening is told to those with no division" {
   play(() => {
@@ -71,8 +58,8 @@ test "each treasurer hears once of each lapse, and a reopening is told to those 
     wait(61m)
     kill()
     start([])
-    expect mail_counts("2027 season lapsed", lapsing) == [1, 1, 0, 0, 0]
-    expect mail_to("tess", lapsing).lines() == [
+    expect mail_counts(everyone, "2027 season lapsed", lapsing) == [1, 1, 0, 0, 0]
+    expect last_mail_to("tess", lapsing).lines() == [
       "2027 season lapsed, because fewer than three divisions counted at its deadline.",
       "Edit it to open it again, or delete it.",
       "",
@@ -81,10 +68,11 @@ test "each treasurer hears once of each lapse, and a reopening is told to those 
 
     reopening = checkpoint()
     revise(tess, id, it => { it.closes_at = Clock.now() + 24h })
-    expect mail_counts("2027 season", reopening) == [1, 0, 0, 0, 1]
-    expect mail_to("cy", reopening).contains("2027 season is open. How would you divide $1,000?")
+    expect mail_counts(everyone, "2027 season", reopening) == [1, 0, 0, 0, 1]
+    expect last_mail_to("cy", reopening)
+      .contains("2027 season is open. How would you divide $1,000?")
     wait(24h)
-    expect mail_counts("2027 season lapsed", lapsing) == [2, 2, 0, 0, 0]
+    expect mail_counts(everyone, "2027 season lapsed", lapsing) == [2, 2, 0, 0, 0]
   })
 }
 
@@ -100,8 +88,8 @@ test "a reopening is told to a member whose division is set aside, before it or 
     wait(50h)
     since = checkpoint()
     revise(tess, id, it => { (it.pot, it.closes_at) = (1200, none) })
-    expect mail_counts("is open", since) == [1, 0, 1, 0, 0]
-    expect mail_counts("no longer counts", since).sum() == if is_before { 0 } else { 1 }
+    expect mail_counts(everyone, "is open", since) == [1, 0, 1, 0, 0]
+    expect mail_counts(everyone, "no longer counts", since).sum() == if is_before { 0 } else { 1 }
   })
 }
 
@@ -112,7 +100,7 @@ test "a reminder goes to those who haven't handed in, at most once an hour" with
     (tab, since) = (tess.open_tab("/budgets/{id}"), checkpoint())
     tab.click("Remind the others")
     expect tab.is_visible("A reminder is on its way to 2 members.")  // Bo and the admin
-    expect mail_to("bo", since).contains("is still open") and mail_to("ann", since) == ""
+    expect last_mail_to("bo", since).contains("is still open") and last_mail_to("ann", since) == ""
 
     expect ann.send(Server.treasury.remind(id)) fails e and e.kind is :forbidden
     expect tess.send(Server.treasury.remind(id)) fails e and e.message.contains("in the last hour")
@@ -139,15 +127,15 @@ test "no mail has a member's amounts in it" {
     revise(tess, id, it => { it.pot = 999_999_999 })
     ann.send(handing_in(id, [123_456_789, 876_543_210, 0], revision: 2))
     _ = tess.send(Server.treasury.remind(id))
-    reminder = mail_to("bo", since)
+    reminder = last_mail_to("bo", since)
     revise(tess, id, it => { it.limits = [at_most(0, 1_000_000_000)] })
-    kept = mail_to("ann", since)
+    kept = last_mail_to("ann", since)
     revise(tess, id, it => { it.categories[0].name = "Cruises" })
-    set_aside = mail_to("ann", since)
+    set_aside = last_mail_to("ann", since)
     ann.send(handing_in(id, [123_456_789, 876_543_210, 0], revision: 4))
     add_two_divisions(id, [123_456_789, 876_543_210, 0], revision: 4)
     close_budget(tess, id)
-    closed = mail_to("bo", since)
+    closed = last_mail_to("bo", since)
 
     expect reminder.contains("still open")
       and kept.contains("still counts")

@@ -1,9 +1,10 @@
 import test_tabs { BrowserTab, css }
-import server/scenarios { TestClient, anonymous, becomes_true, wait }
+import server/scenarios { anonymous, becomes_true, wait }
 import ../share/proposal { Category }
 import ./account { signed_in }
 import ./club {
-  add_two_divisions, close_budget, handing_in, member, open_season, revise, season, treasurer,
+  add_two_divisions, close_budget, divided, handing_in, member, open_season, revise, season,
+  treasurer,
 }
 import ./main { play }
 import ./treasury
@@ -15,13 +16,6 @@ test "a new club has no budgets, and a visitor can't ask for them" with scenario
   })
 }
 
-// Has Ann, Bo and so on hand in these divisions. Returns Ann.
-fn divided(id: Str, divisions: List<List<Dollars>>) -> TestClient {
-  voters = ["ann", "bo", "cy", "di"][..divisions.size].map(name => member(name))
-  for i, amounts in divisions { voters[i].send(handing_in(id, amounts)) }
-  voters[0]
-}
-
 fn style_in_trips(tab: BrowserTab, part: Str) -> Text? {
   tab.attribute(css("[aria-label=Trips] {part}"), "style")
 }
@@ -30,7 +24,7 @@ test "at the close, a member's screen turns into a chart of the plan, their divi
     with scenarios, test_tabs {
   play(() => {
     (tess, id) = open_season()
-    ann = divided(id, [[800, 100, 100], [200, 300, 500], [500, 450, 50], [401, 300, 299]])
+    ann = divided(id, [[800, 100, 100], [200, 300, 500], [500, 450, 50], [401, 300, 299]])[0]
     tab = ann.open_tab("/budgets/{id}")
     close_budget(tess, id)
     expect becomes_true(30s, () => tab.is_visible("The club's plan"))
@@ -72,7 +66,7 @@ test "an equal split is explained, even to someone with no division" with scenar
 test "a division that was set aside isn't charted" with scenarios, test_tabs {
   play(() => {
     (tess, id) = open_season()
-    ann = divided(id, [[500, 300, 200]])
+    ann = divided(id, [[500, 300, 200]])[0]
     revise(tess, id, it => { it.pot = 60 })
     tess.send(handing_in(id, [10, 20, 30], revision: 2))
     add_two_divisions(id, [10, 20, 30], revision: 2)
@@ -89,7 +83,7 @@ test "a division that was set aside isn't charted" with scenarios, test_tabs {
 test "a member can check the arithmetic, and download the plan" with scenarios, test_tabs {
   play(() => {
     (tess, id) = open_season()
-    ann = divided(id, [[800, 100, 100], [200, 300, 500], [500, 450, 50], [401, 300, 299]])
+    ann = divided(id, [[800, 100, 100], [200, 300, 500], [500, 450, 50], [401, 300, 299]])[0]
     close_budget(tess, id)
     tab = ann.open_tab("/budgets/{id}")
     expect tab.has_text(css(".summary"), "come to $950, so they're scaled up to $1,000.")
@@ -138,7 +132,7 @@ test "the first screen shows where a member stands with each budget" with scenar
 test "middles that come to more than the pot are scaled down" with scenarios, test_tabs {
   play(() => {
     (tess, id) = open_season()
-    ann = divided(id, [[600, 400, 0], [600, 0, 400], [0, 500, 500]])
+    ann = divided(id, [[600, 400, 0], [600, 0, 400], [0, 500, 500]])[0]
     close_budget(tess, id)
     tab = ann.open_tab("/budgets/{id}")
     expect tab.has_text(css(".summary"), "come to $1,400, so they're scaled down to $1,000.")
@@ -153,7 +147,7 @@ test "the chart has room for a share that's above every answer" with scenarios, 
     asked.categories.push(Category { id: 14, name: "Coaching" })
     tess = treasurer()
     id = tess.send(Server.treasury.open(asked))
-    ann = divided(id, [[500, 500, 0, 0], [500, 0, 500, 0], [500, 0, 0, 500]])
+    ann = divided(id, [[500, 500, 0, 0], [500, 0, 500, 0], [500, 0, 0, 500]])[0]
     close_budget(tess, id)
     tab = ann.open_tab("/budgets/{id}")
     expect tab.texts(css(".plan .figure")) == ["$1,000", "$0", "$0", "$0"]
@@ -174,7 +168,7 @@ const figure_characters = ascii_set("0123456789,.")
 test "every amount that a picture gives is also written out" with scenarios, test_tabs {
   play(() => {
     (tess, id) = open_season()
-    ann = divided(id, [[800, 110, 90], [200, 300, 500], [500, 450, 50], [401, 300, 299]])
+    ann = divided(id, [[800, 110, 90], [200, 300, 500], [500, 450, 50], [401, 300, 299]])[0]
     close_budget(tess, id)
     address: Text = each("/", "/budgets/{id}", "/method")
     tab = ann.open_tab(address)

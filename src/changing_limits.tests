@@ -6,9 +6,9 @@ import ../share/proposal { Dollars, LimitEntry }
 import ./budgets { ShownBudget }
 import ./closing
 import ./club {
-  at_least, at_most, between, close_budget, handing_in, member, open_limited, revise, standing,
+  at_least, at_most, between, close_budget, divided, enter, handing_in, mail_to_each, members,
+  open_limited, revise, standing,
 }
-import ./divisions { enter }
 import ./main { play }
 
 with scenarios
@@ -18,14 +18,13 @@ const usual: List<LimitEntry> = [at_least(0, 500), at_most(1, 200)]
 const higher_most: List<LimitEntry> = [at_least(0, 500), at_most(1, 250)]
 const higher_least: List<LimitEntry> = [at_least(0, 800), at_most(1, 200)]
 
-const names: List<Text> = ["ann", "bo", "cy"]
 const given: List<List<Dollars>> = [[500, 200, 300], [600, 100, 300], [700, 200, 100]]
 
 data Club { tess: TestClient, id: Text, voters: List<TestClient> }
 
-// A budget with the usual limits, which the first `count` members have divided.
-fn divided(count: Int = 3) -> Club {
-  voters = names.map(name => member(name))
+// A budget with the usual limits, which the first `count` of three members have divided.
+fn Club.new(count: Int = 3) -> Club {
+  voters = members(3)
   (tess, id) = open_limited(usual)
   for i in 0..count { voters[i].send(handing_in(id, given[i])) }
   wait(30s)  // for the opening's mail
@@ -46,7 +45,7 @@ fn Club.counting(self) -> List<Bool> { @own_divisions().map(mine => mine?.is_cou
 
 test "after a higher most, the divisions are as they were, and a close is accepted at once" {
   play(() => {
-    scene = divided()
+    scene = Club()
     before = scene.own_divisions()
     scene.set_limits(higher_most)
     kill()
@@ -61,7 +60,7 @@ test "after a higher most, the divisions are as they were, and a close is accept
 
 test "limits that rule out no division leave all three counting, with no wait" {
   play(() => {
-    scene = divided()
+    scene = Club()
     edits: List<List<LimitEntry>> = [
       [at_least(0, 400), at_most(1, 200)],
       [at_least(0, 500)],
@@ -75,7 +74,7 @@ test "limits that rule out no division leave all three counting, with no wait" {
 
 test "a kept division can be replaced by one that only the new limits allow" {
   play(() => {
-    scene = divided()
+    scene = Club()
     scene.set_limits([at_least(0, 400), at_most(1, 200)])
     scene.voters[0].send(handing_in(scene.id, [400, 200, 400], revision: each(1, 2)))
     expect scene.own_divisions()[0]?.amounts == [400, 200, 400]
@@ -90,8 +89,7 @@ test "a kept division can be replaced by one that only the new limits allow" {
 test "the plan follows the limits as they are at the close" {
   play(() => {
     (tess, id) = open_limited([between(0, 399, 399)], names: ["A", "B", "C", "D"])
-    divisions: List<List<Dollars>> = [[399, 601, 0, 0], [399, 0, 601, 0], [399, 0, 0, 601]]
-    for i, name in names { member(name).send(handing_in(id, divisions[i])) }
+    _ = divided(id, [[399, 601, 0, 0], [399, 0, 601, 0], [399, 0, 0, 601]])
     before = standing(tess, id)
     revise(tess, id, it => { it.limits = [between(0, 399, 700)] })
     expect tess.send(Server.closing.close(before)) fails e and e.code == "changed_elsewhere"
@@ -104,7 +102,7 @@ test "the plan follows the limits as they are at the close" {
 // others.
 test "limits that rule out any division set all three aside, whatever their amounts" {
   play(() => {
-    scene = divided()
+    scene = Club()
     edits: List<List<LimitEntry>> = [
       higher_least,
       [at_least(0, 500), at_most(1, 150)],
@@ -120,7 +118,7 @@ test "limits that rule out any division set all three aside, whatever their amou
 
 test "going back keeps what counts, and leaves the rest set aside and the wait as it was" {
   play(() => {
-    scene = divided()
+    scene = Club()
     scene.set_limits(higher_least)
     end = scene.shown().wait_end else panic("there's no wait")
     scene.voters[0].send(handing_in(scene.id, [800, 100, 100], revision: 2))
@@ -132,7 +130,7 @@ test "going back keeps what counts, and leaves the rest set aside and the wait a
 
 test "a most that was raised too far can be put right, without losing the earlier divisions" {
   play(() => {
-    scene = divided(2)
+    scene = Club(2)
     scene.set_limits([at_least(0, 500), at_most(1, 2500)])
     is_cy_in = each(false, true)
     if is_cy_in {
@@ -147,7 +145,7 @@ test "a most that was raised too far can be put right, without losing the earlie
 
 test "a tighter limit doesn't lengthen the wait if every division was already set aside" {
   play(() => {
-    scene = divided()
+    scene = Club()
     scene.set_limits(higher_least)
     end = scene.shown().wait_end else panic("there's no wait")
     wait(10h)
@@ -158,7 +156,7 @@ test "a tighter limit doesn't lengthen the wait if every division was already se
 
 test "a higher most with a new pot or a new name sets every division aside, even a kept one" {
   play(() => {
-    scene = divided()
+    scene = Club()
     if each(false, true) { scene.set_limits([at_least(0, 500), at_most(1, 210)]) }
     is_of_pot = each(false, true)
     revise(scene.tess, scene.id, it => {
@@ -172,7 +170,7 @@ test "a higher most with a new pot or a new name sets every division aside, even
 
 test "a lapsed budget opens again for an hour with a higher most, and its divisions count" {
   play(() => {
-    scene = divided(2)
+    scene = Club(2)
     revise(scene.tess, scene.id, it => { it.closes_at = Clock.now() + 1h })
     wait(2h)
     expect scene.shown().is_lapsed
@@ -188,7 +186,7 @@ test "a lapsed budget opens again for an hour with a higher most, and its divisi
 
 test "divisions that race with a higher most all count" {
   play(() => {
-    scene = divided(0)
+    scene = Club(0)
     simulate(only: [], () => {
       _ = tasks.map_index(4, i => {
         if i == 1 {
@@ -206,11 +204,9 @@ test "divisions that race with a higher most all count" {
 // ## Mail
 
 // What Ann, Bo, Cy and Tess have each been mailed since the checkpoint.
-fn mail(since: Checkpoint) -> List<Text> {
-  wait(30s)
-  (names + ["tess"]).map(name => {
-    since.outgoing_calls("MAIL {name}@example.com").map(sent => gist(sent.body)).join(", ")
-  })
+fn gists(since: Checkpoint) -> List<Text> {
+  mail_to_each(["ann", "bo", "cy", "tess"], since)
+    .map(mails => mails.map(it => gist(it)).join(", "))
 }
 
 fn gist(body: Str) -> Text {
@@ -221,11 +217,11 @@ fn gist(body: Str) -> Text {
 
 test "each member whose division is kept gets one mail, unless they made the edit" {
   play(() => {
-    scene = divided()
+    scene = Club()
     if each(false, true) { scene.tess.send(handing_in(scene.id, given[0])) }
     since = checkpoint()
     scene.set_limits(higher_most)
-    expect mail(since) == ["kept", "kept", "kept", ""] and since.outgoing_calls("MAIL").size == 3
+    expect gists(since) == ["kept", "kept", "kept", ""] and since.outgoing_calls("MAIL").size == 3
     expect scenarios.last_as_reply(since.outgoing_calls("MAIL")).body.lines() == [
       "The limits for 2027 season have changed, and your division still counts.",
       "You needn't do anything, but you may change it until the close.",
@@ -237,46 +233,46 @@ test "each member whose division is kept gets one mail, unless they made the edi
 
 test "members whose divisions are set aside are told just that, and nothing when the limit goes back" {
   play(() => {
-    (scene, tightening) = (divided(), checkpoint())
+    (scene, tightening) = (Club(), checkpoint())
     scene.set_limits(higher_least)
-    expect mail(tightening) == ["set aside", "set aside", "set aside", ""]
+    expect gists(tightening) == ["set aside", "set aside", "set aside", ""]
     scene.voters[0].send(handing_in(scene.id, [800, 100, 100], revision: 2))
     wait(10h)
     going_back = checkpoint()
     scene.set_limits(usual)
-    expect mail(going_back) == ["kept", "", "", ""]
+    expect gists(going_back) == ["kept", "", "", ""]
   })
 }
 
 test "an edit that keeps some divisions and sets others aside tells each member which" {
   play(() => {
-    scene = divided(1)
+    scene = Club(1)
     scene.set_limits([])
     scene.voters[1].send(handing_in(scene.id, given[1], revision: 2))
     wait(30s)
     since = checkpoint()
     scene.set_limits(usual)
-    expect mail(since) == ["kept", "set aside", "", ""]
+    expect gists(since) == ["kept", "set aside", "", ""]
   })
 }
 
 test "a new pot or a least of $0 doesn't bring the mail for kept divisions" {
   play(() => {
-    (scene, since) = (divided(1), checkpoint())
+    (scene, since) = (Club(1), checkpoint())
     scene.set_limits(usual + [at_least(2, 0)])
     revise(scene.tess, scene.id, it => { (it.pot, it.limits) = (1100, higher_most) })
-    expect mail(since) == ["set aside", "", "", ""]
+    expect gists(since) == ["set aside", "", "", ""]
   })
 }
 
 test "when a higher most opens a lapsed budget again, each member gets one mail" {
   play(() => {
-    scene = divided(2)
+    scene = Club(2)
     revise(scene.tess, scene.id, it => { it.closes_at = Clock.now() + 1h })
     wait(2h)
     since = checkpoint()
     revise(scene.tess, scene.id, it => { (it.limits, it.closes_at) = (higher_most, none) })
-    expect mail(since) == ["kept", "kept", "open", ""]
+    expect gists(since) == ["kept", "kept", "open", ""]
   })
 }
 
@@ -284,7 +280,7 @@ test "when a higher most opens a lapsed budget again, each member gets one mail"
 
 test "a higher most gets no warning, and each member's editor still says Handed in" with test_tabs {
   play(() => {
-    scene = divided()
+    scene = Club()
     form = scene.tess.open_tab("/budgets/{scene.id}/edit")
     form.type("Most for category 2", "250")
     expect form.count(css(".alert")) == 0
@@ -300,7 +296,7 @@ test "a higher most gets no warning, and each member's editor still says Handed 
 test "figures that were typed before a limit was loosened are handed in at the first press"
     with test_tabs {
   play(() => {
-    scene = divided()
+    scene = Club()
     tab = scene.voters[0].open_tab("/budgets/{scene.id}")
     enter(tab, ["550", "150", "300"])
     scene.set_limits([at_least(0, 400), at_most(1, 200)])
@@ -314,7 +310,7 @@ test "figures that were typed before a limit was loosened are handed in at the f
 test "the form's warning of a higher least names limits, and so does the wait's notice"
     with test_tabs {
   play(() => {
-    scene = divided()
+    scene = Club()
     tab = scene.tess.open_tab("/budgets/{scene.id}/edit")
     tab.type("Least for category 1", "800")
     expect tab.texts(css(".alert")) == [
@@ -327,7 +323,7 @@ test "the form's warning of a higher least names limits, and so does the wait's 
 
 test "a higher most with a new pot is warned of" with test_tabs {
   play(() => {
-    scene = divided()
+    scene = Club()
     tab = scene.tess.open_tab("/budgets/{scene.id}/edit")
     tab.type("Most for category 2", "250")
     tab.type("Pot in dollars", "1100")

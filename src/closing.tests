@@ -4,8 +4,8 @@ import server/scenarios { TestClient, kill, start, stored_rows, wait }
 import ../share/tally { Spread }
 import ./budgets
 import ./club {
-  add_two_divisions, close_budget, closing_of, delete_budget, handing_in, member, open_season,
-  revise, standing, withdrawing,
+  add_two_divisions, close_budget, closing_of, delete_budget, divided, divided_alike, handing_in,
+  member, members, open_season, revise, standing, three_are_in, withdrawing,
 }
 import ./main { play }
 import ./people
@@ -41,9 +41,7 @@ test "a close counts the latest divisions of this budget, and no others" {
 
 test "nothing changes a budget once it has closed" {
   play(() => {
-    (tess, id) = open_season()
-    tess.send(handing_in(id, [500, 300, 200]))
-    add_two_divisions(id)
+    (tess, id) = three_are_in()
     seen = standing(tess, id)
     tess.send(Server.closing.close(seen))
     expect tess.send(handing_in(id, [0, 0, 1000])) fails e and e.message.contains("has closed")
@@ -76,7 +74,7 @@ test "a member can't close or delete a budget, and nor can a treasurer whose scr
 test "a treasurer can't set everyone's division aside and close at once" {
   play(() => {
     (tess, id) = open_season()
-    for name in ["ann", "bo", "cy", "di"] { member(name).send(handing_in(id, [500, 300, 200])) }
+    _ = divided_alike(id, 4)
     revise(tess, id, it => { it.categories[0].name = "Trips " })
     tess.send(handing_in(id, [0, 0, 1000], revision: 2))
     expect close_budget(tess, id) fails e and e.message.contains("can't close until")
@@ -105,9 +103,7 @@ test "a deadline closes a budget, even if the server was down at the time" {
 test "a deadline that's put back holds, and splits the pot equally if every middle is zero" {
   play(() => {
     (tess, id) = open_season(Clock.now() + 1h)
-    member("ann").send(handing_in(id, [1000, 0, 0]))
-    member("bo").send(handing_in(id, [0, 1000, 0]))
-    member("cy").send(handing_in(id, [0, 0, 1000]))
+    _ = divided(id, [[1000, 0, 0], [0, 1000, 0], [0, 0, 1000]])
     revise(tess, id, it => { it.closes_at = Clock.now() + 3h })
     wait(2h)
     expect tess.send(Server.budgets.one(id)).outcome is none
@@ -149,9 +145,7 @@ test "a division still counts once its member has been disabled" {
 
 test "a close that meets a crash or a failing disk is saved whole, or not at all" {
   play(() => {
-    (tess, id) = open_season()
-    tess.send(handing_in(id, [500, 300, 200]))
-    add_two_divisions(id)
+    (tess, id) = three_are_in()
 
     // Mail to these two would add more faults than a run has time to try.
     for name in ["yan", "zoe"] {
@@ -174,7 +168,7 @@ test "of the divisions that race with the deadline, just those that were accepte
   play(() => {
     deadline = Clock.now() + 1m
     (tess, id) = open_season(deadline)
-    voters = ["ann", "bo", "cy"].map(name => member(name))
+    voters = members(3)
     add_two_divisions(id)
     wait(deadline - Clock.now() - 1s)
     replies = simulate(only: [], () => tasks.map_index(3, i => {
@@ -215,7 +209,7 @@ test "a division that races with the close is either counted or refused" {
 test "a treasurer is warned before closing with few divisions" with test_tabs {
   play(() => {
     (tess, id) = open_season()
-    for name in ["ann", "bo", "cy"] { member(name).send(handing_in(id, [500, 300, 200])) }
+    _ = divided_alike(id, 3)
     tab = tess.open_tab("/budgets/{id}")
     tab.click("Close and show the result")
     expect tab.has_text(css("dialog"), "the result will show every amount that was given")

@@ -1,10 +1,11 @@
 import tasks
-import test_tabs { BrowserTab, css }
+import test_tabs { css }
 import server/scenarios { TestClient, anonymous, becomes_true, kill, start, wait }
 import ./account { joined }
 import ./budgets
 import ./club {
-  at_least, at_most, between, handing_in, member, open_limited, open_season, revise, withdrawing,
+  at_least, at_most, between, enter, entered, handing_in, member, members, open_limited,
+  open_season, revise, withdrawing,
 }
 import ./main { play }
 
@@ -84,7 +85,7 @@ test "divisions that race with a change of pot or limits are refused or set asid
   play(() => {
     (tess, id) = open_season()
     is_of_pot = each(true, false)
-    voters = ["ann", "bo", "cy"].map(name => member(name))
+    voters = members(3)
     simulate(only: [], () => {
       _ = tasks.map_index(4, i => {
         if i == 1 {
@@ -114,14 +115,6 @@ test "a division that was accepted survives a crash or a failing disk" {
 }
 
 // ## Through the page
-
-const amount_fields: List<Text> = ["Trips in dollars", "Equipment in dollars", "Parties in dollars"]
-
-pub fn enter(tab: BrowserTab, amounts: [Str]) {
-  for i, amount in amounts { tab.type(amount_fields[i], amount) }
-}
-
-pub fn entered(tab: BrowserTab) -> List<Text> { amount_fields.map(field => tab.value(field)) }
 
 test "the editor shows what's left, and only hands in a whole pot" with test_tabs {
   play(() => {

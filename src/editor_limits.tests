@@ -4,9 +4,9 @@ import server/scenarios { becomes_true }
 import ../share/proposal { Category }
 import ./budgets
 import ./club {
-  at_least, at_most, between, close_budget, handing_in, member, open_limited, open_season, revise,
+  at_least, at_most, between, close_budget, divided_alike, enter, entered, handing_in, open_limited,
+  open_season, revise,
 }
-import ./divisions { enter, entered }
 import ./main { play }
 
 with scenarios, test_tabs
@@ -101,8 +101,7 @@ test "a category that's new to a set-aside division starts at its least" {
 test "a division that a new limit set aside is marked, and can be scaled to fit" {
   play(() => {
     (tess, id) = open_season()
-    voters = ["ann", "bo", "cy"].map(name => member(name))
-    for voter in voters { voter.send(handing_in(id, [500, 300, 200])) }
+    voters = divided_alike(id, 3)
     revise(tess, id, it => { it.limits = [at_most(0, 400)] })
     for voter in voters {
       tab = voter.open_tab("/budgets/{id}")

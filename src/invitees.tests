@@ -1,8 +1,10 @@
 // Someone who has been invited, and hasn't yet accepted.
 import test_tabs { css }
-import server/scenarios { Checkpoint, TestClient, anonymous, checkpoint, set_peer, wait }
+import server/scenarios { TestClient, anonymous, checkpoint, set_peer, wait }
 import ./account { mailed_code, signed_in }
-import ./club { add_two_divisions, at_most, close_budget, handing_in, member, revise, season }
+import ./club {
+  add_two_divisions, at_most, close_budget, handing_in, mail_to, member, members, revise, season,
+}
 import ./main { play }
 import ./people { invited }
 import ./reset
@@ -22,16 +24,10 @@ fn accept(code: Str) {
   anonymous().send(Server.reset.set_password(code, "a-password"))
 }
 
-// The first line of each mail to them since the checkpoint.
-fn mail_to(name: Str, since: Checkpoint) -> List<Text> {
-  wait(30s)
-  since.outgoing_calls("MAIL {name}@example.com").map(mail => Text(mail.body.lines()[0]))
-}
-
 test "an invitee is in the turnout, but gets no reminder or other mail, even ten days on"
     with test_tabs {
   play(() => {
-    (admin, voters) = (signed_in("admin"), ["ann", "bo", "cy"].map(name => member(name)))
+    (admin, voters) = (signed_in("admin"), members(3))
     _ = invite_ivy(:member)
     since = checkpoint()
     id = admin.send(Server.treasury.open(season()))
@@ -75,7 +71,7 @@ test "someone who accepts late is mailed from then on, but not what they missed"
     expect tab.is_visible("A reminder is on its way to 1 member.")
     wait(30s)
     close_budget(admin, id)
-    expect mail_to("ivy", since) == [
+    expect mail_to("ivy", since).map(mail => Text(mail.lines()[0])) == [
       "2027 season is still open. How would you divide $1,000?",
       "2027 season has closed. See how the club divided $1,000.",
     ]

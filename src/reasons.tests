@@ -4,9 +4,9 @@ import server/scenarios { wait }
 import ../share/proposal { Category, Dollars, Proposal }
 import ./budgets
 import ./club {
-  add_two_divisions, at_least, at_most, close_budget, handing_in, member, open_limited, revise,
+  add_two_divisions, at_least, at_most, close_budget, enter, handing_in, member, open_limited,
+  revise,
 }
-import ./divisions { enter }
 import ./main { play }
 
 with scenarios, test_tabs

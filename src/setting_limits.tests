@@ -4,8 +4,8 @@ import server/scenarios { checkpoint, stored_rows, wait }
 import ../share/proposal { LimitEntry }
 import ./budgets
 import ./club {
-  add_two_divisions, at_least, at_most, between, handing_in, limited, member, open_limited,
-  open_season, revise, treasurer,
+  add_two_divisions, at_least, at_most, between, handing_in, limited, mail_counts, member,
+  open_limited, open_season, revise, treasurer,
 }
 import ./main { play }
 import ./treasury
@@ -96,12 +96,8 @@ test "a new limit sets every division aside, mails their members and starts the 
     expect shown.division_count == 0 and shown.wait_end is some(end) and end > Clock.now() + 47h
     expect ann.send(handing_in(id, [400, 400, 200])) fails e and e.code == "changed_elsewhere"
 
-    wait(1m)
-    for name in ["ann", "yan", "zoe"] {
-      expect since.outgoing_calls("MAIL {name}@example.com")
-          .count(it => it.body.contains("no longer counts"))
-        == 1
-    }
+    wait(30s)
+    expect mail_counts(["ann", "yan", "zoe"], "no longer counts", since) == [1, 1, 1]
   })
 }
 

@@ -1,40 +1,19 @@
 // The deadline that's suggested when an edit is refused for a wait that it would start itself.
-import test_tabs { BrowserTab, css, open_blank_tab }
+import test_tabs { css }
 import time
-import server/scenarios { TestClient, checkpoint, wait }
-import ./account { sign_in_by_form }
+import server/scenarios { checkpoint, wait }
 import ../share/proposal { Proposal }
 import ./budgets
-import ./club { add_two_divisions, at_most, handing_in, open_season, revise }
+import ./club { at_most, handing_in, moment, open_in_zone, revise, three_are_in, wait_until }
 import ./main { play }
 
 with scenarios
 
-fn moment(text: Str) -> Moment { time.parse(text) else panic("that's a time") }
-
-fn wait_until(then: Moment) { wait(then - Clock.now()) }
-
-// Returns Tess and the id of a budget that has three divisions in.
-fn divided(closes_at: Moment) -> (TestClient, Text) {
-  (tess, id) = open_season(closes_at)
-  tess.send(handing_in(id, [500, 300, 200]))
-  add_two_divisions(id)
-  (tess, id)
-}
-
-fn edit_form(id: Str, zone: Str) -> BrowserTab {
-  tab = open_blank_tab()
-  tab.set_time_zone(zone)
-  tab.visit("/budgets/{id}/edit")
-  sign_in_by_form(tab, "tess", "a-password")
-  tab
-}
-
 test "the deadline that a refusal suggests is accepted most of an hour later" with test_tabs {
   set_time_limit(5m)
   play(() => {
-    (tess, id) = divided(moment("2027-03-02T09:00:00Z"))
-    tab = edit_form(id, "UTC")
+    (tess, id) = three_are_in(moment("2027-03-02T09:00:00Z"))
+    tab = open_in_zone("UTC", "tess", "/budgets/{id}/edit")
     tab.type("Pot in dollars", "1200")
     wait_until(moment("2027-03-01T09:00:30Z"))
     (before, since) = (tess.send(Server.budgets.one(id)), checkpoint())
@@ -85,7 +64,7 @@ test "whichever edit is refused for the wait, the time that it names is accepted
 ) {
   set_time_limit(5m)
   play(() => {
-    (tess, id) = divided(Clock.now() + 100h)
+    (tess, id) = three_are_in(Clock.now() + 100h)
     if is_waiting or change is :only_deadline {
       revise(tess, id, it => { it.categories[2].name = "Socials" })
       tess.send(handing_in(id, [500, 300, 200], revision: 2))
@@ -120,8 +99,8 @@ test "the suggestion can be typed in the reader's own time, even when their cloc
   play(() => {
     (zone, tried, shown, typed) = local_cases[each(0..local_cases.size)]
     wait_until(moment(tried) - 1m)
-    (tess, id) = divided(moment(tried).round_down(1m) + 24h)
-    tab = edit_form(id, zone)
+    (tess, id) = three_are_in(moment(tried).round_down(1m) + 24h)
+    tab = open_in_zone(zone, "tess", "/budgets/{id}/edit")
     tab.type("Pot in dollars", "1200")
     wait_until(moment(tried))
     tab.click("Save changes")

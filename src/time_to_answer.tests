@@ -1,28 +1,24 @@
 // The wait that follows a change of pot or categories.
 import tasks
-import test_tabs { BrowserTab, css, open_blank_tab }
-import time
+import test_tabs { css }
 import server/scenarios { TestClient, checkpoint, kill, start, wait }
-import ./account { sign_in_by_form }
 import ./budgets
-import ./club { close_budget, handing_in, member, open_season, revise, withdrawing }
+import ./club {
+  close_budget, divided_alike, handing_in, member, moment, open_in_zone, open_season, revise,
+  wait_until, withdrawing,
+}
 import ./main { play }
 
 with scenarios
 
 // Scenes start on Monday the 1st.
-fn ten_on(day: Int) -> Moment {
-  time.parse("2027-03-0{day}T10:00:00Z") else panic("that's a time")
-}
-
-fn wait_until(then: Moment) { wait(then - Clock.now()) }
+fn ten_on(day: Int) -> Moment { moment("2027-03-0{day}T10:00:00Z") }
 
 // Four members hand in, Tess renames Trips on Monday at 10:00, and all but Di hand in again.
 // Returns Tess, Di and the budget's id.
 fn waiting_for_di() -> (TestClient, TestClient, Text) {
   (tess, id) = open_season()
-  voters = ["ann", "bo", "cy", "di"].map(name => member(name))
-  for voter in voters { voter.send(handing_in(id, [500, 300, 200])) }
+  voters = divided_alike(id, 4)
   wait_until(ten_on(1))
   revise(tess, id, it => { it.categories[0].name = "Travel" })
   for voter in voters[..3] { voter.send(handing_in(id, [500, 300, 200], revision: 2)) }
@@ -131,19 +127,11 @@ test "a first division that races with a late change of pot is never left withou
 
 // ## Through the page
 
-fn open_in_tokyo(name: Str, id: Str) -> BrowserTab {
-  tab = open_blank_tab()
-  tab.set_time_zone("Asia/Tokyo")
-  tab.visit("/budgets/{id}")
-  sign_in_by_form(tab, name, "a-password")
-  tab
-}
-
 test "a member sees when the budget can close, in their own time, until the wait is over"
     with test_tabs {
   play(() => {
     (_, di, id) = waiting_for_di()
-    tab = open_in_tokyo("ann", id)
+    tab = open_in_zone("Asia/Tokyo", "ann", "/budgets/{id}")
     expect tab.has_text(css("main"), "can't close until Wednesday, March 3, 2027 at 7:00:01")
     if each(false, true) {
       di.send(withdrawing(di, id))
@@ -172,7 +160,7 @@ test "a member can withdraw a division that's set aside, which ends the wait" wi
 
 test "a treasurer's refusals say when the budget can close, in their own time" with test_tabs {
   play(() => {
-    tab = open_in_tokyo("tess", waiting_for_di().2)
+    tab = open_in_zone("Asia/Tokyo", "tess", "/budgets/{waiting_for_di().2}")
     refusal = "This budget can't close until Wednesday, March 3, 2027 at 7:00:01"
     if each(false, true) {
       tab.click("Close and show the result")

@@ -4,7 +4,8 @@ import test_tabs { css }
 import server/scenarios { TestClient, kill, start, stored_rows, wait }
 import ./budgets
 import ./club {
-  close_budget, closing_of, delete_budget, handing_in, member, open_season, revise, withdrawing,
+  close_budget, closing_of, delete_budget, divided, handing_in, member, open_season, revise,
+  withdrawing,
 }
 import ./main { play }
 import ./treasury
@@ -13,9 +14,8 @@ with scenarios
 
 // Ann and Bo hand in, with an hour to go. Returns Tess, Ann and the budget's id.
 fn two_are_in() -> (TestClient, TestClient, Text) {
-  ((tess, id), ann) = (open_season(Clock.now() + 1h), member("ann"))
-  ann.send(handing_in(id, [500, 300, 200]))
-  member("bo").send(handing_in(id, [200, 300, 500]))
+  (tess, id) = open_season(Clock.now() + 1h)
+  ann = divided(id, [[500, 300, 200], [200, 300, 500]])[0]
   (tess, ann, id)
 }
 

@@ -3,8 +3,7 @@ import test_tabs { BrowserTab }
 import server/scenarios { TestClient, wait }
 import ../share/proposal { Category, Dollars }
 import ./budgets
-import ./club { handing_in, member, open_season, revise, withdrawing }
-import ./divisions { enter, entered }
+import ./club { enter, entered, handing_in, member, open_season, revise, withdrawing }
 import ./main { play }
 
 with scenarios, test_tabs
