@@ -104,6 +104,11 @@ pub fn three_are_in(closes_at: Moment? = none) -> (TestClient, Text) {
   (tess, id)
 }
 
+// These are empty if they have no division in.
+pub fn saved_amounts(owner: TestClient, id: Str) -> List<Dollars> {
+  owner.send(Server.budgets.one(id)).mine?.amounts else []
+}
+
 // Withdraws whichever division they have in now.
 pub fn withdrawing(owner: TestClient, id: Str) -> ExportCall<()> {
   receipt: Text = owner.send(Server.budgets.one(id)).mine?.receipt else ""

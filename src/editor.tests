@@ -1,124 +1,130 @@
-// Plays generated steps in a member's editor, and compares it with a plain model of what they'd
-// expect.
-import test_tabs { BrowserTab }
-import server/scenarios { TestClient, wait }
-import ../share/proposal { Dollars }
+// A member's editor. It's also tested in editor_limits, editor_model, sliders and withdrawing.
+import test_tabs { css }
+import server/scenarios { becomes_true, wait }
 import ./budgets
-import ./club { handing_in, member, open_season, revise }
+import ./club { enter, entered, handing_in, member, open_season, revise, saved_amounts }
 import ./main { play }
 
-// What the member's tab is doing while a treasurer changes the budget.
-type Meanwhile = watching | sending | away
+with scenarios, test_tabs
 
-type Hundreds = Int where 0 <= it <= 3
+test "the editor shows what's left, and only hands in a whole pot" {
+  play(() => {
+    (id, ann) = (open_season().1, member("ann"))
+    tab = ann.open_tab("/budgets/{id}")
+    expect tab.is_visible("$1,000 left to place") and not tab.is_visible("Edit budget")
+    enter(tab, ["900", "125"])
+    expect tab.is_visible("$25 over the pot") and tab.is_disabled("Hand in")
+    tab.type("Trips slider", "600")
+    expect tab.is_visible("$275 left to place") and tab.is_disabled("Hand in")
+    expect tab.attribute(css(".pot-bar .series-1"), "style") == "width: 60%;"
+    tab.click("Give Parties the rest")
+    expect tab.texts(css(".percent")) == ["60%", "13%", "28%"]
+    expect tab.attribute(css(".pot-bar .series-3"), "style") == "width: 27.5%;"
 
-type Step =
-  | write(Hundreds)
-  | mistype
-  | hand_in
-  | hand_in_elsewhere(Hundreds)
-  | discard
-  | withdraw
-  | reload
-  | revise(Meanwhile)
-
-type Steps = List<Step> where it.size <= 8
-
-// `is_warning_due` is whether the budget has changed under these figures, with no refusal since.
-data Model {
-  figures: List<Dollars> = [0, 0, 0],
-  is_mistyped: Bool = false,
-  counted: List<Dollars>? = none,
-  has_draft: Bool = false,
-  is_warning_due: Bool = false,
+    tab.click("Hand in")
+    expect tab.is_visible("Handed in") and saved_amounts(ann, id) == [600, 125, 275]
+    expect tab.texts(css(".stats dt + dd")) == ["$1,000", "1", "No deadline"]
+    enter(tab, ["875", "125", "0.50"])
+    expect tab.is_visible("Enter whole dollars, such as 250.") and tab.is_disabled("Hand in")
+    tab.click("Split equally")
+    expect entered(tab) == ["334", "333", "333"] and tab.is_visible("Changes not handed in")
+    tab.click("Withdraw my division")
+    expect saved_amounts(ann, id).is_empty()
+  })
 }
 
-fn Model.is_saved(self) -> Bool { @counted == @figures and not @is_mistyped }
-
-data Desk { tess: TestClient, ann: TestClient, tab: BrowserTab, id: Text }
-
-fn Desk.take_step(self, edit model: Model, step: Step) {
-  match step {
-    :write(hundreds) => {
-      untouched = model.figures[2]
-      model.figures = [100 * hundreds, 1000 - 100 * hundreds - untouched, untouched]
-      (model.has_draft, model.is_mistyped) = (true, false)
-      @tab.type("Trips in dollars", "{model.figures[0]}")
-      @tab.type("Equipment in dollars", "{model.figures[1]}")
-    }
-    :mistype => {
-      (model.has_draft, model.is_mistyped) = (true, true)
-      @tab.type("Trips in dollars", "12.50")
-    }
-    :hand_in => @hand_in(edit model)
-    :hand_in_elsewhere(hundreds) => {
-      amounts: List<Dollars> = [0, 1000 - 100 * hundreds, 100 * hundreds]
-      @ann.send(handing_in(@id, amounts, @ann.send(Server.budgets.one(@id)).revision))
-      model.counted = amounts
-      if not model.has_draft { model = Model { figures: amounts, counted: amounts } }
-    }
-    :discard => {
-      amounts = model.counted else return
-      if model.is_saved() { return }
-      @tab.click("Discard them")
-      model = Model { figures: amounts, counted: amounts }
-    }
-    :withdraw => {
-      if model.counted is none { return }
-      @tab.click("Withdraw my division")
-      (model.counted, model.has_draft) = (none, true)
-    }
-    :reload => {
-      @tab.reload()
-      model.is_warning_due = model.is_warning_due and model.has_draft
-    }
-    :revise(meanwhile) => {
-      model.counted = none
-      model.is_warning_due = model.has_draft or meanwhile is not :away
-      if meanwhile is :away { @tab.click("How it works") }
-      if meanwhile is :sending {
-        @tab.set_network(:late_request(1s), optional: true)
-        @hand_in(edit model)
-        @tab.set_network(:ok)
-      }
-
-      revise(@tess, @id, it => { it.categories[2].name = "{it.categories[2].name}!" })
-      if meanwhile is :away { @tab.visit("/budgets/{@id}") }
-    }
-  }
-
-  wait(3s)
-}
-
-fn Desk.hand_in(self, edit model: Model) {
-  if @tab.is_disabled("Hand in") { return }
-  @tab.click("Hand in")
-  if not model.is_warning_due { model.counted = model.figures }
-  model.has_draft = model.is_warning_due
-  model.is_warning_due = false
-}
-
-fn Desk.expect_to_match(self, model: Model) {
-  shown = @ann.send(Server.budgets.one(@id))
-  expect model.counted == if shown.mine?.is_counted == true { shown.mine?.amounts } else { none }
-
-  var expected: List<Text> = model.figures.map(figure => "{figure}")
-  if model.is_mistyped { expected[0] = "12.50" }
-  expect shown.proposal.categories.map(it => @tab.value("{it.name} in dollars")) == expected
-  expect @tab.is_visible("Handed in") == model.is_saved()
-  expect @tab.is_disabled("Hand in") == (model.is_saved() or model.is_mistyped)
-}
-
-test "the editor agrees with a plain model" (steps: Steps) with scenarios, test_tabs {
-  set_time_limit(5m)
+test "a member whose division is set aside is told, and can scale it to the new pot" {
   play(() => {
     ((tess, id), ann) = (open_season(), member("ann"))
-    desk = Desk { tess, ann, tab: ann.open_tab("/budgets/{id}"), id }
-    desk.tab.type("Parties in dollars", "0")
-    var model = Model {}
-    for step in [Step.write(0), Step.hand_in] + steps + [Step.hand_in] {
-      desk.take_step(edit model, step)
-      desk.expect_to_match(model)
-    }
+    ann.send(handing_in(id, [500, 300, 200]))
+    revise(tess, id, it => {
+      it.pot = 1200
+      it.categories.swap(0, 2)
+    })
+
+    tab = ann.open_tab("/budgets/{id}")
+    expect tab.has_text(css("form .alert"), "You divided $1,000, and the pot is now $1,200.")
+    expect entered(tab) == ["500", "300", "200"]
+    tab.click("Scale to fit the pot")
+    tab.click("Hand in")
+    expect saved_amounts(ann, id) == [240, 360, 600] and tab.is_visible("Handed in")
+  })
+}
+
+test "a category that's renamed under a member's hands stops their first press" {
+  play(() => {
+    ((tess, id), ann) = (open_season(), member("ann"))
+    tab = ann.open_tab("/budgets/{id}")
+    enter(tab, ["500", "300", "200"])
+    revise(tess, id, it => { it.categories[0].name = "Cruises" })
+    expect becomes_true(30s, () => tab.is_visible("Cruises"))
+    tab.click("Hand in")
+    expect saved_amounts(ann, id).is_empty()
+      and tab.has_text(css("body"), "have changed, so check your amounts")
+    tab.click("Hand in")
+    expect saved_amounts(ann, id) == [500, 300, 200]
+  })
+}
+
+test "a draft is refused if its categories changed while its member was away" {
+  play(() => {
+    ((tess, id), ann) = (open_season(), member("ann"))
+    tab = ann.open_tab("/budgets/{id}")
+    enter(tab, ["500", "300", "200"])
+    tab.click("How it works")
+    revise(tess, id, it => { it.categories[0].name = "Cruises" })
+    tab.visit("/budgets/{id}")
+    tab.click("Hand in")
+    expect saved_amounts(ann, id).is_empty()
+    expect tab.has_text(css("body"), "have changed, so check your amounts")
+    tab.click("Hand in")
+    expect saved_amounts(ann, id) == [500, 300, 200]
+  })
+}
+
+test "a division is handed in once, whatever the network does" {
+  play(() => {
+    (id, ann) = (open_season().1, member("ann"))
+    tab = ann.open_tab("/budgets/{id}")
+    enter(tab, ["500", "300", "200"])
+    tab.set_network(each(:lost_request(1), :lost_reply(1), :repeat(5s)))
+    tab.click("Hand in")
+    wait(45s)
+    expect tab.is_visible("Handed in") and ann.send(Server.budgets.one(id)).division_count == 1
+  })
+}
+
+test "a half-written division outlasts a reload, and can be discarded" {
+  play(() => {
+    (id, ann) = (open_season().1, member("ann"))
+    ann.send(handing_in(id, [500, 300, 200]))
+    tab = ann.open_tab("/budgets/{id}")
+    enter(tab, ["900"])
+    tab.reload()
+    expect entered(tab) == ["900", "300", "200"] and tab.is_visible("Changes not handed in")
+    tab.click("Discard them")
+    expect entered(tab) == ["500", "300", "200"] and tab.is_visible("Handed in")
+  })
+}
+
+test "a draft isn't mixed with a division from another device" {
+  play(() => {
+    (id, ann) = (open_season().1, member("ann"))
+    ann.send(handing_in(id, [500, 300, 200]))
+    tab = ann.open_tab("/budgets/{id}")
+    enter(tab, ["600", "200"])
+    ann.send(handing_in(id, [1, 2, 997]))
+    wait(5s)
+    expect entered(tab) == ["600", "200", "200"]
+  })
+}
+
+test "a figure that can't be read isn't shown as handed in" {
+  play(() => {
+    (id, ann) = (open_season().1, member("ann"))
+    ann.send(handing_in(id, [1000, 0, 0]))
+    tab = ann.open_tab("/budgets/{id}")
+    tab.type("Parties in dollars", "12.50")
+    expect tab.texts(css(".badge")) == ["Changes not handed in"]
   })
 }

@@ -40,19 +40,6 @@ test "giving a category the rest stops at its limits" {
   })
 }
 
-test "a slider stops at its limits, and reaches them even if they aren't round" {
-  play(() => {
-    (tess, id) = open_limited([between(0, 1234, 5678)], pot: 10_000)
-    tab = tess.open_tab("/budgets/{id}")
-    expect tab.attribute("Trips slider", "min") == "1230"
-    expect tab.attribute("Trips slider", "max") == "5680"
-    for (dragged_to, figure) in [("5680", "5678"), ("2000", "2000"), ("1230", "1234")] {
-      tab.type("Trips slider", dragged_to)
-      expect tab.value("Trips in dollars") == figure
-    }
-  })
-}
-
 test "a figure outside its limits is marked and stops Hand in, and the shortcuts keep to them" {
   play(() => {
     tab = empty_editor()

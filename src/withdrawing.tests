@@ -1,4 +1,4 @@
-// What a member's editor keeps when they withdraw on a bad connection.
+// What a withdrawal removes, and what its member's editor keeps, even on a bad connection.
 import test_tabs { BrowserTab }
 import server/scenarios { TestClient, wait }
 import ../share/proposal { Category, Dollars }
@@ -18,6 +18,40 @@ fn handed_in() -> Desk {
 }
 
 fn Desk.saved(self) -> List<Dollars>? { @ann.send(Server.budgets.one(@id)).mine?.amounts }
+
+fn Desk.hand_in_elsewhere(self) {
+  @ann.send(handing_in(@id, [1000, 0, 0], @ann.send(Server.budgets.one(@id)).revision))
+  wait(5s)
+}
+
+test "a member who withdraws their division still has its figures" {
+  play(() => {
+    desk = handed_in()
+    desk.tab.click("Withdraw my division")
+    expect desk.saved() is none and entered(desk.tab) == ["500", "300", "200"]
+  })
+}
+
+test "one press withdraws a division that has come from another device" {
+  play(() => {
+    desk = handed_in()
+    desk.hand_in_elsewhere()
+    desk.tab.click("Withdraw my division")
+    expect desk.saved() is none and entered(desk.tab) == ["1000", "0", "0"]
+  })
+}
+
+test "a withdrawal that arrives late leaves a newer division in" {
+  play(() => {
+    desk = handed_in()
+    desk.tab.set_network(:late_request(5s))
+    desk.tab.click("Withdraw my division")
+    newer: List<Dollars> = each([1000, 0, 0], [500, 300, 200])
+    desk.ann.send(handing_in(desk.id, newer))
+    wait(40s)
+    expect desk.saved() == newer and desk.tab.is_visible("Handed in")
+  })
+}
 
 test "a withdrawal with no reply leaves the figures, and one press hands them in again" {
   play(() => {
@@ -88,11 +122,6 @@ fn Desk.use(self, connection: Connection) {
 fn Desk.rename(self) {
   revise(@tess, @id, it => { it.categories[0].name = "Travel" })
   revise(@tess, @id, it => { it.categories[0].name = "Trips" })
-}
-
-fn Desk.hand_in_elsewhere(self) {
-  @ann.send(handing_in(@id, [1000, 0, 0], @ann.send(Server.budgets.one(@id)).revision))
-  wait(5s)
 }
 
 // If it arrives, the figures are a draft from then on. If it doesn't, it's as if it was never made.
