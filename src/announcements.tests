@@ -2,8 +2,8 @@ import test_tabs
 import server/scenarios { checkpoint, kill, start, wait }
 import ./account { joined }
 import ./club {
-  add_two_divisions, at_most, close_budget, handing_in, last_mail_to, mail_counts, member,
-  open_season, revise, season, treasurer,
+  add_two_divisions, at_most, close_budget, divided_alike, handing_in, last_mail_to, mail_counts,
+  mail_to_each, member, open_season, revise, season, treasurer, withdrawing,
 }
 import ./main { play }
 import ./treasury
@@ -33,6 +33,25 @@ test "members hear when a budget opens, when their division is set aside, and wh
     close_budget(tess, id)
     expect last_mail_to("bo", changing).contains("Spring has closed.")
       and last_mail_to("mal", opening) == ""
+  })
+}
+
+test "a member whose division is still set aside is mailed again when the wait starts again" {
+  play(() => {
+    (tess, id) = open_season()
+    (bo, _) = (divided_alike(id, 2)[1], member("cy"))
+    since = checkpoint()
+    revise(tess, id, it => { it.pot = 1200 })
+    wait(1m)
+    bo.send(withdrawing(bo, id))
+    wait(10h)
+    revise(tess, id, it => { it.pot = 1300 })
+
+    told: List<Text> = ["$1,200", "$1,300"].map(pot => {
+      "2027 season has changed, so your division of it no longer counts.\nThe pot is {pot}.\n\nhttps://app.example/budgets/{id}\n"
+    })
+
+    expect mail_to_each(["ann", "bo", "cy"], since) == [told, [told[0]], []]
   })
 }
 

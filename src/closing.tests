@@ -221,6 +221,18 @@ test "a treasurer is warned before closing with few divisions" with test_tabs {
   })
 }
 
+test "with four divisions, a treasurer is only told how many, and that a close is final"
+    with test_tabs {
+  play(() => {
+    (tess, id) = open_season()
+    _ = divided_alike(id, 4)
+    tab = tess.open_tab("/budgets/{id}")
+    tab.click("Close and show the result")
+    expect tab.texts(css("dialog p"))
+      == ["The plan will be made from 4 divisions, and the budget can't be reopened."]
+  })
+}
+
 test "a treasurer deletes a budget that they opened by mistake" with test_tabs {
   play(() => {
     (tess, id) = open_season()

@@ -3,13 +3,15 @@ import test_tabs { css }
 import server/scenarios { TestClient, anonymous, checkpoint, set_peer, wait }
 import ./account { mailed_code, signed_in }
 import ./club {
-  add_two_divisions, at_most, close_budget, handing_in, mail_to, member, members, revise, season,
+  add_two_divisions, at_most, close_budget, handing_in, mail_to, member, members, open_season,
+  revise, season,
 }
 import ./main { play }
 import ./people { invited }
 import ./reset
 import ./roles { Role }
 import ./treasury
+import ./budgets
 
 with scenarios
 
@@ -89,6 +91,25 @@ test "a reminder only says that everyone else has handed in if no invitee is lef
     tab.click("Remind the others")
     expect tab.is_visible("There's nobody to remind.") == has_invitee
     expect tab.is_visible("Everyone else has handed in.") != has_invitee
+  })
+}
+
+test "a withdrawn invitation leaves the turnout, ends its link and frees its address"
+    with test_tabs {
+  play(() => {
+    ((tess, id), code) = (open_season(), invite_ivy(:member))
+    tab = tess.open_tab("/budgets/{id}")
+    expect tab.texts(css(".voters span"))
+      == ["Admin", "Not yet", "tess", "Not yet", "ivy", "Invited"]
+    tab.click("People")
+    tab.click("Change ivy@example.com")
+    tab.click("Withdraw the invitation")
+    tab.back()
+    expect tab.texts(css(".voters span")) == ["Admin", "Not yet", "tess", "Not yet"]
+    expect accept(code) fails e and e.message == "This link has been used or has expired."
+
+    accept(invite_ivy(:member))
+    expect signed_in("ivy").send(Server.budgets.one(id)).mine is none
   })
 }
 

@@ -1,8 +1,11 @@
 // The result of a budget that has limits.
+import csv
 import test_tabs { BrowserTab, css }
 import server/scenarios
 import ../share/proposal { Dollars, LimitEntry, Pot }
-import ./club { at_least, at_most, between, close_budget, handing_in, member, open_limited }
+import ./club {
+  at_least, at_most, between, close_budget, divided_alike, handing_in, member, open_limited,
+}
 import ./main { play }
 
 with scenarios, test_tabs
@@ -139,6 +142,25 @@ test "the working is true when the limits leave no choice" {
       ),
     )
     expect summary(result_of(entries, [[600, 400], [600, 400], [600, 400]])) == words
+  })
+}
+
+test "awkward names are safe in the download, which is the only place that shows a least of 0" {
+  play(() => {
+    (tess, id) = open_limited([at_least(0, 0)], names: ["Trips, abroad", "=1+1", "Parties"])
+    ann = divided_alike(id, 3)[0]
+    close_budget(tess, id)
+    tab = ann.open_tab("/budgets/{id}")
+    expect tab.texts(css(".gap")) == ["The same as yours", "The same as yours", "The same as yours"]
+    expect tab.is_visible("It spends 100% of the pot just as you would have.")
+    expect tab.count(css(".limits, .tick, .hold")) == 0 and not tab.has_text(css("main"), "limit")
+
+    tab.click("Download CSV")
+    expect csv.rows(tab.downloads()[0].text(), ',')[1..] == [
+      ["Trips, abroad", "500", "500", "500.00", "500", "0", ""],
+      ["'=1+1", "300", "300", "300.00", "300", "", ""],
+      ["Parties", "200", "200", "200.00", "200", "", ""],
+    ]
   })
 }
 

@@ -4,8 +4,8 @@ import server/scenarios { checkpoint, stored_rows, wait }
 import ../share/proposal { LimitEntry }
 import ./budgets
 import ./club {
-  add_two_divisions, at_least, at_most, between, handing_in, limited, mail_counts, member,
-  open_limited, open_season, revise, treasurer,
+  add_two_divisions, at_least, at_most, between, close_budget, divided_alike, handing_in, limited,
+  mail_counts, member, open_limited, open_season, revise, treasurer,
 }
 import ./main { play }
 import ./treasury
@@ -98,6 +98,19 @@ test "a new limit sets every division aside, mails their members and starts the 
 
     wait(30s)
     expect mail_counts(["ann", "yan", "zoe"], "no longer counts", since) == [1, 1, 1]
+  })
+}
+
+test "limits for a category that isn't listed are accepted, and change nothing" {
+  play(() => {
+    (tess, id) = open_season()
+    _ = divided_alike(id, 3)
+    since = checkpoint()
+    revise(tess, id, it => { it.limits = [LimitEntry { category_id: 99, least: 5000 }] })
+    wait(30s)
+    expect since.outgoing_calls("MAIL").is_empty()
+    close_budget(tess, id)
+    expect tess.send(Server.budgets.one(id)).outcome?.tally.plan == [500, 300, 200]
   })
 }
 

@@ -8,6 +8,8 @@ import ./club {
   wait_until, withdrawing,
 }
 import ./main { play }
+import ./people { id_of }
+import ./turnout
 
 with scenarios
 
@@ -47,6 +49,29 @@ test "the wait ends as soon as no division is left set aside" {
     di.send(each(handing_in(id, [500, 300, 200], revision: 2), withdrawing(di, id)))
     wait(1m)
     close_budget(tess, id)
+  })
+}
+
+test "a disabled member's division keeps the wait going, though the turnout doesn't list them" {
+  play(() => {
+    ((tess, id), ann) = (open_season(), member("ann"))
+    ann.send(handing_in(id, [0, 0, 1000]))
+    revise(tess, id, it => { it.categories[0].name = "Travel" })
+    edited_at = Clock.now()
+    tess.send(Server.people.set_disabled(id_of(tess, "ann"), true))
+    for name in ["bo", "cy", "di"] {
+      member(name).send(handing_in(id, [500, 300, 200], revision: 2))
+    }
+
+    expect tess.send(Server.turnout.list(id)).map(it => it.name)
+      == ["Admin", "tess", "bo", "cy", "di"]
+
+    wait_until(edited_at + 47h)
+    expect close_budget(tess, id) fails e and e.message.contains("can't close until")
+    wait_until(edited_at + 48h)
+    close_budget(tess, id)
+    outcome = tess.send(Server.budgets.one(id)).outcome
+    expect outcome?.division_count == 3 and outcome?.tally.plan == [500, 300, 200]
   })
 }
 
@@ -144,6 +169,26 @@ test "a member sees when the budget can close, in their own time, until the wait
       expect later.has_text(css("main"), "can't close")
       wait(2m + 2s)
       expect not later.has_text(css("main"), "can't close")
+    }
+  })
+}
+
+test "a close that's too soon and has too few is told both, and each member is asked to hand in again"
+    with test_tabs {
+  play(() => {
+    (tess, id) = open_season()
+    voters = divided_alike(id, 3)
+    revise(tess, id, it => { it.categories[0].name = "Travel" })
+    tess.send(handing_in(id, [500, 300, 200], revision: 2))
+    end = tess.send(Server.budgets.one(id)).wait_end else panic("there's no wait")
+    expect close_budget(tess, id) fails e
+      and e.message
+        == "This budget can't close until {end}, so that members whose divisions are set aside have time to hand in again. A budget needs at least three divisions that count before it can close."
+
+    for voter in voters {
+      expect voter.open_tab("/budgets/{id}").texts(css("form .alert")) == [
+        "The budget has changed since you handed in your division. Your division won't count until you hand it in again.",
+      ]
     }
   })
 }

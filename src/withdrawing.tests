@@ -2,8 +2,11 @@
 import test_tabs { BrowserTab }
 import server/scenarios { TestClient, wait }
 import ../share/proposal { Category, Dollars }
+import ./account { sign_in_by_form }
 import ./budgets
-import ./club { enter, entered, handing_in, member, open_season, revise, withdrawing }
+import ./club {
+  enter, entered, handing_in, member, open_season, revise, saved_amounts, withdrawing,
+}
 import ./main { play }
 
 with scenarios, test_tabs
@@ -29,6 +32,23 @@ test "a member who withdraws their division still has its figures" {
     desk = handed_in()
     desk.tab.click("Withdraw my division")
     expect desk.saved() is none and entered(desk.tab) == ["500", "300", "200"]
+  })
+}
+
+test "withdrawn figures go at a sign-out, for the next member and for their own" {
+  play(() => {
+    ((_, id), ann, _) = (open_season(), member("ann"), member("bo"))
+    tab = ann.open_tab("/budgets/{id}")
+    enter(tab, ["500", "300", "200"])
+    tab.click("Hand in")
+    tab.click("Withdraw my division")
+    expect saved_amounts(ann, id).is_empty() and entered(tab) == ["500", "300", "200"]
+    for name in ["bo", "ann"] {
+      tab.click("Sign out")
+      sign_in_by_form(tab, name, "a-password")
+      tab.click("Divide the pot")
+      expect entered(tab) == ["", "", ""]
+    }
   })
 }
 
