@@ -5,8 +5,8 @@ import server/scenarios { TestClient, anonymous, checkpoint }
 import ./account { mailed_code, signed_in }
 import ./budgets
 import ./club {
-  add_two_divisions, at_most, close_budget, delete_budget, handing_in, member, open_limited,
-  open_season, revise,
+  add_two_divisions, at_most, close_budget, delete_budget, entered, handing_in, member, moment,
+  open_limited, open_season, revise, saved_amounts,
 }
 import ./main { play, play_with_files }
 import ./reset
@@ -155,5 +155,43 @@ test "an earlier release's divisions count as they did, and one that it set asid
     shown = admin.send(Server.budgets.one(id))
     expect shown.division_count == 3 and shown.mine?.is_counted == false
     expect shown.outcome?.tally.plan == [545, 182, 273]
+  })
+}
+
+test "an earlier release's wait keeps its start" {
+  play_on_store(before_keeping, "Open", (admin, id) => {
+    end = admin.send(Server.budgets.one(id)).wait_end else panic("there's no wait")
+    expect end.round_down(1s) == moment("2027-01-10T13:46:14Z")
+  })
+}
+
+// ## Figures that a tab kept
+
+fn open_with_kept_figures(owner: TestClient, id: Str, slot: Str, kept: Str) -> BrowserTab {
+  tab = owner.open_tab("/budgets/{id}")
+  tab.store(:session, "{slot}-{id}", kept, is_heard: false)
+  tab.reload()
+  tab
+}
+
+// The first of these is from before a draft said which revision it was for.
+test "an earlier release's draft or withdrawal comes back, and is refused once if it's behind"
+    with test_tabs {
+  play(() => {
+    (tess, id) = open_season()
+    revise(tess, id, it => { it.categories[0].name = "Travel" })
+    revise(tess, id, it => { it.categories[0].name = "Trips" })
+    (slot, kept, is_behind): (Text, Text, Bool) = each(
+      ("division", `{"texts":[[11,"500"],[12,"300"],[13,"200"]]}`, false),
+      ("division", `{"texts":[[11,"500"],[12,"300"],[13,"200"]],"revision":1}`, true),
+      ("withdrawal", `{"receipt":"r","amounts":[[11,500],[12,300],[13,200]],"revision":1}`, true),
+      ("withdrawal", `{"receipt":"r","amounts":[[11,500],[12,300],[13,200]],"revision":3}`, false),
+    )
+    tab = open_with_kept_figures(tess, id, slot, kept)
+    expect entered(tab) == ["500", "300", "200"]
+    tab.click("Hand in")
+    expect saved_amounts(tess, id).is_empty() == is_behind
+    if is_behind { tab.click("Hand in") }
+    expect saved_amounts(tess, id) == [500, 300, 200]
   })
 }
