@@ -5,9 +5,6 @@ import ../share/limits { Limits }
 import ../share/proposal { Dollars, Pot, Proposal }
 import ../share/tally { Tally }
 
-// How long members have to replace a division that has been set aside.
-pub const time_to_answer = 48h
-
 // `revision` goes up whenever the pot, the categories or their limits change, and `kept` has the
 // earlier revisions whose divisions still count. `revised_at` is the last time that the pot or the
 // categories changed, or that new limits set a division aside. A budget is closed once it has an

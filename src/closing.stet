@@ -5,6 +5,7 @@ import server/jobs
 import server/private_rows
 import ../share/closing_terms { min_divisions }
 import ../share/tally { Tally }
+import ../share/wait_refusals
 import ./access
 import ./announcements { announce }
 import ./budget { Budget, Outcome }
@@ -27,8 +28,7 @@ export mutation close(treasurer: Staff, edit db: State, edit tx: Tx, seen: Seen<
   check_as_seen(db, budget, seen)
   has_too_few = seen.value.division_count < min_divisions
   if db.wait_end(seen.value.id, budget) is some(end) and tx.now < end {
-    reason = closing_terms.too_soon(end)
-    fail calls.invalid(if has_too_few { "{reason} {closing_terms.too_few}" } else { reason })
+    fail wait_refusals.of_close(end, has_too_few)
   }
 
   if has_too_few { fail calls.invalid(closing_terms.too_few) }

@@ -4,9 +4,10 @@ import server/members
 import server/private_rows
 import server/saved_state
 import server/store
+import ../share/closing_terms { time_to_answer }
 import ../share/limits
 import ../share/tally { Tally }
-import ./budget { Budget, BudgetIndexes, Division, time_to_answer }
+import ./budget { Budget, BudgetIndexes, Division }
 import ./change_rules
 import ./roles { Role }
 

@@ -2,13 +2,13 @@
 import calls { Edit }
 import unicode
 import server/backend { Now, Staff, Tx, User }
-import ../share/closing_terms
 import ../share/limits
 import ../share/money { dollars }
 import ../share/proposal { Categories, Category, LimitEntry, Proposal }
+import ../share/wait_refusals
 import ./access
 import ./announcements { announce }
-import ./budget { Budget, time_to_answer }
+import ./budget { Budget }
 import ./state { State }
 
 pub data Suggestion { categories: Categories, limits: List<LimitEntry> = [] }
@@ -113,7 +113,7 @@ export mutation change(
   if db.wait_end(id, changed) is some(end)
       and proposal.closes_at is some(deadline)
       and deadline < end {
-    fail calls.invalid(too_soon(end, starts_wait, tx.now), field: "closes_at")
+    fail wait_refusals.of_deadline(end, starts_wait, tx.now)
   }
 
   db.budgets.put(id, changed)
@@ -121,21 +121,6 @@ export mutation change(
   if is_revision { announce(db, edit tx, id, :kept) }
   if saved.is_lapsed { announce(db, edit tx, id, :reopened) }
   proposal
-}
-
-// A wait that a refused edit would have started moves with each try, so its end is no use to name.
-fn too_soon(wait_end: Moment, starts_wait: Bool, now: Moment) -> Text {
-  if not starts_wait { return closing_terms.too_soon(wait_end) }
-  closing_terms.too_soon_after_edit(suggested_deadline(now))
-}
-
-// The spare hour is for saving the edit again, and the form only takes whole minutes.
-fn suggested_deadline(tried_at: Moment) -> Moment {
-  claim every saved_at: Moment {
-    if saved_at <= tried_at + 1h { saved_at + 48h <= result }
-  }
-
-  (tried_at + time_to_answer + 1h).round_up(1m)
 }
 
 // Mails the members who have no division in, apart from invitees, and returns how many they are.

@@ -8,7 +8,7 @@ import ../../share/limits
 import ../../share/proposal { Category, LimitEntry, Proposal, max_categories, min_categories }
 import ../../src/treasury
 import ./layout { Field, Shell }
-import ./wait_notice { in_local_time }
+import ./local_time { in_local_time }
 
 view NewBudget() at "/budgets/new" in Shell {
   live suggested = await Server.treasury.suggested_categories()

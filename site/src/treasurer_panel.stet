@@ -8,7 +8,7 @@ import ../../src/treasury
 import ../../src/budgets { ShownBudget }
 import ../../src/closing { Standing }
 import ../../src/turnout { Voter }
-import ./wait_notice { in_local_time }
+import ./local_time { in_local_time }
 
 // With this many divisions or fewer, the lowest, middle and highest amounts are all of them.
 const revealing_count = 3
