@@ -3,7 +3,7 @@
 import calls
 import server/backend { Staff, User }
 import server/private_rows
-import ../share/closing_terms { min_divisions }
+import ../share/closing_terms
 import ../share/proposal { Dollars }
 import ./budget { Budget, Division }
 import ./roles
@@ -21,37 +21,24 @@ pub fn budget_to_see(db: State, user: User, id: Str) -> Budget {
 }
 
 pub fn budget_to_divide(db: State, user: User, id: Str, now: Moment) -> Budget {
-  found = budget_to_see(db, user, id)
-  if not found.is_open(now) {
-    check_not_lapsed(db, id, found)
-    fail calls.invalid("This budget has closed, so divisions can no longer be changed.")
-  }
-
-  found
+  roles.check_at_least(user.role, :member)
+  still_open(db, id, now, "This budget has closed, so divisions can no longer be changed.")
 }
 
 // Only a treasurer or an admin is given a `Staff`.
 pub fn budget_to_run(db: State, _treasurer: Staff, id: Str, now: Moment) -> Budget {
-  found = existing(db, id)
-  if not found.is_open(now) {
-    check_not_lapsed(db, id, found)
-    fail calls.invalid("This budget has closed, and its result is final.")
-  }
-
-  found
+  still_open(db, id, now, "This budget has closed, and its result is final.")
 }
 
 pub fn budget_to_edit_or_delete(db: State, treasurer: Staff, id: Str, now: Moment) -> Budget {
   found = existing(db, id)
-  if found.is_lapsed and found.outcome is none { return found }
-  budget_to_run(db, treasurer, id, now)
+  if found.stage() is :lapsed { found } else { budget_to_run(db, treasurer, id, now) }
 }
 
-// This counts for itself, since `is_lapsed` is only set a moment after the deadline.
-fn check_not_lapsed(db: State, id: Str, ended: Budget) {
-  if ended.outcome is none and db.counted_divisions(id, ended).size < min_divisions {
-    fail calls.invalid(closing_terms.lapsed)
-  }
+fn still_open(db: State, id: Str, now: Moment, if_closed: Str) -> Budget {
+  found = existing(db, id)
+  if found.is_open(now) { return found }
+  fail calls.invalid(if db.ending_of(id, found) is :lapsed { closing_terms.lapsed } else { if_closed })
 }
 
 fn existing(db: State, id: Str) -> Budget {

@@ -8,7 +8,7 @@ import server/members { Member }
 import server/saved_state { Tx }
 import ../share/money { dollars }
 import ../share/proposal { Proposal }
-import ./budget { Budget }
+import ./budget { Budget, Stage }
 import ./mail_settings { Mailer }
 import ./roles { Role }
 import ./state { database, State }
@@ -17,14 +17,13 @@ import ./turnout { Progress }
 pub type News = opened | set_aside | reminder | closed | lapsed | reopened | kept
 
 // This is asked when a mail is queued, and again when it's sent, which may be much later.
-table concerns(news: News, progress: Progress, has_ended: Bool) -> Bool {
-  :closed or :lapsed     | _                      | _     => true
-  _                      | _                      | true  => false
-  :opened                | :not_yet               | false => true
-  :set_aside             | :set_aside             | false => true
-  :kept                  | :handed_in             | false => true
-  :reminder or :reopened | :not_yet or :set_aside | false => true
-  _                      | _                      | _     => false
+table concerns(news: News, progress: Progress, stage: Stage) -> Bool {
+  :closed or :lapsed     | _                      | _          => true
+  :opened                | :not_yet               | :under_way => true
+  :set_aside             | :set_aside             | :under_way => true
+  :kept                  | :handed_in             | :under_way => true
+  :reminder or :reopened | :not_yet or :set_aside | :under_way => true
+  _                      | _                      | _          => false
 }
 
 data Letter { news: News, budget_id: Text, member_id: Text }
@@ -73,8 +72,7 @@ fn treasurers(tx: Tx) -> List<Text> {
 fn budget_to_tell_of(db: State, letter: Letter) -> Budget? {
   budget = try db.budgets.get(letter.budget_id)
   progress = turnout.progress_of(db, letter.budget_id, budget, letter.member_id)
-  has_ended = budget.outcome is not none or budget.is_lapsed
-  if concerns(letter.news, progress, has_ended) { budget } else { none }
+  if concerns(letter.news, progress, budget.stage()) { budget } else { none }
 }
 
 // Runs until the server stops. account_mail logs what's wrong with the settings.

@@ -7,9 +7,8 @@ import ../share/tally { Tally }
 
 // `revision` goes up whenever the pot, the categories or their limits change, and `kept` has the
 // earlier revisions whose divisions still count. `revised_at` is the last time that the pot or the
-// categories changed, or that new limits set a division aside. A budget is closed once it has an
-// `outcome`, which is saved so that no query has to read the divisions behind it. One that has
-// lapsed has none, and an edit opens it again.
+// categories changed, or that new limits set a division aside. `outcome` is saved so that no query
+// has to read the divisions behind it.
 pub data Budget {
   proposal: Proposal,
   revision: Int = 1,
@@ -28,7 +27,7 @@ pub data BudgetIndexes { deadline: store.Due }
 
 pub BudgetIndexes is store.Indexes<Text, Budget> {
   fn add_keys(edit self, _id: Text, budget: Budget) {
-    if budget.outcome is none and not budget.is_lapsed { @deadline.add(budget.proposal.closes_at) }
+    if budget.stage() is :under_way { @deadline.add(budget.proposal.closes_at) }
   }
 }
 
@@ -43,12 +42,20 @@ pub data Division {
   receipt: Text = "",
 }
 
+// A budget is under way until the server closes it or marks it as lapsed. An edit puts a lapsed one
+// under way again, and a closed one never changes.
+pub type Stage = under_way | lapsed | closed
+
+pub fn Budget.stage(self) -> Stage {
+  if @outcome is not none { :closed } else if @is_lapsed { :lapsed } else { :under_way }
+}
+
 // A deadline holds from its very moment, even if the server hasn't closed the budget yet.
 pub fn Budget.is_open(self, now: Moment) -> Bool {
   claim result
     == (@outcome is none and not @is_lapsed and if @proposal.closes_at is some(end) { now < end })
 
-  @outcome is none and not @is_lapsed and not @proposal.is_overdue(now)
+  @stage() is :under_way and not @proposal.is_overdue(now)
 }
 
 // Whether a division that was written for this revision is still good.

@@ -80,8 +80,8 @@ fn close_overdue(edit db: State, edit tx: Tx, id: Str) {
 
   budget = db.budgets.get(id) else panic("a budget that's due is there")
   deadline = budget.proposal.closes_at else panic("a budget that's due has a deadline")
-  if budget.outcome is not none or budget.is_lapsed or tx.now < deadline { return }
-  if db.counted_divisions(id, budget).size < min_divisions {
+  if budget.stage() is not :under_way or tx.now < deadline { return }
+  if db.ending_of(id, budget) is :lapsed {
     db.budgets.put(id, Budget { ..budget, is_lapsed: true })
     announce(db, edit tx, id, :lapsed)
   } else {

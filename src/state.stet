@@ -4,10 +4,10 @@ import server/members
 import server/private_rows
 import server/saved_state
 import server/store
-import ../share/closing_terms { time_to_answer }
+import ../share/closing_terms { min_divisions, time_to_answer }
 import ../share/limits
 import ../share/tally { Tally }
-import ./budget { Budget, BudgetIndexes, Division }
+import ./budget { Budget, BudgetIndexes, Division, Stage }
 import ./change_rules
 import ./roles { Role }
 
@@ -203,6 +203,13 @@ pub fn State.counted_divisions(self, id: Str, budget: Budget) -> List<Division> 
   rows = @divisions.all().under(id).to_list()
   proof same_members_sorted(rows, @rows_under(id), (one, other) => one.0 < other.0)
   rows.map(row => row.1).filter(division => budget.counts(division))
+}
+
+// How a budget that's no longer open has ended. The server only saves that a moment after the
+// deadline, so this counts for itself.
+pub fn State.ending_of(self, id: Str, budget: Budget) -> Stage {
+  if budget.stage() is :closed { return :closed }
+  if @counted_divisions(id, budget).size < min_divisions { :lapsed } else { :closed }
 }
 
 // When the budget's latest wait ends, which may be past. There's no wait unless a division is still

@@ -119,7 +119,7 @@ export mutation change(
   db.budgets.put(id, changed)
   if starts_wait { announce(db, edit tx, id, :set_aside) }
   if is_revision { announce(db, edit tx, id, :kept) }
-  if saved.is_lapsed { announce(db, edit tx, id, :reopened) }
+  if saved.stage() is :lapsed { announce(db, edit tx, id, :reopened) }
   proposal
 }
 
