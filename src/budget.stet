@@ -71,9 +71,17 @@ pub fn Budget.current_revision(self) -> Revision {
   Revision { number: @revision, limits: @proposal.all_limits() }
 }
 
+// A new pot, new categories or new limits make a new revision, which sets aside the divisions of
+// each earlier one that it doesn't keep. Any edit opens a lapsed budget again.
+pub fn Budget.with_proposal(self, edited: Proposal) -> Budget {
+  changed = Budget { ..self, proposal: edited, is_lapsed: false }
+  if edited.asks_the_same(@proposal) { return changed }
+  Budget { ..changed, revision: @revision + 1, kept: @kept_by(edited) }
+}
+
 // The revisions whose divisions would still count after this edit. It goes by their limits and
 // never by anyone's amounts, since a treasurer sees whose division is set aside.
-pub fn Budget.kept_by(self, edited: Proposal) -> List<Revision> {
+fn Budget.kept_by(self, edited: Proposal) -> List<Revision> {
   claim every earlier in result {
     every amounts: List<Dollars> {
       if limits.is_division(amounts, @proposal.pot, earlier.limits) { edited.allows(amounts) }

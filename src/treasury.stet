@@ -5,8 +5,8 @@ import server/backend { Now, Staff, Tx, User }
 import ../share/limits
 import ../share/money { dollars }
 import ../share/proposal { Categories, Category, LimitEntry, Proposal }
-import ../share/wait_refusals
 import ./access
+import ./amendment { Amendment }
 import ./announcements { announce }
 import ./budget { Budget }
 import ./state { State }
@@ -52,8 +52,7 @@ export mutation open(_: Staff, edit db: State, edit tx: Tx, proposal: Proposal) 
   id
 }
 
-// A new pot, new categories or new limits make a new revision, which sets aside the divisions of
-// each earlier one that it doesn't keep. Any edit opens a lapsed budget again.
+// Returns the proposal as it was saved, for the form.
 export mutation change(
   treasurer: Staff,
   edit db: State,
@@ -99,27 +98,10 @@ export mutation change(
   saved = access.budget_to_edit_or_delete(db, treasurer, id, tx.now)
   proposal = edited.over(saved.proposal)
   check_proposal(proposal, tx.now)
-  is_revision = not proposal.asks_the_same(saved.proposal)
-  var changed = Budget { ..saved, proposal, is_lapsed: false }
-  if is_revision {
-    changed.revision += 1
-    changed.kept = saved.kept_by(proposal)
-  }
-
-  starts_wait = not proposal.has_same_pot_and_categories(saved.proposal)
-    or db.loses_a_division(id, saved, changed)
-  if starts_wait { changed.revised_at = tx.now }
-
-  if db.wait_end(id, changed) is some(end)
-      and proposal.closes_at is some(deadline)
-      and deadline < end {
-    fail wait_refusals.of_deadline(end, starts_wait, tx.now)
-  }
-
-  db.budgets.put(id, changed)
-  if starts_wait { announce(db, edit tx, id, :set_aside) }
-  if is_revision { announce(db, edit tx, id, :kept) }
-  if saved.stage() is :lapsed { announce(db, edit tx, id, :reopened) }
+  amendment = Amendment(db, id, saved, proposal, tx.now)
+  amendment.check_deadline(db, id, tx.now)
+  db.budgets.put(id, amendment.budget)
+  amendment.tell_members(db, edit tx, id)
   proposal
 }
 
