@@ -16,8 +16,9 @@ import ./turnout { Progress }
 
 pub type News = opened | set_aside | reminder | closed | lapsed | reopened | kept
 
-// This is asked when a mail is queued, and again when it's sent, which may be much later.
+// Until an invitation is accepted, its address may be a stranger's.
 table concerns(news: News, progress: Progress, stage: Stage) -> Bool {
+  _                      | :invited               | _          => false
   :closed or :lapsed     | _                      | _          => true
   :opened                | :not_yet               | :under_way => true
   :set_aside             | :set_aside             | :under_way => true
@@ -37,42 +38,32 @@ Letters is jobs.Queue {
   Value = Letter
 }
 
-// Queues a mail to each member whom the news concerns, apart from whoever made it. Returns how many
-// that is.
+// Queues a mail to each member whom the news concerns, and returns how many that is.
 pub fn announce(db: State, edit tx: Tx, budget_id: Str, news: News) -> ignorable Int {
-  audience = if news is :lapsed { treasurers(tx) } else { others_to_mail(tx) }
-  told = audience.filter(member_id => {
-    budget_to_tell_of(db, Letter { news, budget_id, member_id }) is not none
+  told = tx.members.list().items.filter(member => {
+    is_in_audience(news, member, tx.user_id)
+      and budget_to_tell_of(db, budget_id, news, member) is not none
   })
 
-  for member_id in told {
-    Letters {}.add(edit tx, budget_id, Letter { news, budget_id, member_id })
+  for member in told {
+    Letters {}.add(edit tx, budget_id, Letter { news, budget_id, member_id: member.id })
   }
 
   told.size
 }
 
-// Until an invitation is accepted, its address may be a stranger's.
-fn gets_mail(member: Member) -> Bool { turnout.has_a_say(member) and not member.invited }
-
-// The ids of the members who get mail, apart from whoever is making this change.
-pub fn others_to_mail(tx: Tx) -> List<Text> {
-  tx.members.list().items
-    .filter(member => member.id != tx.user_id and gets_mail(member))
-    .map(member => member.id)
+// A lapse is for the treasurers. Any other news is for everyone but whoever made it.
+fn is_in_audience(news: News, member: Member, maker_id: Str) -> Bool {
+  if news is :lapsed { member.role >= Role.treasurer.rank() } else { member.id != maker_id }
 }
 
-fn treasurers(tx: Tx) -> List<Text> {
-  tx.members.list().items
-    .filter(member => member.role >= Role.treasurer.rank() and gets_mail(member))
-    .map(member => member.id)
-}
-
-// The budget that a letter is about, or none if there's no reason to send it.
-fn budget_to_tell_of(db: State, letter: Letter) -> Budget? {
-  budget = try db.budgets.get(letter.budget_id)
-  progress = turnout.progress_of(db, letter.budget_id, budget, letter.member_id)
-  if concerns(letter.news, progress, budget.stage()) { budget } else { none }
+// The budget that the news is of, or none if there's no reason to tell this member. That's asked
+// when a mail is queued, and again when it's sent, which may be much later.
+fn budget_to_tell_of(db: State, budget_id: Str, news: News, member: Member) -> Budget? {
+  if not turnout.has_a_say(member) { return none }
+  budget = try db.budgets.get(budget_id)
+  progress = turnout.progress_of(db, budget_id, budget, member)
+  if concerns(news, progress, budget.stage()) { budget } else { none }
 }
 
 // Runs until the server stops. account_mail logs what's wrong with the settings.
@@ -83,10 +74,8 @@ pub fn send_queued() {
 }
 
 fn send(mailer: Mailer, site_url: Href, letter: Letter) {
-  budget = budget_to_tell_of(database.state(), letter) else return
   member = database.members().get(letter.member_id) else return
-  if not gets_mail(member) { return }
-
+  budget = budget_to_tell_of(database.state(), letter.budget_id, letter.news, member) else return
   (subject, text) = wording(letter.news, budget.proposal)
   link: Href = "{site_url}/budgets/{letter.budget_id}"
   deliver(mailer, member, subject, "{text}\n\n{link}\n")

@@ -9,6 +9,7 @@ import ./access
 import ./amendment { Amendment }
 import ./announcements { announce }
 import ./budget { Budget }
+import ./roles { Role }
 import ./state { State }
 
 pub data Suggestion { categories: Categories, limits: List<LimitEntry> = [] }
@@ -109,12 +110,12 @@ export mutation change(
 export mutation remind(treasurer: Staff, edit db: State, edit tx: Tx, id: Text) -> Int {
   claim if succeeds {
     (old db).budgets.row(id) is some(found)
-      and result == announcements.others_to_mail(old tx).count(member_id => {
-        if (old db).divisions.row((id, member_id)) is some(theirs) {
-          not found.counts(theirs)
-        } else {
-          true
-        }
+      and result == (old tx).members.list().items.count(member => {
+        member.id != (old tx).user_id
+          and member.role >= Role.member.rank()
+          and not member.disabled
+          and not member.invited
+          and if (old db).divisions.row((id, member.id)) is some(theirs) { not found.counts(theirs) }
       })
   }
 

@@ -1,4 +1,5 @@
-// Who has handed in a division. A treasurer sees this, but never what's in one.
+// Who takes part in a budget, and how far each has got. A treasurer sees this, but never what's in
+// a division. The mail goes by it too.
 import server/backend { Staff, User }
 import server/members { Member }
 import ./access
@@ -7,6 +8,7 @@ import ./budget { Budget }
 import ./roles { Role }
 import ./state { database, State }
 
+// The turnout is listed in this order.
 pub type Progress = set_aside | not_yet | invited | handed_in
 
 pub data Voter { key id: Text, name: Text, progress: Progress }
@@ -26,16 +28,18 @@ pub fn voters(treasurer: Staff, db: State, everyone: [Member], id: Str) -> List<
 }
 
 fn as_voter(db: State, id: Str, budget: Budget, member: Member) -> Voter? {
-  progress = if member.invited { Progress.invited } else { progress_of(db, id, budget, member.id) }
+  progress = progress_of(db, id, budget, member)
   if not has_a_say(member) and progress is not :handed_in { return none }
   Voter { id: member.id, name: account.name_of(db, member.id), progress }
 }
 
+// An invitee has one too, though they can't use it until they accept.
 pub fn has_a_say(member: Member) -> Bool {
   member.role >= Role.member.rank() and not member.disabled
 }
 
-pub fn progress_of(db: State, id: Str, budget: Budget, member_id: Str) -> Progress {
-  division = db.divisions.get((id, member_id)) else return :not_yet
+pub fn progress_of(db: State, id: Str, budget: Budget, member: Member) -> Progress {
+  if member.invited { return :invited }
+  division = db.divisions.get((id, member.id)) else return :not_yet
   if budget.counts(division) { :handed_in } else { :set_aside }
 }

@@ -22,6 +22,8 @@ pub view TreasurerPanel(budget: ShownBudget) {
   fn remind() {
     reminded = await Server.treasury.remind(budget.id)
     if reminded == 0 {
+      // This asks again, since `voters` is missing or behind if its refresh has failed, and the
+      // treasurer mustn't then be told that everyone has handed in.
       has_invitee = (await Server.turnout.list(budget.id)).any(it => it.progress is :invited)
       if has_invitee { return toasts.show("There's nobody to remind.") }
       return toasts.show("Everyone else has handed in.")
