@@ -193,7 +193,7 @@ spec fn is_rounded(numerators: [Int], bottom: Int, shares: [Int]) -> Bool {
   }
 }
 
-// ## The rule from before there were limits
+// ## The rule for a budget with no limits
 
 // Each share is its exact figure rounded down, plus at most one spare dollar. No category gets a
 // spare dollar ahead of one with a better right to it.

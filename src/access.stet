@@ -38,7 +38,9 @@ pub fn budget_to_edit_or_delete(db: State, treasurer: Staff, id: Str, now: Momen
 fn still_open(db: State, id: Str, now: Moment, if_closed: Str) -> Budget {
   found = existing(db, id)
   if found.is_open(now) { return found }
-  fail calls.invalid(if db.ending_of(id, found) is :lapsed { closing_terms.lapsed } else { if_closed })
+  fail calls.invalid(
+    if db.ending_of(id, found) is :lapsed { closing_terms.lapsed } else { if_closed }
+  )
 }
 
 fn existing(db: State, id: Str) -> Budget {

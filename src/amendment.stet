@@ -9,11 +9,17 @@ import ./state { State }
 // `budget` is what the edit would leave.
 pub data Amendment { budget: Budget, is_revision: Bool, starts_wait: Bool, reopens: Bool }
 
-pub fn Amendment.new(db: State, id: Str, saved: Budget, edited: Proposal, now: Moment) -> Amendment {
+pub fn Amendment.new(
+  db: State,
+  id: Str,
+  saved: Budget,
+  edited: Proposal,
+  now: Moment,
+) -> Amendment {
   var budget = saved.with_proposal(edited)
-  starts_wait = not edited.has_same_pot_and_categories(saved.proposal)
-    or db.loses_a_division(id, saved, budget)
-  if starts_wait { budget.revised_at = now }
+  starts_wait =
+    not edited.has_same_pot_and_categories(saved.proposal) or db.loses_a_division(id, saved, budget)
+  if starts_wait { budget.wait_started_at = now }
   is_revision = budget.revision != saved.revision
   Amendment { budget, is_revision, starts_wait, reopens: saved.stage() is :lapsed }
 }

@@ -6,18 +6,20 @@ import ../share/proposal { Dollars, Pot, Proposal }
 import ../share/tally { Tally }
 
 // `revision` goes up whenever the pot, the categories or their limits change, and `kept` has the
-// earlier revisions whose divisions still count. `revised_at` is the last time that the pot or the
-// categories changed, or that new limits set a division aside. `outcome` is saved so that no query
-// has to read the divisions behind it.
+// earlier revisions whose divisions still count. `wait_started_at` is the last time that the pot or
+// the categories changed, or that new limits set a division aside. `outcome` is saved so that no
+// query has to read the divisions behind it.
 pub data Budget {
   proposal: Proposal,
   revision: Int = 1,
-  revised_at: Moment? = none,
+  wait_started_at: Moment? = none,
   reminded_at: Moment? = none,
   is_lapsed: Bool = false,
   outcome: Outcome? = none,
   kept: List<Revision> = [],
 } where if outcome is some(closed) { closed.tally.plan.sum() == proposal.pot } else { true }
+
+pub Budget is store.Row { wait_started_at as "revised_at" }
 
 pub data Revision { number: Int, limits: List<Limits> }
 
@@ -114,7 +116,7 @@ pub spec fn Budget.is_close_of(self, open: Budget, divisions: [Division], at: Mo
     and @revision == open.revision
     and identical(@kept, open.kept)
     and @reminded_at == open.reminded_at
-    and @revised_at == open.revised_at
+    and @wait_started_at == open.wait_started_at
     and @is_lapsed == open.is_lapsed
     and outcome.closed_at == at
     and outcome.division_count == divisions.size

@@ -53,7 +53,7 @@ pub fn only_short_budgets_lapse(before: State, after: State, tx: Tx) -> Bool {
   })
 }
 
-pub fn new_pots_are_revisions(before: State, after: State) -> Bool {
+pub fn revisions_follow_what_is_asked(before: State, after: State) -> Bool {
   after.budgets.all_changes(before.budgets, (_, was, now) => {
     (some(earlier), some(later)) = (was, now) else return true
     later.revision > earlier.revision
@@ -85,7 +85,7 @@ pub fn waits_are_dated(before: State, after: State, tx: Tx) -> Bool {
     keeps_all = later.proposal.has_same_pot_and_categories(earlier.proposal)
       and before.divisions_of(id)
         .all(division => later.counts(division) or not earlier.counts(division))
-    later.revised_at == if keeps_all { earlier.revised_at } else { some(tx.now) }
+    later.wait_started_at == if keeps_all { earlier.wait_started_at } else { some(tx.now) }
   })
 }
 
@@ -93,9 +93,9 @@ pub fn waits_are_dated(before: State, after: State, tx: Tx) -> Bool {
 pub fn closes_leave_time_to_answer(before: State, after: State, tx: Tx) -> Bool {
   after.budgets.all_changes(before.budgets, (id, _, now) => {
     later = now else return true
-    revised_at = later.revised_at else return true
+    wait_started_at = later.wait_started_at else return true
     later.outcome is none
-      or tx.now >= revised_at + 48h
+      or tx.now >= wait_started_at + 48h
       or before.divisions_of(id).all(division => later.counts(division))
   })
 }

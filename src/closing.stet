@@ -116,7 +116,7 @@ spec fn still_stands(seen: Standing, db: State) -> Bool {
 }
 
 spec fn has_waited(db: State, id: Str, now: Moment) -> Bool {
-  if db.budgets.row(id) is some(found) and found.revised_at is some(start) {
+  if db.budgets.row(id) is some(found) and found.wait_started_at is some(start) {
     now >= start + 48h or not db.has_set_aside(id, found)
   }
 }

@@ -50,7 +50,7 @@ data Model {
   is_lapsed: Bool = false,
   day: Int = 0,
   deadline_day: Int = 4,
-  revised_day: Int = 0,
+  wait_start_day: Int = 0,
 }
 
 fn Model.is_open(self) -> Bool { not @is_closed and not @is_lapsed }
@@ -177,7 +177,7 @@ fn Club.take_step(self, edit model: Model, step: Step) {
       }) fails e and e.message.contains("The 48 hours run from when the edit is saved")
     }
     :switch_pot | :switch_limits => {
-      if model.starts_wait(step) { model.revised_day = model.day }
+      if model.starts_wait(step) { model.wait_start_day = model.day }
       if step is :switch_pot or not model.is_limited { model.stale_revision = model.revision }
       if step is :switch_limits {
         model.is_limited = not model.is_limited
@@ -194,7 +194,7 @@ fn Club.take_step(self, edit model: Model, step: Step) {
     :retitle => revise(@tess, @id, it => { it.title = "{it.title}!" })
     :move_deadline(days) => {
       deadline = just_before(model.day + days, @began)
-      if model.has_set_aside() and model.day + days <= model.revised_day + 2 {
+      if model.has_set_aside() and model.day + days <= model.wait_start_day + 2 {
         expect revise(@tess, @id, it => { it.closes_at = deadline }) fails e
           and e.message.contains("can't close until")
         return
@@ -204,7 +204,7 @@ fn Club.take_step(self, edit model: Model, step: Step) {
       (model.deadline_day, model.is_lapsed) = (model.day + days, false)
     }
     :close => {
-      is_waiting = model.has_set_aside() and model.day < model.revised_day + 2
+      is_waiting = model.has_set_aside() and model.day < model.wait_start_day + 2
       model.is_closed = model.counted.size >= 3 and not is_waiting
       reply = @tess.post_call(closing_of(@tess, @id))
       expect (reply.status() == 200) == model.is_closed and reply.status() < 500

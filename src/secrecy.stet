@@ -47,7 +47,7 @@ pub fn one_budget_keeps_secrets(one: State, other: State, user: User, id: Text) 
   proved require look_alike(one, other, user.id)
   claim result
 
-  proof counts_alike(one, other, user.id)
+  proof every_count_is_alike(one, other, user.id)
   first = reply(() => budgets.one(user, one, id))
   second = reply(() => budgets.one(user, other, id))
   proof_only(identical(first, second))
@@ -58,13 +58,13 @@ pub fn budget_list_keeps_secrets(one: State, other: State, user: User) -> ProofO
   proved require look_alike(one, other, user.id)
   claim result
 
-  proof counts_alike(one, other, user.id)
+  proof every_count_is_alike(one, other, user.id)
   first = reply(() => budgets.list(user, one))
   second = reply(() => budgets.list(user, other))
   proof_only(identical(first, second))
 }
 
-pub fn suggestion_keeps_secrets(one: State, other: State, staff: Staff) -> ProofOnly<Bool>
+pub fn new_form_keeps_secrets(one: State, other: State, staff: Staff) -> ProofOnly<Bool>
     fails nothing {
   proved require look_alike(one, other, staff.id)
   claim result
@@ -84,7 +84,7 @@ pub fn edit_form_keeps_secrets(
   proved require look_alike(one, other, staff.id)
   claim result
 
-  proof counts_alike(one, other, staff.id)
+  proof every_count_is_alike(one, other, staff.id)
   first = reply(() => treasury.to_edit(staff, one, now, id))
   second = reply(() => treasury.to_edit(staff, other, now, id))
   proof_only(identical(first, second))
@@ -123,7 +123,7 @@ pub fn hand_in_keeps_secrets(
   proved require look_alike(one, other, viewer) and identical(tx, same_tx)
   claim result
 
-  proof counts_alike(one, other, viewer)
+  proof every_count_is_alike(one, other, viewer)
   first = reply(() => divisions.hand_in(user, edit one, edit tx, id, revision, amounts))
   second = reply(() => divisions.hand_in(user, edit other, edit same_tx, id, revision, amounts))
   proof_only(identical(first, second) and look_alike(one, other, viewer))
@@ -168,7 +168,7 @@ pub fn withdraw_keeps_secrets(
   proved require look_alike(one, other, viewer) and identical(tx, same_tx)
   claim result
 
-  proof counts_alike(one, other, viewer)
+  proof every_count_is_alike(one, other, viewer)
   first = reply(() => divisions.withdraw(user, edit one, edit tx, id, receipt))
   second = reply(() => divisions.withdraw(user, edit other, edit same_tx, id, receipt))
   proof_only(identical(first, second) and look_alike(one, other, viewer))
@@ -210,7 +210,7 @@ pub fn change_keeps_secrets(
     one.divisions.row(key)?.revision == other.divisions.row(key)?.revision
   }
 
-  proof counts_alike(one, other, viewer)
+  proof every_count_is_alike(one, other, viewer)
   prove every later: Budget { one.wait_end(id, later) == other.wait_end(id, later) }
   first = reply(() => treasury.change(staff, edit one, edit tx, id, edited))
   second = reply(() => treasury.change(staff, edit other, edit same_tx, id, edited))
@@ -236,7 +236,7 @@ pub fn remind_keeps_secrets(
     one.divisions.row(key)?.revision == other.divisions.row(key)?.revision
   }
 
-  proof counts_alike(one, other, viewer)
+  proof every_count_is_alike(one, other, viewer)
   first = reply(() => treasury.remind(staff, edit one, edit tx, id))
   second = reply(() => treasury.remind(staff, edit other, edit same_tx, id))
   prove identical(first, second)
@@ -256,7 +256,7 @@ pub fn delete_keeps_secrets(
   proved require look_alike(one, other, viewer) and identical(tx, same_tx)
   claim result
 
-  proof counts_alike(one, other, viewer)
+  proof every_count_is_alike(one, other, viewer)
   first = reply(() => closing.delete(staff, edit one, edit tx, seen))
   second = reply(() => closing.delete(staff, edit other, edit same_tx, seen))
   proof_only(identical(first, second) and look_alike(one, other, viewer))
@@ -276,7 +276,7 @@ pub fn close_keeps_secrets(
   proved require look_alike(one, other, viewer) and identical(tx, same_tx)
   claim result
 
-  proof counts_alike(one, other, viewer)
+  proof every_count_is_alike(one, other, viewer)
   first = reply(() => closing.close(staff, edit one, edit tx, seen))
   second = reply(() => closing.close(staff, edit other, edit same_tx, seen))
   proof_only(identical(first, second))
@@ -284,18 +284,18 @@ pub fn close_keeps_secrets(
 
 // ## Lemmas
 
-proof fn counts_alike(one: State, other: State, viewer: Str) {
+proof fn every_count_is_alike(one: State, other: State, viewer: Str) {
   require look_alike(one, other, viewer)
   claim every id: Text {
     every budget: Budget {
       one.divisions_for(id, budget).size == other.divisions_for(id, budget).size
     }
   } by {
-    count_alike(one, other, viewer, id, budget)
+    one_count_is_alike(one, other, viewer, id, budget)
   }
 }
 
-proof fn count_alike(one: State, other: State, viewer: Str, id: Str, budget: Budget) {
+proof fn one_count_is_alike(one: State, other: State, viewer: Str, id: Str, budget: Budget) {
   require look_alike(one, other, viewer)
   claim one.divisions_for(id, budget).size == other.divisions_for(id, budget).size
 

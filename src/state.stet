@@ -101,7 +101,7 @@ pub State is saved_state.Stored {
 
     is_revised = tx.keeps_rule(
       "a change to the pot, the categories or their limits makes a new revision",
-      change_rules.new_pots_are_revisions(before, after),
+      change_rules.revisions_follow_what_is_asked(before, after),
     )
     proved require is_revised
 
@@ -136,7 +136,7 @@ pub State is saved_state.Stored {
     proved require in_time
 
     is_current = tx.keeps_rule(
-      "a division written for an earlier pot is refused",
+      "a division is saved for its budget's current revision, pot and categories",
       change_rules.new_divisions_are_current(before, after),
     )
     proved require is_current
@@ -216,15 +216,15 @@ pub fn State.ending_of(self, id: Str, budget: Budget) -> Stage {
 // set aside.
 pub fn State.wait_end(self, id: Str, budget: Budget) -> Moment? {
   claim result
-    == if budget.revised_at is some(start) and @has_set_aside(id, budget) {
+    == if budget.wait_started_at is some(start) and @has_set_aside(id, budget) {
       some(start + 48h)
     } else {
       none
     }
 
-  revised_at = try budget.revised_at
+  wait_started_at = try budget.wait_started_at
   if @divisions_of(id).all(division => budget.counts(division)) { return none }
-  revised_at + time_to_answer
+  wait_started_at + time_to_answer
 }
 
 // Whether a division that counts toward the earlier budget doesn't count toward the later one.
@@ -273,9 +273,10 @@ spec fn State.is_valid(self) -> Bool {
           division.unsealed().size == current.proposal.categories.size
             and division.unsealed().sum() == current.proposal.pot
             and current.proposal.allows(division.unsealed())
-        } else if current.revised_at is some(start) and current.proposal.closes_at is some(end) {
-          end >= start + 48h
-        }
+        } else if current.wait_started_at is some(start)
+            and current.proposal.closes_at is some(end) {
+              end >= start + 48h
+            }
     }
   }
     and every id: Text {

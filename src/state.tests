@@ -168,7 +168,7 @@ test "a change to the pot, the categories or their limits needs a later revision
   }
 
   changed.revision = each(1, 2, 3)
-  if changed.revision != 2 { changed.revised_at = noon }
+  if changed.revision != 2 { changed.wait_started_at = noon }
   expect is_allowed("bo", :treasurer, db => db.budgets.put("open", changed))
     == (changed.revision == 3)
 }
@@ -184,8 +184,8 @@ test "a revision is only kept if it counted, and nothing that it allowed is rule
   match flaw {
     0 => changed.proposal.limits = [LimitEntry { category_id: 1, most: 100 }]
     1 => changed.proposal.limits = [LimitEntry { category_id: 1, most: 99 }]
-    2 => (changed.proposal.pot, changed.revised_at) = (101, noon)
-    3 => (changed.proposal.categories[0].name, changed.revised_at) = ("Cruises", noon)
+    2 => (changed.proposal.pot, changed.wait_started_at) = (101, noon)
+    3 => (changed.proposal.categories[0].name, changed.wait_started_at) = ("Cruises", noon)
     4 => changed.kept.push(Revision { number: 1, limits: no_limits(2) })
     5 => changed.kept[0].limits[0] = Limits { most: 60 }
     else => (changed.revision, changed.kept[0].number) = (2, 1)
@@ -196,30 +196,30 @@ test "a revision is only kept if it counted, and nothing that it allowed is rule
 }
 
 test "a revision that sets nothing aside doesn't move the wait's start" {
-  changed = Budget { ..keeping(), revised_at: each(none, some(noon)) }
+  changed = Budget { ..keeping(), wait_started_at: each(none, some(noon)) }
   expect is_allowed("bo", :treasurer, db => db.budgets.put("open", changed))
-    == (changed.revised_at is none)
+    == (changed.wait_started_at is none)
 }
 
 test "a revision that sets a division aside is dated as it's made, and nothing else moves that date" {
   var changed = open_budget()
   changed.revision = each(2, 3)
-  changed.revised_at = each(none, some(noon - 1ms), some(noon))
-  is_right = changed.revised_at == if changed.revision == 3 { some(noon) } else { none }
+  changed.wait_started_at = each(none, some(noon - 1ms), some(noon))
+  is_right = changed.wait_started_at == if changed.revision == 3 { some(noon) } else { none }
   expect is_allowed("bo", :treasurer, db => db.budgets.put("open", changed)) == is_right
 }
 
-test "no budget closes within 48 hours of a revision while a division is set aside" {
+test "no budget closes within 48 hours of the wait's start while a division is set aside" {
   (age, is_set_aside) = (each(0s, 48h - 1ms, 48h), each(false, true))
-  revised = Budget { ..open_budget(noon), revised_at: noon - age }
+  waiting = Budget { ..open_budget(noon), wait_started_at: noon - age }
   var before = usual_state()
-  before.budgets.put("overdue", revised)
+  before.budgets.put("overdue", waiting)
   if is_set_aside {
     before.divisions.put(("overdue", "eve"), division_by("eve", revision: 1))
   }
 
   role = each(Role.waiting, Role.admin)  // A deadline has the lowest rank.
-  expect is_allowed_from(before, "", role, db => db.budgets.put("overdue", closed(revised)))
+  expect is_allowed_from(before, "", role, db => db.budgets.put("overdue", closed(waiting)))
     == (age == 48h or not is_set_aside)
 }
 
@@ -237,7 +237,7 @@ test "no division changes after the close or the deadline" {
   expect not is_allowed("ann", :member, db => db.divisions.remove((id, "ann")))
 }
 
-test "a division written for any other revision, pot or categories is refused" {
+test "a division is saved for its budget's current revision, pot and categories" {
   var stale = division_by("bo")
   match each(0..4) {
     0 => stale.revision = 1
@@ -287,7 +287,7 @@ test "a budget closes with the result of its members' divisions, and no other" {
 test "a close can't also change what was asked, and no budget starts out closed" {
   var changed = open_budget()
   if each(false, true) {
-    (changed.revision, changed.revised_at) = (3, noon)
+    (changed.revision, changed.wait_started_at) = (3, noon)
   } else {
     changed.proposal.title = "2028"
   }

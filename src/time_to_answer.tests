@@ -1,4 +1,4 @@
-// The wait that follows a change of pot or categories.
+// The wait that follows an edit which sets divisions aside.
 import tasks
 import test_tabs { css }
 import server/scenarios { TestClient, checkpoint, kill, start, wait }

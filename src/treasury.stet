@@ -12,21 +12,21 @@ import ./budget { Budget }
 import ./roles { Role }
 import ./state { State }
 
-pub data Suggestion { categories: Categories, limits: List<LimitEntry> = [] }
+pub data SuggestedCategories { categories: Categories, limits: List<LimitEntry> = [] }
 
 // A new budget starts from the last one's categories and limits, since a club's seldom change much.
-export query suggested_categories(treasurer: Staff, db: State) -> Suggestion {
+export query suggested_categories(treasurer: Staff, db: State) -> SuggestedCategories {
   all = access.budgets(db, User.of_staff(treasurer))
   if all.first() is some((_, newest)) {
     categories = newest.proposal.categories
     entries = categories.map(category => newest.proposal.entry_for(category))
-    return Suggestion {
+    return SuggestedCategories {
       categories,
       limits: entries.filter(it => it.least is not none or it.most is not none),
     }
   }
 
-  Suggestion {
+  SuggestedCategories {
     categories: [
       Category { id: 1, name: "Trips" },
       Category { id: 2, name: "Equipment" },
@@ -115,7 +115,9 @@ export mutation remind(treasurer: Staff, edit db: State, edit tx: Tx, id: Text) 
           and member.role >= Role.member.rank()
           and not member.disabled
           and not member.invited
-          and if (old db).divisions.row((id, member.id)) is some(theirs) { not found.counts(theirs) }
+          and if (old db).divisions.row((id, member.id)) is some(theirs) {
+            not found.counts(theirs)
+          }
       })
   }
 

@@ -18,7 +18,7 @@ test "a member sees a budget but can't open or change one, and a newcomer can't 
   })
 }
 
-test "only a change to the pot or the categories makes a new revision" {
+test "a new title, note or deadline makes no new revision, and a new pot or category name does" {
   play(() => {
     (tess, id) = open_season()
     revise(tess, id, it => {

@@ -22,6 +22,9 @@ pub view ClosedBudget(budget: ShownBudget, outcome: Outcome) {
     <div><dt>"Divisions counted"</dt><dd>"{outcome.division_count}"</dd></div>
     <div><dt>"Closed"</dt><dd>{locale.moment_date(outcome.closed_at)}</dd></div>
   </dl>
+
+  // Only an old store can reach this, with a budget that closed before a close needed three
+  // divisions.
   if outcome.division_count == 0 {
     <p class="alert warning">"No division was in by the deadline, so the pot is split equally."</p>
   } else if outcome.tally.spreads.all(it => it.twice_middle == 0) {
